@@ -12,10 +12,10 @@ pub data Place { holder: Id, relation: Relation }
 pub Place is Json
 
 // A room has no place. `depth` counts the holders above a thing.
-data Spot { place: Place?, depth: Size }
-Spot is Json
+pub data Spot { place: Place?, depth: Size }
+pub Spot is Json
 
-pub type Nesting { spots: Map<Id, Spot> = Map() }
+pub type Nesting { pub readonly spots: Map<Id, Spot> = Map() }
   // Every holder exists and is shallower than what it holds, so no chain of holders can loop.
   claim every _, spot in @spots {
     match spot.place {

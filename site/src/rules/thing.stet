@@ -1,0 +1,43 @@
+// What a writer can say about one room, door or object, apart from where it is.
+import json { Json }
+import ./nesting { Id, Relation }
+
+pub type Kind = room | door | player | object
+pub Kind is Json
+
+// Something that's lidless, such as a bowl or an archway, can never be shut.
+pub type Lid = lidless | open | closed | locked
+pub Lid is Json
+
+pub data Thing {
+  name: Text,
+  kind: Kind = :object,
+  // The writer's own sentences, which join the description.
+  note: Text = "",
+  lid: Lid = :lidless,
+  key: Id? = none,
+  // The room on a door's other side.
+  leads_to: Id? = none,
+  is_transparent: Bool = false,
+  // A room that glows is one that has its own light.
+  is_glowing: Bool = false,
+  is_fixed: Bool = false,
+  // What's under a thing stays covered until it has been lifted or looked under.
+  is_lifted: Bool = false,
+}
+
+pub Thing is Json
+
+pub fn Thing.is_shut(self) -> Bool { @lid is :closed | :locked }
+
+pub fn Thing.is_portable(self) -> Bool { @kind == :object and not @is_fixed }
+
+// Whether one kind of thing can be put in, on or under another. What's inside the player is what
+// they carry.
+pub table can_hold(holder: Kind, relation: Relation, held: Kind) -> Bool {
+  _       | _       | :room              => false
+  :room   | :inside | _                  => true
+  :object | _       | :object or :player => true
+  :player | :inside | :object            => true
+  _       | _       | _                  => false
+}

@@ -1,0 +1,137 @@
+// A story world at one moment: its things, and where each of them is.
+import json { Json }
+import ./nesting { Id, Nesting, Place }
+import ./thing { Kind, Thing, can_hold }
+
+pub const player: Id = 0
+
+// Every route and problem is worked out afresh at each change, which has to feel immediate.
+pub const max_things = 200
+
+pub type Refusal = contains_itself | does_not_fit | holds_the_player | too_many
+
+pub type World {
+  pub readonly things: Map<Id, Thing>,
+  pub readonly nesting: Nesting,
+  // Every thing, in the order that the writer has put them.
+  pub readonly ids: List<Id>,
+  // An id is never used twice, so a lock can't come to fit some new thing by accident.
+  pub readonly next_id: Id,
+}
+  claim @things.has(player) and @ids.size <= max_things
+  claim every id, thing in @things { (thing.kind == :player) == (id == player) and id < @next_id }
+  claim every id, _ in @nesting.spots { @things.has(id) }
+  // allow(slow-guard): There are at most `max_things` ids.
+  claim every id, _ in @things { @nesting.has(id) and @ids.count(other => other == id) == 1 }
+  claim every id in @ids { @things.has(id) }
+  // Everything but a room has a location, which is a thing that can hold it.
+  claim every id, thing in @things { fits(@things, thing.kind, @nesting.place_of(id)) }
+
+pub World is Json
+
+fn fits(things: Map<Id, Thing>, kind: Kind, place: Place?) -> Bool {
+  some(at) = place else return kind == :room
+  things.get(at.holder) is some(holder) and can_hold(holder.kind, at.relation, kind)
+}
+
+pub fn inside(holder: Id) -> Place { Place { holder, relation: :inside } }
+
+// A world of one lit room, with the player in it.
+pub fn World.new(room_name: Str) -> World {
+  room = 1
+  var nesting = Nesting(), things = Map<Id, Thing>()
+  nesting.add(room, none)
+  nesting.add(player, inside(room))
+  things[room] = Thing { name: room_name, kind: :room, is_glowing: true }
+  things[player] = Thing { name: "player", kind: :player }
+  World { things, nesting, ids: [room, player], next_id: 2 }
+}
+
+pub fn World.has(self, id: Id) -> Bool { @things.has(id) }
+
+pub fn World.at(self, id: Id) -> read Thing {
+  require @has(id)
+
+  @things[id]
+}
+
+pub fn World.place_of(self, id: Id) -> Place? { @nesting.place_of(id) }
+
+pub fn World.contains(self, outer: Id, id: Id) -> Bool { @nesting.contains(outer, id) }
+
+pub fn World.contents(self, place: Place) -> List<Id> {
+  claim every id: Id { result.has(id) == (@place_of(id) == place) }
+
+  @ids.filter(id => @place_of(id) == place)
+}
+
+pub fn World.all_of(self, kind: Kind) -> List<Id> { @ids.filter(id => @at(id).kind == kind) }
+
+pub fn World.is_in_hand(self, id: Id) -> Bool { @place_of(id) == inside(player) }
+
+pub fn World.room_of(self, id: Id) -> Id {
+  var outer = id
+  while @place_of(outer) is some(place) { outer = place.holder }
+  outer
+}
+
+// A key that has been deleted counts as no key.
+pub fn World.key_of(self, id: Id) -> Id? {
+  key = try (try @things.get(id)).key
+  if @has(key) { key } else { none }
+}
+
+// The room that a door leads to from the one that it's in, unless that has been deleted.
+pub fn World.far_side(self, id: Id) -> Id? {
+  door = try @things.get(id)
+  room = try door.leads_to
+  if door.kind == :door and @things.get(room)?.kind == :room { room } else { none }
+}
+
+pub fn World.add(edit self, take thing: Thing, place: Place?) -> Id {
+  if thing.kind == :player or not fits(@things, thing.kind, place) { fail Refusal.does_not_fit }
+  if @ids.size == max_things { fail Refusal.too_many }
+  id = @next_id
+  @nesting.add(id, place)
+  @things[id] = thing
+  @ids.push(id)
+  @next_id += 1
+  id
+}
+
+pub fn World.move(edit self, id: Id, to: Place) {
+  require @has(id)
+  claim if fails { identical(self, old self) } else { @place_of(id) == to }
+  claim every other: Id {
+    other == id or @place_of(other) == (old self).place_of(other)
+  }
+
+  claim identical(@things, old @things)
+
+  if not fits(@things, @at(id).kind, to) { fail Refusal.does_not_fit }
+  if not @nesting.move(id, to) { fail Refusal.contains_itself }
+}
+
+pub fn World.revise(edit self, id: Id, take thing: Thing) {
+  require @has(id) and thing.kind == @at(id).kind
+
+  @things[id] = thing
+}
+
+// Lists a thing just before another, or else last.
+pub fn World.reorder(edit self, id: Id, before: Id?) {
+  position = @ids.find(id) else return
+  _ = @ids.remove(position)
+  next = if before is some(other) { @ids.find(other) } else { none }
+  @ids.insert(next else @ids.size, id)
+}
+
+// Removes a thing along with all that it holds.
+pub fn World.remove(edit self, id: Id) {
+  if id == player or @contains(id, player) { fail Refusal.holds_the_player }
+  var nesting = copy @nesting
+  nesting.remove(id)
+  @things.retain((other, _) => nesting.has(other))
+  @ids.retain(other => nesting.has(other))
+  @nesting = nesting
+}
