@@ -1,0 +1,30 @@
+// Short ways to build a world in a test, and to read one back by its names.
+import ./nesting { Id, Place }
+import ./thing { Thing }
+import ./world { World, inside }
+
+pub const hall: Id = 1
+
+pub fn dark_hall() -> World {
+  var world = World("hall")
+  world.revise(hall, Thing { name: "hall", kind: :room })
+  world
+}
+
+pub fn top_of(holder: Id) -> Place { Place { holder, relation: :on } }
+
+pub fn under(holder: Id) -> Place { Place { holder, relation: :under } }
+
+pub fn names(world: World, ids: [Id]) -> List<Text> { ids.map(id => world.at(id).name) }
+
+pub fn add_door(edit world: World, name: Str, from: Id, to: Id, key: Id? = none) -> Id {
+  door = Thing {
+    name,
+    kind: :door,
+    leads_to: to,
+    key,
+    lid: if key is none { :closed } else { :locked },
+  }
+
+  world.add(door, inside(from))
+}

@@ -1,0 +1,52 @@
+import ./helpers { add_door, dark_hall, hall, names, top_of, under }
+
+test "a lamp in a closed glass case lights the room and stays out of reach" {
+  var world = dark_hall()
+  case = world.add(Thing { name: "case", lid: :closed, is_transparent: true }, inside(hall))
+  _ = world.add(Thing { name: "lamp", is_glowing: true }, inside(case))
+  _ = world.add(Thing { name: "desk", is_fixed: true }, inside(hall))
+  expect names(world, visible(world)) == ["case", "lamp", "desk"]
+  expect names(world, touchable(world)) == ["case", "desk"]
+  expect names(world, carriable(world)) == ["case"]
+
+  world.revise(case, Thing { name: "case", lid: :closed })
+  expect visible(world).is_empty() and touchable(world).is_empty()
+}
+
+test "the top of a closed chest is in plain view, and what's under it isn't until it's lifted" {
+  var world = World("hall")
+  chest = world.add(Thing { name: "chest", lid: :closed }, inside(hall))
+  _ = world.add(Thing { name: "map" }, inside(chest))
+  _ = world.add(Thing { name: "hat" }, top_of(chest))
+  _ = world.add(Thing { name: "coin" }, under(chest))
+  expect names(world, visible(world)) == ["chest", "hat"]
+
+  world.revise(chest, Thing { ..world.at(chest), is_lifted: true })
+  expect names(world, touchable(world)) == ["chest", "hat", "coin"]
+}
+
+test "a player shut in a wardrobe feels only that and what they carry" {
+  var world = World("hall")
+  wardrobe = world.add(Thing { name: "wardrobe", lid: :closed }, inside(hall))
+  _ = world.add(Thing { name: "coat" }, inside(wardrobe))
+  _ = world.add(Thing { name: "hat" }, top_of(wardrobe))
+  candle = world.add(Thing { name: "candle" }, inside(player))
+  world.move(player, inside(wardrobe))
+  expect visible(world).is_empty() and names(world, touchable(world)) == ["wardrobe", "candle"]
+
+  world.revise(candle, Thing { name: "candle", is_glowing: true })
+  expect names(world, visible(world)) == ["wardrobe", "coat", "candle"]
+  expect names(world, carriable(world)) == ["coat", "candle"]
+}
+
+test "a door is in both of its rooms, can be found in the dark, and lets no light through" {
+  var world = World("hall")
+  cellar = world.add(Thing { name: "cellar", kind: :room }, none)
+  door = add_door(edit world, "door", hall, cellar)
+  world.revise(door, Thing { ..world.at(door), lid: :open })
+  _ = world.add(Thing { name: "barrel" }, inside(cellar))
+  expect names(world, visible(world)) == ["door"]
+
+  world.move(player, inside(cellar))
+  expect visible(world).is_empty() and names(world, touchable(world)) == ["door"]
+}
