@@ -69,6 +69,8 @@ pub fn World.all_of(self, kind: Kind) -> List<Id> { @ids.filter(id => @at(id).ki
 
 pub fn World.is_in_hand(self, id: Id) -> Bool { @place_of(id) == inside(player) }
 
+pub fn World.is_locked(self, id: Id) -> Bool { @things.get(id)?.lid == :locked }
+
 pub fn World.room_of(self, id: Id) -> Id {
   var outer = id
   while @place_of(outer) is some(place) { outer = place.holder }

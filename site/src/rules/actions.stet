@@ -1,0 +1,144 @@
+// What the player can do, when they can do it, and what it changes.
+import json { Json }
+import ./nesting { Id, Place }
+import ./senses { can_carry, can_touch, is_barrier }
+import ./thing { Lid, Thing }
+import ./world { World, inside, player }
+
+pub type Action =
+  | open(Id)
+  | close(Id)
+  | unlock(Id, key: Id)
+  | lock(Id, key: Id)
+  | lift(Id)
+  | pick_up(Id)
+  | drop(Id)
+  | climb_out(Id)
+  | go_through(Id)
+
+pub Action is Json
+
+// The thing that it's done to.
+pub fn Action.subject(self) -> Id {
+  match self {
+    :open(id) | :close(id) | :unlock(id, _) | :lock(id, _) | :lift(id) => id
+    :pick_up(id) | :drop(id) | :climb_out(id) | :go_through(id) => id
+  }
+}
+
+pub fn is_possible(world: World, action: Action) -> Bool {
+  thing = world.things.get(action.subject()) else return false
+  is_suited = match action {
+    :open(_) => thing.lid == :closed
+    :close(_) => thing.lid == :open
+    :unlock(id, key) => thing.lid == :locked and has_key(world, id, key)
+    :lock(id, key) => thing.lid == :closed and has_key(world, id, key)
+    :lift(id) => not thing.is_lifted and not things_under(world, id).is_empty()
+    :pick_up(id) => not world.is_in_hand(id) and can_carry(world, id)
+    :drop(id) => world.is_in_hand(id) and thing.is_portable()
+    :climb_out(id) => can_climb_out(world, id)
+    :go_through(id) => not thing.is_shut() and destination(world, id) is not none
+  }
+
+  is_suited and can_touch(world, action.subject())
+}
+
+// All that the player could do with one thing now.
+pub fn options(world: World, id: Id) -> List<Action> {
+  var actions: List<Action> = [:go_through(id), :open(id), :close(id)]
+  if world.key_of(id) is some(key) { actions.append([:unlock(id, key), :lock(id, key)]) }
+  actions.append([:lift(id), :pick_up(id), :drop(id), :climb_out(id)])
+  actions.filter(action => is_possible(world, action))
+}
+
+fn has_key(world: World, lock: Id, key: Id) -> Bool {
+  world.key_of(lock) == key and world.is_in_hand(key)
+}
+
+fn things_under(world: World, id: Id) -> List<Id> {
+  world.contents(Place { holder: id, relation: :under })
+}
+
+fn can_climb_out(world: World, id: Id) -> Bool {
+  world.place_of(player) is some(place)
+    and place.holder == id
+    and not is_barrier(world, place, :touch)
+}
+
+// Where a door would take the player, who has to be standing in one of its rooms.
+fn destination(world: World, door: Id) -> Id? {
+  other_side(world, door, (try world.place_of(player)).holder)
+}
+
+pub fn other_side(world: World, door: Id, room: Id) -> Id? {
+  far = try world.far_side(door)
+  near = (try world.place_of(door)).holder
+  if near == far { none } else if room == near { far } else if room == far { near } else { none }
+}
+
+pub fn perform(edit world: World, action: Action) {
+  proved require is_possible(world, action)
+  claim every id: Id { world.key_of(id) == (old world).key_of(id) }
+  claim every id: Id {
+    world.is_in_hand(id) == is_in_hand_after(action, id, (old world).is_in_hand(id))
+  }
+
+  claim every id: Id {
+    world.is_locked(id) == is_locked_after(action, id, (old world).is_locked(id))
+  }
+
+  match action {
+    :open(id) => set_lid(edit world, id, :open)
+    :close(id) | :unlock(id, _) => set_lid(edit world, id, :closed)
+    :lock(id, _) => set_lid(edit world, id, :locked)
+    :lift(id) => world.revise(id, Thing { ..world.at(id), is_lifted: true })
+    :pick_up(id) => pick_up(edit world, id)
+    :drop(id) => put(edit world, id, place_of(world, player))
+    :climb_out(id) => put(edit world, player, place_of(world, id))
+    :go_through(id) =>
+      put(edit world, player, inside(destination(world, id) else panic("it's possible")))
+  }
+}
+
+pub spec fn is_in_hand_after(action: Action, id: Id, was_in_hand: Bool) -> Bool {
+  action == :pick_up(id) or (was_in_hand and action != :drop(id))
+}
+
+pub spec fn is_locked_after(action: Action, id: Id, was_locked: Bool) -> Bool {
+  match action {
+    :lock(lock, _) if lock == id => true
+    :unlock(lock, _) if lock == id => false
+    else => was_locked
+  }
+}
+
+fn set_lid(edit world: World, id: Id, lid: Lid) { world.revise(id, Thing { ..world.at(id), lid }) }
+
+// What was under a thing is left behind, in plain view.
+fn pick_up(edit world: World, id: Id) {
+  require world.has(id) and not world.is_in_hand(id)
+  claim identical(world.things, old world.things)
+  claim every other: Id {
+    world.is_in_hand(other) == (other == id or (old world).is_in_hand(other))
+  }
+
+  place = place_of(world, id)
+  covered = things_under(world, id)
+  put(edit world, id, inside(player))
+  for other in covered {
+    invariant identical(world.things, old world.things)
+    invariant every held: Id {
+      world.is_in_hand(held) == (held == id or (old world).is_in_hand(held))
+    }
+
+    put(edit world, other, place)
+  }
+}
+
+fn place_of(world: World, id: Id) -> Place {
+  world.place_of(id) else panic("only a room has no place")
+}
+
+fn put(edit world: World, id: Id, to: Place) {
+  world.move(id, to) catch _ { panic("a possible action only makes moves that fit") }
+}
