@@ -1,0 +1,100 @@
+// Sends a thorough player round the world, to find out all that can ever be reached.
+//
+// Opening something, or picking up a key or a light, never puts anything out of reach. So the
+// explorer needs no search. It does whatever helps, room by room, until nothing more does.
+import ./actions { Action }
+import ./nesting { Id }
+import ./playthrough { Playthrough }
+import ./senses { touchable }
+import ./walking { walk_to, ways }
+import ./world { World, player }
+
+// Something to do, and the room to do it in.
+pub data Errand { room: Id, action: Action }
+
+// Where a thing first came within reach, and how many errands had been run by then.
+pub data Find { room: Id, errands_run: Size }
+
+pub type Exploration {
+  pub readonly played: Playthrough,
+  pub readonly errands: List<Errand> = [],
+  pub readonly finds: Map<Id, Find> = Map(),
+}
+
+pub fn Exploration.has_reached(self, id: Id) -> Bool { @finds.has(id) }
+
+pub fn explore(world: World) -> Exploration {
+  var explorer = Exploration { played: Playthrough(world) }
+  var finished_rooms = Set<Id>()
+  loop {
+    // A new key or light may be of use in a room that had been finished.
+    if explorer.search_here() { finished_rooms.clear() }
+    if explorer.climb_out() { continue }
+
+    finished_rooms.add(explorer.room())
+    next = ways(explorer.played.now).keys().first_where(room => not finished_rooms.has(room))
+    if not walk_to(edit explorer.played, next else break) { break }
+  }
+
+  explorer
+}
+
+fn Exploration.room(self) -> Id { @played.now.room_of(player) }
+
+// Does all that helps without moving. Returns true if anything was picked up.
+fn Exploration.search_here(edit self) -> Bool {
+  var has_gained = false
+  loop {
+    in_reach = touchable(@played.now)
+    for id in in_reach + [@room()] {
+      _ = @finds.get_or_insert(id, Find { room: @room(), errands_run: @errands.size })
+    }
+
+    if @open_all(in_reach) { continue }
+    if not @pick_up_something(in_reach) { return has_gained }
+    has_gained = true
+  }
+}
+
+fn Exploration.open_all(edit self, ids: [Id]) -> Bool {
+  run_before = @errands.size
+  for id in ids {
+    if @played.now.key_of(id) is some(key) { _ = @run(:unlock(id, key)) }
+    _ = @run(:open(id))
+    _ = @run(:lift(id))
+  }
+
+  @errands.size > run_before
+}
+
+// A light is only carried off in its case if it can't be picked up by itself.
+fn Exploration.pick_up_something(edit self, ids: [Id]) -> Bool {
+  wanted = keys_and_lights(@played.now)
+  loose = ids.filter(id => wanted.has(id))
+  cases = ids.filter(id => holds_a_light(@played.now, id))
+  for id in loose + cases {
+    if @run(:pick_up(id)) { return true }
+  }
+
+  false
+}
+
+fn keys_and_lights(world: World) -> Set<Id> {
+  keys = world.ids.filter(id => world.is_locked(id)).filter_map(id => world.key_of(id))
+  Set.of(keys + world.ids.filter(id => world.at(id).is_glowing))
+}
+
+fn holds_a_light(world: World, holder: Id) -> Bool {
+  world.things.any((id, thing) => thing.is_glowing and world.contains(holder, id))
+}
+
+fn Exploration.climb_out(edit self) -> Bool {
+  holder = (@played.now.place_of(player) else return false).holder
+  @run(:climb_out(holder))
+}
+
+fn Exploration.run(edit self, action: Action) -> Bool {
+  if not @played.attempt(action) { return false }
+  @errands.push(Errand { room: @room(), action })
+  true
+}
