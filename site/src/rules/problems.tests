@@ -1,0 +1,121 @@
+import ./helpers { add_door, dark_hall, hall, top_of }
+import ./obstacles { Obstacle }
+import ./random_worlds { random_world }
+import ./world { inside, player }
+
+fn problems_in(world: World) -> List<Problem> { problems(explore(world)) }
+
+fn add_box(edit world: World, key: Id?, room: Id = hall) -> Id {
+  world.add(Thing { name: "box", lid: :locked, key, is_fixed: true }, inside(room))
+}
+
+test "a key is caught inside its own box, but not on top of it" {
+  var world = World("hall")
+  key = world.add(Thing { name: "key" }, inside(hall))
+  box = add_box(edit world, key)
+  world.move(key, top_of(box))
+  expect problems_in(world).is_empty()
+  world.move(key, inside(box))
+  expect problems_in(world) == [:key_behind_itself(key, [box])]
+  world.move(player, inside(box))
+  world.revise(key, Thing { name: "key", is_glowing: true })
+  expect problems_in(world).is_empty()
+}
+
+test "two keys in each other's boxes are caught, even in a room that has no door yet" {
+  var world = World("hall")
+  attic = world.add(Thing { name: "attic", kind: :room }, none)
+  red_key = world.add(Thing { name: "red key" }, inside(hall))
+  blue_key = world.add(Thing { name: "blue key" }, inside(hall))
+  red_box = add_box(edit world, red_key, room: attic)
+  blue_box = add_box(edit world, blue_key, room: attic)
+  world.move(red_key, inside(blue_box))
+  world.move(blue_key, inside(red_box))
+
+  expect problems_in(world) == [
+    :key_behind_itself(red_key, [red_box, blue_box]),
+    :key_behind_itself(blue_key, [blue_box, red_box]),
+    :no_way_in(attic),
+  ]
+}
+
+test "a key is caught behind its own door, unless there's another way round" {
+  var world = World("hall")
+  yard = world.add(Thing { name: "yard", kind: :room, is_glowing: true }, none)
+  key = world.add(Thing { name: "key" }, inside(yard))
+  door = add_door(edit world, "door", hall, yard, key: key)
+  expect problems_in(world) == [:key_behind_itself(key, [door])]
+  expect obstacle(explore(world), key) == Obstacle.lock(door)
+  _ = add_door(edit world, "gate", yard, hall)
+  expect problems_in(world).is_empty()
+}
+
+test "two keys are caught when each is behind both of their doors" {
+  var world = World("hall")
+  porch = world.add(Thing { name: "porch", kind: :room, is_glowing: true }, none)
+  yard = world.add(Thing { name: "yard", kind: :room, is_glowing: true }, none)
+  door_key = world.add(Thing { name: "door key" }, inside(yard))
+  gate_key = world.add(Thing { name: "gate key" }, inside(yard))
+  door = add_door(edit world, "door", hall, porch, key: door_key)
+  gate = add_door(edit world, "gate", porch, yard, key: gate_key)
+  expect problems_in(world).map(problem => problem.subject()) == [door_key, gate_key]
+  expect obstacle(explore(world), gate) == Obstacle.lock(door)
+}
+
+test "a key is caught in the dark, when the only lamp is in the box that it opens" {
+  var world = World("hall")
+  cellar = world.add(Thing { name: "cellar", kind: :room }, none)
+  _ = add_door(edit world, "door", hall, cellar)
+  key = world.add(Thing { name: "key" }, inside(cellar))
+  box = add_box(edit world, key)
+  _ = world.add(Thing { name: "lamp", is_glowing: true }, inside(box))
+  expect problems_in(world) == [:key_behind_itself(key, [box]), :no_light(cellar)]
+}
+
+test "a key that's only behind some other problem isn't blamed" {
+  var world = World("hall")
+  safe = add_box(edit world, none)
+  _ = add_box(edit world, world.add(Thing { name: "key" }, inside(safe)))
+  statue = world.add(Thing { name: "statue", is_fixed: true }, inside(hall))
+  altar = add_box(edit world, statue)
+  expect problems_in(world) == [:no_key(safe), :fixed_key(statue, altar)]
+}
+
+test "a key that the player is locked in with no way to pick it up is reported" {
+  var world = World("hall")
+  key = world.add(Thing { name: "huge key" }, inside(hall))
+  cage = world.add(Thing { name: "cage", lid: :locked, key }, top_of(key))
+  world.move(player, inside(cage))
+  expect problems_in(world) == [:fixed_key(key, cage)]
+}
+
+test "a key that's lost in the dark on stepping off it is reported" {
+  var world = dark_hall()
+  key = world.add(Thing { name: "flagstone" }, inside(hall))
+  _ = add_door(
+    edit world,
+    "door",
+    hall,
+    world.add(Thing { name: "yard", kind: :room }, none),
+    key: key,
+  )
+  world.move(player, top_of(key))
+  expect problems_in(world) == [:no_light(hall)]
+}
+
+test "whenever something is out of reach for good, a problem says why" (seed: u64) {
+  check_problems(random_world(seed))
+}
+
+fn check_problems(world: World) {
+  explored = explore(world)
+  found = problems(explored)
+  if world.ids.any(id => id != player and not explored.has_reached(id)) {
+    expect not found.is_empty()
+  }
+
+  for problem in found {
+    :key_behind_itself(key, locks) = problem else continue
+    expect not explored.has_reached(key) and world.key_of(locks[0]) == key
+  }
+}
