@@ -1,0 +1,69 @@
+import ./phrases { plain }
+import ../rules/helpers { add_door, dark_hall, hall, top_of, under }
+import ../rules/random_worlds { random_world }
+import ../rules/thing { Thing }
+
+fn told(world: World) -> List<Text> {
+  description = describe(world)
+  [plain(description.title)]
+    + description.paragraphs.map(it => it.map(said => plain(said)).join(" "))
+}
+
+test "a lamp in a glass case is described as the light, and as out of reach" {
+  var world = dark_hall()
+  desk = world.add(Thing { name: "desk" }, inside(hall))
+  case = world.add(Thing { name: "case", lid: :locked, is_transparent: true }, top_of(desk))
+  _ = world.add(Thing { name: "lamp", is_glowing: true }, inside(case))
+  _ = world.add(Thing { name: "coin" }, under(desk))
+  _ = add_door(edit world, "gate", hall, world.add(Thing { name: "yard", kind: :room }, none))
+
+  expect told(world) == [
+    "hall",
+    "You are in the hall. The only light comes from the lamp.",
+    "You can see a desk. On the desk is a closed case. In the case, out of reach, is a lamp.",
+    "The way out is a closed gate.",
+  ]
+}
+
+test "in the dark, only what can be felt is described" {
+  var world = dark_hall()
+  bed = world.add(Thing { name: "bed" }, inside(hall))
+  _ = world.add(Thing { name: "pillow" }, top_of(bed))
+  bag = world.add(Thing { name: "bag", lid: :open }, inside(player))
+  _ = world.add(Thing { name: "marbles" }, inside(bag))
+  world.move(player, top_of(bed))
+
+  expect told(world) == [
+    "darkness",
+    "It is pitch dark, and you can't see a thing. You are on a bed.",
+    "You are carrying an open bag. In the bag are some marbles.",
+  ]
+}
+
+test "from inside a wardrobe, the room is only described while it's open" {
+  var world = World("hall")
+  wardrobe = world.add(Thing { name: "wardrobe", lid: :closed }, inside(hall))
+  _ = world.add(Thing { name: "candle", is_glowing: true }, inside(wardrobe))
+  world.move(player, inside(wardrobe))
+  expect told(world) == [
+    "wardrobe",
+    "You are in a closed wardrobe. The only light comes from the candle.",
+    "You can see a candle.",
+  ]
+
+  world.revise(wardrobe, Thing { name: "wardrobe", lid: :open })
+  expect told(world)
+    == ["hall", "You are in an open wardrobe, in the hall.", "In the wardrobe is a candle."]
+}
+
+test "the words name all that's perceived, and nothing else" (seed: u64) {
+  world = random_world(seed)
+  text = told(world).join(" ")
+  for id in world.all_of(:object) + world.all_of(:door) {
+    expect text.contains(world.at(id).name) == can_perceive(world, id)
+  }
+
+  for room in world.all_of(:room) {
+    expect text.contains(world.at(room).name) == can_see(world, room)
+  }
+}

@@ -1,0 +1,112 @@
+// Pieces of English that remember which things they name.
+import unicode
+import ../rules/nesting { Id, Relation }
+import ../rules/world { World, player }
+
+// Some words, and the thing that they name, if they do.
+pub data Piece { text: Text, thing: Id? = none }
+
+pub type Phrase = List<Piece>
+
+pub fn words(text: Str) -> Phrase { [Piece { text }] }
+
+pub fn plain(phrase: [Piece]) -> Text { phrase.map(piece => piece.text).join("") }
+
+// Puts the parts in place of the pattern's underscores.
+pub fn fill(pattern: Str, parts: [Phrase]) -> Phrase {
+  var phrase = Phrase()
+  for i, between in pattern.split('_').list() {
+    if i > 0 { phrase.extend(parts[i - 1]) }
+    if not between.is_empty() { phrase.push(Piece { text: between }) }
+  }
+
+  phrase
+}
+
+pub fn sentence(pattern: Str, parts: [Phrase] = []) -> Phrase {
+  var phrase = fill(pattern, parts)
+  if not phrase.is_empty() { phrase[0].text = capitalized(phrase[0].text) }
+  phrase
+}
+
+pub fn capitalized(text: Str) -> Text {
+  first = unicode.first_graphemes(text, 1)
+  unicode.upper(first) + text[first.size..]
+}
+
+// Joins them as in "a, b and c".
+pub fn listed(items: [Phrase]) -> Phrase {
+  var phrase = Phrase()
+  for i, item in items {
+    if i > 0 {
+      phrase.extend(words(if i == items.size - 1 { " and " } else { ", " }))
+    }
+
+    phrase.extend(item)
+  }
+
+  phrase
+}
+
+pub table preposition(relation: Relation) -> Str {
+  :inside => "in"
+  :on     => "on"
+  :under  => "under"
+}
+
+pub fn the(world: World, id: Id) -> Phrase {
+  name = world.at(id).name
+  if is_proper(name) {
+    [Piece { text: name, thing: id }]
+  } else {
+    words("the ") + [Piece { text: name, thing: id }]
+  }
+}
+
+// As in "a lamp", "an open chest", "some matches" or "Excalibur".
+pub fn a(world: World, id: Id, adjective: Str = "") -> Phrase {
+  name = world.at(id).name
+  named: Phrase = [Piece { text: name, thing: id }]
+  if is_proper(name) {
+    return if adjective.is_empty() { named } else { named + words(" ({adjective})") }
+  }
+
+  lead = if adjective.is_empty() { "" } else { "{adjective} " }
+  article = if is_plural(name) {
+    "some"
+  } else if starts_with_vowel(lead + name) {
+    "an"
+  } else {
+    "a"
+  }
+
+  words("{article} {lead}") + named
+}
+
+// The verb that agrees with these things.
+pub fn is_or_are(world: World, ids: [Id]) -> Phrase {
+  words(if ids.size > 1 or ids.any(id => is_plural(world.at(id).name)) { "are" } else { "is" })
+}
+
+// The word that says what a thing is, such as "key" for "brass key", or "box" for "box of matches".
+pub fn noun(name: Str) -> Str { unicode.words(name.cut_text(" of ").0).last() else name }
+
+// A writer marks a proper name with a capital, and it then takes no article.
+fn is_proper(name: Str) -> Bool {
+  name.chars.first() is some(first) and unicode.is_upper(first)
+}
+
+fn is_plural(name: Str) -> Bool {
+  word = noun(name)
+  is_singular = ["ss", "us", "is", "as", "lens"].any(ending => word.ends_with(ending))
+  word.ends_with("s") and not is_singular and not is_proper(name)
+}
+
+fn starts_with_vowel(text: Str) -> Bool {
+  if ["hour", "heir", "honor", "honest"].any(start => text.starts_with(start)) { return true }
+  if ["unic", "unif", "use", "uk", "eu", "ewe", "one"].any(start => text.starts_with(start)) {
+    return false
+  }
+
+  text.bytes.first() is some('a' | 'e' | 'i' | 'o' | 'u')
+}

@@ -1,0 +1,18 @@
+import ../rules/thing { Thing }
+import ../rules/world { inside }
+
+fn introduced(name: Str, adjective: Str = "") -> Text {
+  var world = World("hall")
+  id = world.add(Thing { name }, inside(1))
+  plain(sentence("_ _ here.", [a(world, id, adjective: adjective), is_or_are(world, [id])]))
+}
+
+expect introduced("lamp") == "A lamp is here."
+expect introduced("iron key") == "An iron key is here."
+expect introduced("hourglass") == "An hourglass is here."
+expect introduced("chest", adjective: "open") == "An open chest is here."
+expect introduced("matches") == "Some matches are here."
+expect introduced("box of matches") == "A box of matches is here."
+expect introduced("Mr Jones") == "Mr Jones is here."
+expect plain(listed([words("a"), words("b"), words("c")])) == "a, b and c"
+expect capitalized("élan") == "Élan" and capitalized("") == ""
