@@ -1,4 +1,5 @@
 // What the game would print for the player, wherever they are.
+import ./notes { Glossary }
 import ./phrases { Phrase, Piece, a, fill, is_or_are, listed, preposition, sentence, the, words }
 import ../rules/nesting { Id, Place, Relation }
 import ../rules/senses {
@@ -17,7 +18,12 @@ pub fn describe(world: World) -> Description {
   }
 
   around = enclosure(world, player, :sight) else panic("the player is always in a room")
-  drafts = if has_light(world) { by_sight(world, around) } else { by_feel(world) }
+  glossary = Glossary(world)
+  drafts = if has_light(world) {
+    by_sight(world, glossary, around)
+  } else {
+    by_feel(world, glossary)
+  }
 
   // Every sentence passes through here, whoever wrote it.
   paragraphs = drafts.map(draft => draft.filter(said => is_fair(world, said)))
@@ -25,6 +31,11 @@ pub fn describe(world: World) -> Description {
     title: title(world, around.holder),
     paragraphs: paragraphs.filter(it => not it.is_empty()),
   }
+}
+
+// The sentences of a thing's note that name something which the player can't perceive now.
+pub fn held_back(world: World, id: Id) -> List<Phrase> {
+  Glossary(world).sentences(world.at(id).note).filter(said => not is_fair(world, said))
 }
 
 pub spec fn names_only_the_perceived(world: World, phrase: [Piece]) -> Bool {
@@ -49,27 +60,28 @@ fn title(world: World, walls: Id) -> Phrase {
   }
 }
 
-fn by_sight(world: World, around: Place) -> List<Paragraph> {
+fn by_sight(world: World, glossary: Glossary, around: Place) -> List<Paragraph> {
   seen = visible(world)
   nearby = world.contents(around).filter(id => world.at(id).kind == :object)
   [
-    position(world) + light_sources(world, around.holder),
-    surroundings(world, nearby),
-    doors(world, seen, "The way out _ _.", "The ways out _ _."),
-    belongings(world),
+    position(world) + note(world, glossary, around.holder) + light_sources(world, around.holder),
+    surroundings(world, glossary, nearby),
+    doors(world, glossary, seen, "The way out _ _.", "The ways out _ _."),
+    belongings(world, glossary),
   ]
 }
 
-fn by_feel(world: World) -> List<Paragraph> {
+fn by_feel(world: World, glossary: Glossary) -> List<Paragraph> {
   [
     [sentence("It is pitch dark, and you can't see a thing.")] + position(world),
     doors(
       world,
+      glossary,
       touchable(world),
       "Within reach, along the wall, _ _.",
       "Within reach, along the walls, _ _.",
     ),
-    belongings(world),
+    belongings(world, glossary),
   ]
 }
 
@@ -94,7 +106,7 @@ fn light_sources(world: World, walls: Id) -> Paragraph {
   [sentence("The only light comes from _.", [listed(lights.map(id => the(world, id)))])]
 }
 
-fn surroundings(world: World, nearby: [Id]) -> Paragraph {
+fn surroundings(world: World, glossary: Glossary, nearby: [Id]) -> Paragraph {
   // What holds the player has been introduced already.
   others = nearby.filter(id => not world.contains(id, player))
   var paragraph = Paragraph()
@@ -102,27 +114,28 @@ fn surroundings(world: World, nearby: [Id]) -> Paragraph {
     paragraph.push(sentence("You can see _.", [introduce_all(world, others)]))
   }
 
-  for id in nearby { paragraph.append(details(world, id)) }
+  for id in nearby { paragraph.append(details(world, glossary, id)) }
   paragraph
 }
 
-fn doors(world: World, sensed: [Id], one: Str, several: Str) -> Paragraph {
+fn doors(world: World, glossary: Glossary, sensed: [Id], one: Str, several: Str) -> Paragraph {
   found = sensed.filter(id => world.at(id).kind == :door)
   if found.is_empty() { return [] }
   pattern = if found.size == 1 { one } else { several }
   [sentence(pattern, [is_or_are(world, found), introduce_all(world, found)])]
+    + found.flat_map(id => note(world, glossary, id))
 }
 
-fn belongings(world: World) -> Paragraph {
+fn belongings(world: World, glossary: Glossary) -> Paragraph {
   carried = world.contents(inside(player))
   if carried.is_empty() { return [] }
   [sentence("You are carrying _.", [introduce_all(world, carried)])]
-    + carried.flat_map(id => details(world, id))
+    + carried.flat_map(id => details(world, glossary, id))
 }
 
 // Says what's on, in and under a thing, and then what's on, in and under those.
-fn details(world: World, holder: Id) -> Paragraph {
-  var paragraph = Paragraph()
+fn details(world: World, glossary: Glossary, holder: Id) -> Paragraph {
+  var paragraph = note(world, glossary, holder)
   for relation in [Relation.on, Relation.inside, Relation.under] {
     held = world.contents(Place { holder, relation })
       .filter(id => id != player and can_perceive(world, id))
@@ -138,10 +151,15 @@ fn details(world: World, holder: Id) -> Paragraph {
       paragraph.push(sentence("{preposition(relation)} _{reach} _ _.", parts))
     }
 
-    for id in held { paragraph.append(details(world, id)) }
+    for id in held { paragraph.append(details(world, glossary, id)) }
   }
 
   paragraph
+}
+
+// A note says how a thing looks, so it isn't read out in the dark.
+fn note(world: World, glossary: Glossary, id: Id) -> Paragraph {
+  if can_see(world, id) { glossary.sentences(world.at(id).note) } else { [] }
 }
 
 fn introduce_all(world: World, ids: [Id]) -> Phrase { listed(ids.map(id => introduce(world, id))) }

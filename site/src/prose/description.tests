@@ -56,8 +56,25 @@ test "from inside a wardrobe, the room is only described while it's open" {
     == ["hall", "You are in an open wardrobe, in the hall.", "In the wardrobe is a candle."]
 }
 
+test "a writer's sentence is held back until the player can perceive what it names" {
+  var world = World("hall")
+  rug = world.add(
+    Thing { name: "rug", note: "It is faded. The key has left a dent." },
+    inside(hall),
+  )
+  _ = world.add(Thing { name: "brass key" }, under(rug))
+  expect told(world)[2] == "You can see a rug. It is faded."
+  expect held_back(world, rug).map(it => plain(it)) == ["The key has left a dent."]
+
+  world.revise(rug, Thing { ..world.at(rug), is_lifted: true })
+  expect told(world)[2]
+    == "You can see a rug. It is faded. The key has left a dent. Under the rug is a brass key."
+}
+
 test "the words name all that's perceived, and nothing else" (seed: u64) {
-  world = random_world(seed)
+  var world = random_world(seed)
+  gossip = world.ids.map(id => "Beware of {world.at(id).name}!").join(" ")
+  world.revise(4, Thing { ..world.at(4), note: gossip })
   text = told(world).join(" ")
   for id in world.all_of(:object) + world.all_of(:door) {
     expect text.contains(world.at(id).name) == can_perceive(world, id)

@@ -1,0 +1,35 @@
+import ./phrases { plain }
+import ../rules/helpers { add_door, hall, names }
+import ../rules/thing { Thing }
+import ../rules/world { inside }
+
+fn house() -> World {
+  var world = World("hall")
+  cellar = world.add(Thing { name: "cellar", kind: :room }, none)
+  _ = world.add(Thing { name: "iron key" }, inside(cellar))
+  _ = world.add(Thing { name: "brass key" }, inside(hall))
+  _ = world.add(Thing { name: "Mrs. Pell" }, inside(cellar))
+  _ = add_door(edit world, "cellar door", hall, cellar)
+  world
+}
+
+fn named_in(note: Str) -> List<Text> {
+  world = house()
+  names(world, Glossary(world).pieces(note).filter_map(piece => piece.thing))
+}
+
+fn split(note: Str) -> List<Text> { Glossary(house()).sentences(note).map(it => plain(it)) }
+
+expect named_in("The Cellar  Door hides the cellar.") == ["cellar door", "cellar"]
+expect named_in("The key’s bow is like the IRON KEY's.") == ["brass key", "iron key"]
+expect named_in("A monkey in the hallway.").is_empty()
+expect split("") == []
+
+expect split(`Ask Mrs. Pell. "Why?" It weighs 1.5 kg`)
+  == ["Ask Mrs. Pell.", `"Why?"`, "It weighs 1.5 kg"]
+
+expect split("Dust\n\nCobwebs…") == ["Dust", "Cobwebs…"]
+
+test "no letter of a note is lost or added" (note: Text) {
+  expect unicode.words(split(note).join("")).join("") == unicode.words(note).join("")
+}
