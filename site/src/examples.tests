@@ -1,0 +1,11 @@
+import json
+import ./rules/exploring { explore }
+import ./rules/problems { problems }
+
+test "only the smuggler's story has problems" (example: Example) {
+  expect problems(explore(example.story().start)).size == if example == :smuggler { 2 } else { 0 }
+}
+
+test "an example reads back from a file as it was" (example: Example) {
+  expect json.try_decode<Story>(json.encode(example.story())) == example.story()
+}

@@ -1,0 +1,56 @@
+import ./helpers { hall, top_of }
+import ./world { inside, player }
+
+const key = 2
+const chest = 3
+const coin = 4
+
+// The player has taken the key, opened the chest with it, and taken the coin.
+fn played_story() -> Story {
+  var start = World("hall")
+  _ = start.add(Thing { name: "key" }, inside(hall))
+  _ = start.add(Thing { name: "chest", lid: :locked, key }, inside(hall))
+  _ = start.add(Thing { name: "coin" }, inside(chest))
+  Story {
+    title: "",
+    start,
+    moves: [:pick_up(key), :unlock(chest, key), :open(chest), :pick_up(coin)],
+  }
+}
+
+test "an edit that doesn't get in the way keeps the moves" {
+  var story = played_story()
+  story.revise(chest, it => it.name = "trunk")
+  _ = story.add(Thing { name: "map" }, inside(chest))
+  expect story.moves.size == 4 and story.now().at(chest).name == "trunk"
+  expect story.start.is_locked(chest)
+}
+
+test "moves that no longer work are taken back" {
+  var story = played_story()
+  story.revise(chest, it => it.key = coin)
+  expect story.moves == [:pick_up(key)]
+  story.remove(key)
+  expect story.moves.is_empty()
+}
+
+test "moves that would hide an edit are taken back" {
+  var story = played_story()
+  story.move(coin, top_of(chest))
+  expect story.moves.size == 3 and story.now().place_of(coin) == top_of(chest)
+  story.revise(chest, it => it.lid = :locked)
+  expect story.moves == [:pick_up(key)] and story.now().is_locked(chest)
+}
+
+test "a story can start from where it has been played to" {
+  var story = played_story()
+  story.start_here()
+  expect story.moves.is_empty() and story.start.is_in_hand(coin)
+}
+
+test "deleting a chest leaves what was in it, including the player" {
+  var story = played_story()
+  story.move(player, inside(chest))
+  story.remove(chest)
+  expect story.now().place_of(coin) == inside(hall) and story.now().place_of(player) == inside(hall)
+}
