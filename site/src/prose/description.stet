@@ -54,7 +54,7 @@ fn title(world: World, walls: Id) -> Phrase {
   claim names_only_the_perceived(world, result)
 
   if can_see(world, walls) {
-    [Piece { text: world.at(walls).name, thing: walls }]
+    [Piece { text: world.name_of(walls), thing: walls }]
   } else {
     words("darkness")
   }

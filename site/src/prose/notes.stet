@@ -15,7 +15,7 @@ pub type Glossary { aliases: List<Alias> }
 pub fn Glossary.new(world: World) -> Glossary {
   var ranked = List<(Int, Bool, Bool, Alias)>()
   for thing in world.ids.filter(id => id != player) {
-    name = world.at(thing).name
+    name = world.name_of(thing)
     is_unknown = not can_perceive(world, thing)
     for (is_short, spelling) in [(false, name[..]), (true, noun(name))] {
       words = words_of(spelling)

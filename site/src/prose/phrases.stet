@@ -55,7 +55,7 @@ pub table preposition(relation: Relation) -> Str {
 }
 
 pub fn the(world: World, id: Id) -> Phrase {
-  name = world.at(id).name
+  name = world.name_of(id)
   if is_proper(name) {
     [Piece { text: name, thing: id }]
   } else {
@@ -65,7 +65,7 @@ pub fn the(world: World, id: Id) -> Phrase {
 
 // As in "a lamp", "an open chest", "some matches" or "Excalibur".
 pub fn a(world: World, id: Id, adjective: Str = "") -> Phrase {
-  name = world.at(id).name
+  name = world.name_of(id)
   named: Phrase = [Piece { text: name, thing: id }]
   if is_proper(name) {
     return if adjective.is_empty() { named } else { named + words(" ({adjective})") }
@@ -85,7 +85,7 @@ pub fn a(world: World, id: Id, adjective: Str = "") -> Phrase {
 
 // The verb that agrees with these things.
 pub fn is_or_are(world: World, ids: [Id]) -> Phrase {
-  words(if ids.size > 1 or ids.any(id => is_plural(world.at(id).name)) { "are" } else { "is" })
+  words(if ids.size > 1 or ids.any(id => is_plural(world.name_of(id))) { "are" } else { "is" })
 }
 
 // The word that says what a thing is, such as "key" for "brass key", or "box" for "box of matches".

@@ -1,5 +1,6 @@
 // A story world at one moment: its things, and where each of them is.
 import json { Json }
+import unicode
 import ./nesting { Id, Nesting, Place }
 import ./thing { Kind, Thing, can_hold }
 
@@ -53,6 +54,12 @@ pub fn World.at(self, id: Id) -> read Thing {
   require @has(id)
 
   @things[id]
+}
+
+// A name is kept as it's typed, so it may be blank for a while.
+pub fn World.name_of(self, id: Id) -> Str {
+  name = unicode.trim(@at(id).name)
+  if name.is_empty() { "nameless thing" } else { name }
 }
 
 pub fn World.place_of(self, id: Id) -> Place? { @nesting.place_of(id) }
