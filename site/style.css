@@ -48,3 +48,10 @@
 }
 
 .eyebrow svg { width: 0.875rem; height: 0.875rem }
+
+/* The cutaway's tiles and its legend take their colors from how the player senses a thing. */
+[data-awareness] { --edge-style: solid }
+[data-awareness="in_reach"] { --fill: #f8d892; --edge: #fff0c9; --ink: #3a2606 }
+[data-awareness="in_sight"] { --fill: #a9d8f5; --edge: #dff2fd; --ink: #0d2c42 }
+[data-awareness="felt"] { --fill: #2b2417; --edge: var(--touch); --edge-style: dashed; --ink: #f8d892 }
+[data-awareness="unknown"] { --fill: #242a3d; --edge: #4a526e; --ink: #aab1c7 }

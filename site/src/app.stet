@@ -1,4 +1,5 @@
 import icons { Icon }
+import ./views/cutaway { Cutaway }
 import ./views/narration { Narration }
 
 view Page() {
@@ -7,6 +8,7 @@ view Page() {
       <h1><Icon name={icons.lamp}/>"Within Sight and Reach"</h1>
     </header>
     <main class="stage">
+      <Cutaway/>
       <div class="page"><Narration/></div>
     </main>
   </div>

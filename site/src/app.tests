@@ -1,5 +1,5 @@
 import test_tabs { css, open_tab }
-import ./helpers { description, sensed }
+import ./helpers { description, drawn, lit_rooms, sensed, tile }
 
 with test_tabs
 
@@ -14,4 +14,17 @@ test "the lamp in its case lights the study, and is in sight but out of reach" {
   expect sensed(tab, "sight") == ["desk", "rug", "glass case", "brass lamp", "letter", "oak door"]
   expect sensed(tab, "touch") == ["desk", "rug", "glass case", "letter", "oak door"]
   expect sensed(tab, "carry") == ["rug", "letter"]
+}
+
+test "the cutaway shows where things are, where the light falls and what the player senses" {
+  tab = open_tab("/")
+  expect drawn(tab, "on", "desk") == ["glass case", "letter"]
+  expect drawn(tab, "inside", "glass case") == ["brass lamp"]
+  expect drawn(tab, "under", "rug") == ["silver key"]
+  expect lit_rooms(tab) == ["Study lit", "Gallery lit"]
+  expect tab.count(css("[data-pile='glass case'] .side.lit")) == 1
+  expect tab.count(css("[data-pile=sarcophagus] .side.lit")) == 0
+  expect tab.texts(css(".tile[data-awareness=in_sight]")) == ["brass lamp"]
+  expect tab.attribute(tile("silver key"), "data-awareness") == "unknown"
+  expect tab.texts(tile("trapdoor")) == ["trapdoor to vault", "trapdoor to gallery"]
 }

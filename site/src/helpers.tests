@@ -9,3 +9,15 @@ pub fn description(tab: BrowserTab) -> List<Text> {
 pub fn sensed(tab: BrowserTab, sense: Str) -> List<Text> {
   tab.texts(css("[data-sense={sense}] li"))
 }
+
+pub fn tile(name: Str) -> Text { css(".tile[data-name='{name}']") }
+
+// The names that the cutaway draws directly on, inside or under a thing.
+pub fn drawn(tab: BrowserTab, side: Str, holder: Str) -> List<Text> {
+  pile = "[data-pile='{holder}']"
+  parent = if side == "inside" { "{pile} > .vessel" } else { pile }
+  piles = "{parent} > [data-side={side}] > .pile"
+  tab.texts(css("{piles} > .slot > .tile, {piles} > .vessel > .slot > .tile"))
+}
+
+pub fn lit_rooms(tab: BrowserTab) -> List<Text> { tab.texts(css(".room.lit .room-name")) }

@@ -1,9 +1,5 @@
 .mention {
-  display: inline;
-  padding: 0;
-  font: inherit;
   color: inherit;
-  text-align: inherit;
   text-decoration: underline dotted color-mix(in srgb, var(--primary-text) 70%, transparent);
   text-underline-offset: 0.22em;
   overflow-wrap: anywhere;

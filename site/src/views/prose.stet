@@ -5,7 +5,8 @@ import ../studio
 pub view Prose(phrase: [Piece]) {
   for i, piece in phrase key i {
     if piece.thing is some(id) {
-      <button type="button" class="plain mention" on.click={studio.select(id)}>{piece.text}</button>
+      // A button would let the punctuation after it wrap onto a line of its own.
+      <a class="mention" href="#inspector" on.click.prevent={studio.select(id)}>{piece.text}</a>
     } else {
       {piece.text}
     }

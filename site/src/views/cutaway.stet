@@ -1,0 +1,87 @@
+// The world drawn like a doll's house, with its walls and lids cut away so that the light shows.
+import icons { Icon }
+import ./awareness { Awareness }
+import ./tile { Tile }
+import ../prose/phrases { capitalized }
+import ../rules/nesting { Id, Place, Relation }
+import ../rules/senses { is_lit_at }
+import ../rules/world { inside, player }
+import ../studio
+
+pub view Cutaway() {
+  <section class="cutaway" aria-label="Cutaway of the world">
+    <div class="rooms">
+      for room in studio.world.all_of(:room) { <Room id={room}/> }
+    </div>
+    <ul class="legend" aria-label="Legend">
+      for state in Awareness.all { <li data-awareness={state.name}>{state.label}</li> }
+    </ul>
+  </section>
+}
+
+view Room(id: Id) {
+  room = studio.world.things.get(id) else return
+  world = studio.world
+  is_lit = is_lit_at(world, inside(id))
+  own_doors = world.all_of(:door).filter(door => world.room_of(door) == id)
+  other_doors =
+    world.all_of(:door).filter(door => world.far_side(door) == id and not own_doors.has(door))
+
+  <div
+    class="room"
+    class.lit={is_lit}
+    class.here={world.room_of(player) == id}
+    data-room={room.name}
+  >
+    <button
+      type="button"
+      class="plain room-name"
+      aria-pressed={studio.selected == id}
+      on.click={studio.select(id)}
+    >
+      {capitalized(world.name_of(id))}
+      <small>
+        <Icon name={if is_lit { icons.sun } else { icons.moon }}/>
+        if is_lit { "lit" } else { "dark" }
+      </small>
+    </button>
+    <div class="floor">
+      for door in other_doors { <Tile id={door} seen_from={id}/> }
+      <div class="furniture"><Contents place={inside(id)}/></div>
+      for door in own_doors { <Tile id={door} seen_from={id}/> }
+    </div>
+  </div>
+}
+
+view Contents(place: Place) {
+  for id in studio.world.contents(place) if studio.world.at(id).kind != :door { <Stack id={id}/> }
+}
+
+// A thing, with what's on it above, what's in it within, and what's under it below.
+view Stack(id: Id) {
+  thing = studio.world.things.get(id) else return
+  has_inside = thing.lid != :lidless or not studio.world.contents(inside(id)).is_empty()
+
+  <div class="pile" class.glass={thing.is_transparent} data-pile={thing.name}>
+    <Side holder={id} relation={:on}/>
+    if has_inside {
+      <div class="vessel" class.pockets={id == player} data-lid={thing.lid.name}>
+        <Side holder={id} relation={:inside} shows_if_empty={true}/>
+        <Tile id={id} is_label={true}/>
+      </div>
+    } else {
+      <Tile id={id}/>
+    }
+    <Side holder={id} relation={:under}/>
+  </div>
+}
+
+view Side(holder: Id, relation: Relation, shows_if_empty: Bool = false) {
+  place = Place { holder, relation }
+
+  if shows_if_empty or not studio.world.contents(place).is_empty() {
+    <div class="side" data-side={relation.name} class.lit={is_lit_at(studio.world, place)}>
+      <Contents place={place}/>
+    </div>
+  }
+}
