@@ -5,7 +5,7 @@
 import ./actions { Action }
 import ./nesting { Id }
 import ./playthrough { Playthrough }
-import ./senses { touchable }
+import ./senses { can_touch, touchable }
 import ./walking { walk_to, ways }
 import ./world { World, player }
 
@@ -46,7 +46,8 @@ fn Exploration.search_here(edit self) -> Bool {
   var has_gained = false
   loop {
     in_reach = touchable(@played.now)
-    for id in in_reach + [@room()] {
+    walls: List<Id> = if can_touch(@played.now, @room()) { [@room()] } else { [] }
+    for id in in_reach + walls {
       _ = @finds.get_or_insert(id, Find { room: @room(), errands_run: @errands.size })
     }
 

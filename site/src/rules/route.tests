@@ -76,7 +76,7 @@ test "there's a route to just those things that some series of actions reaches" 
 test "a route can be played, ends on reaching its target, and has no step to spare" (seed: u64) {
   world = random_world(seed)
   explored = explore(world)
-  for target in world.all_of(:object) + world.all_of(:door) {
+  for target in world.ids.filter(id => id != player) {
     found = route(world, explored, target)
     expect (found is not none) == explored.has_reached(target)
     steps = (found else continue).steps

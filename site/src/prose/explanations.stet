@@ -1,0 +1,125 @@
+// What the page says to the writer, who unlike the player may be told of anything.
+import ./phrases { Phrase, fill, is_or_are, listed, preposition, sentence, the, words }
+import ../rules/actions { Action, other_side }
+import ../rules/exploring { Exploration }
+import ../rules/nesting { Id, Place }
+import ../rules/obstacles { Hindrance, obstacle }
+import ../rules/playthrough { Playthrough }
+import ../rules/problems { Problem }
+import ../rules/world { World, player }
+
+// An action as the player would type it, in the world where it's taken.
+pub fn command(world: World, action: Action) -> Phrase {
+  it = the(world, action.subject())
+  match action {
+    :open(_) => fill("Open _", [it])
+    :close(_) => fill("Close _", [it])
+    :unlock(_, key) => fill("Unlock _ with _", [it, the(world, key)])
+    :lock(_, key) => fill("Lock _ with _", [it, the(world, key)])
+    :lift(id) => fill(lifting(world, id), [it])
+    :pick_up(_) => fill("Take _", [it])
+    :drop(_) => fill("Drop _", [it])
+    :climb_out(_) => fill(climbing(world), [it])
+    :go_through(door) => {
+      beyond = other_side(world, door, world.room_of(player)) else panic("the action is possible")
+      fill("Go through _ to _", [it, the(world, beyond)])
+    }
+  }
+}
+
+pub fn commands(played: Playthrough) -> List<Phrase> {
+  var again = Playthrough(played.start), said = List<Phrase>()
+  for step in played.steps {
+    said.push(command(again.now, step))
+    _ = again.attempt(step)
+  }
+
+  said
+}
+
+fn lifting(world: World, id: Id) -> Str {
+  if world.place_of(player) == Place { holder: id, relation: :under } {
+    return "Reach out from under _"
+  }
+
+  if not world.at(id).is_fixed { return "Lift _" }
+  if world.at(id).is_transparent { "Reach under _" } else { "Look under _" }
+}
+
+fn climbing(world: World) -> Str {
+  match world.place_of(player)?.relation {
+    some(:on) => "Get off _"
+    some(:under) => "Crawl out from under _"
+    else => "Climb out of _"
+  }
+}
+
+pub fn explain_hindrance(world: World, hindrance: Hindrance) -> Phrase {
+  match hindrance {
+    :elsewhere(room) => fill("away in _", [the(world, room)])
+    :shut_in(place) => fill("the player is _", [shut(world, place)])
+    :shut_away(place) => shut(world, place)
+    :darkness => words("too dark")
+  }
+}
+
+fn shut(world: World, place: Place) -> Phrase {
+  how = if place.relation == :under {
+    ""
+  } else if world.is_locked(place.holder) {
+    "locked "
+  } else {
+    "shut "
+  }
+
+  fill("{how}{preposition(place.relation)} _", [the(world, place.holder)])
+}
+
+// Follows what keeps a thing out of reach from lock to key, until it comes to the cause.
+pub fn explain_dead_end(explored: Exploration, target: Id) -> List<Phrase> {
+  world = explored.played.now
+  var said = List<Phrase>(), wanted = target, met = Set.of([target])
+  loop {
+    lock = match obstacle(explored, wanted) {
+      some(:lock(lock)) => lock
+      some(:no_way_in(room)) => return said + [explain_problem(world, :no_way_in(room))]
+      some(:no_light(room)) => return said + [explain_problem(world, :no_light(room))]
+      none => return said + [sentence("The player can’t pick up _.", [the(world, wanted)])]
+    }
+
+    blocked = [the(world, wanted), the(world, lock)]
+    key = world.key_of(lock)
+      else return said + [sentence("The way to _ is barred by _, which no key fits.", blocked)]
+    said.push(sentence("The way to _ is barred by _, which takes _.", blocked + [the(world, key)]))
+    if met.has(key) {
+      return said + [sentence("So _ can never be had.", [the(world, key)])]
+    }
+
+    met.add(key)
+    wanted = key
+  }
+}
+
+pub fn explain_problem(world: World, problem: Problem) -> Phrase {
+  match problem {
+    :key_behind_itself(key, locks) => explain_ring(world, key, locks)
+    :no_key(lock) =>
+      sentence("_ _ locked, and no key fits.", [the(world, lock), is_or_are(world, [lock])])
+    :fixed_key(key, lock) =>
+      sentence("The player can’t pick up _ to unlock _.", [the(world, key), the(world, lock)])
+    :no_way_in(room) => sentence("No doors lead the player to _.", [the(world, room)])
+    :no_light(room) =>
+      sentence("There are things in _ that no light can be brought to.", [the(world, room)])
+  }
+}
+
+fn explain_ring(world: World, key: Id, locks: [Id]) -> Phrase {
+  it = the(world, key)
+  own_lock = the(world, locks[0])
+  if locks.size == 1 {
+    return sentence("Getting _ means unlocking _, which takes that very key.", [it, own_lock])
+  }
+
+  every_lock = listed(locks.map(lock => the(world, lock)))
+  sentence("Getting _ means unlocking _, and _ takes that very key.", [it, every_lock, own_lock])
+}
