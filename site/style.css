@@ -12,6 +12,7 @@
   --sight: #5fb0e6;
   --touch: #f0ae3c;
   --carry: #6dbb7c;
+  --trouble: light-dark(#b3321f, #ff9a85);
 }
 
 .app {
@@ -55,3 +56,7 @@
 [data-awareness="in_sight"] { --fill: #a9d8f5; --edge: #dff2fd; --ink: #0d2c42 }
 [data-awareness="felt"] { --fill: #2b2417; --edge: var(--touch); --edge-style: dashed; --ink: #f8d892 }
 [data-awareness="unknown"] { --fill: #242a3d; --edge: #4a526e; --ink: #aab1c7 }
+
+[data-sense="sight"] { --tint: var(--sight) }
+[data-sense="touch"] { --tint: var(--touch) }
+[data-sense="carry"] { --tint: var(--carry) }

@@ -1,5 +1,7 @@
 import icons { Icon }
 import ./views/cutaway { Cutaway }
+import ./views/inspector { Inspector }
+import ./views/moves { Moves }
 import ./views/narration { Narration }
 
 view Page() {
@@ -9,7 +11,9 @@ view Page() {
     </header>
     <main class="stage">
       <Cutaway/>
+      <Moves/>
       <div class="page"><Narration/></div>
     </main>
+    <Inspector/>
   </div>
 }

@@ -7,7 +7,7 @@ pub fn description(tab: BrowserTab) -> List<Text> {
 
 // `sense` is "sight", "touch" or "carry".
 pub fn sensed(tab: BrowserTab, sense: Str) -> List<Text> {
-  tab.texts(css("[data-sense={sense}] li"))
+  tab.texts(css(".sense[data-sense={sense}] li"))
 }
 
 pub fn tile(name: Str) -> Text { css(".tile[data-name='{name}']") }
@@ -21,3 +21,9 @@ pub fn drawn(tab: BrowserTab, side: Str, holder: Str) -> List<Text> {
 }
 
 pub fn lit_rooms(tab: BrowserTab) -> List<Text> { tab.texts(css(".room.lit .room-name")) }
+
+pub fn verdicts(tab: BrowserTab) -> List<Text> { tab.texts(css(".verdicts li")) }
+
+pub fn steps(tab: BrowserTab) -> List<Text> { tab.texts(css(".route li")) }
+
+pub fn last_move(tab: BrowserTab) -> Text { tab.texts(css(".moves p")).join("") }

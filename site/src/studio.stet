@@ -1,16 +1,42 @@
 // The story that's open, and all that follows from it.
 import ./examples { Example }
+import ./rules/actions { Action }
+import ./rules/exploring { explore }
 import ./rules/nesting { Id }
-import ./rules/world { player }
+import ./rules/playthrough { replay }
+import ./rules/story { Story }
+import ./rules/world { World, player }
 
 pub var story = Example.curator.story()
-pub live world = @story.now()
+pub live played = replay(@story.start, @story.moves)
+pub live world = @played.now
+pub live explored = explore(@world)
 
-var chosen: Id? = @story.start.ids.first_where(
-  id => @story.start.at(id).is_glowing and @story.start.at(id).kind == :object
-)
+var chosen: Id? = none
 
 // A thing can be deleted or undone while it's chosen.
-pub live selected = if @chosen is some(id) and @world.has(id) { id } else { player }
+pub live selected = if @chosen is some(id) and @world.has(id) {
+  id
+} else {
+  showpiece(@story.start)
+}
+
+// Until the writer chooses something, the page points at a light, since there's most to say of
+// that.
+fn showpiece(start: World) -> Id {
+  objects = start.all_of(:object)
+  objects.first_where(id => start.at(id).is_glowing)
+    else (objects.last() else start.room_of(player))
+}
 
 pub fn select(id: Id) { @chosen = id }
+
+pub fn play(action: Action) { change(it => _ = it.play(action)) }
+
+pub fn take_back(count: Size) {
+  change(it => it.moves.truncate(max(it.moves.size - count, 0)))
+}
+
+pub fn start_here() { change(it => it.start_here()) }
+
+fn change(make_change: fn(edit Story)) { make_change(edit @story) }

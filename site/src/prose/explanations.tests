@@ -23,13 +23,13 @@ test "the conjuror's escape reads as commands" {
     "Take the hairpin",
     "Unlock the trunk with the hairpin",
     "Open the trunk",
+    "Climb out of the trunk",
     "Open the glass tank",
+    "Climb out of the glass tank",
     "Lift the rabbit",
     "Take the stage key",
     "Unlock the stage door with the stage key",
     "Open the stage door",
-    "Climb out of the trunk",
-    "Climb out of the glass tank",
     "Go through the stage door to the dressing room",
   ]
 }

@@ -5,7 +5,8 @@
 import ./actions { Action }
 import ./nesting { Id }
 import ./playthrough { Playthrough }
-import ./senses { can_touch, touchable }
+import ./senses { can_touch, has_light, touchable }
+import ./thing { Kind }
 import ./walking { walk_to, ways }
 import ./world { World, player }
 
@@ -41,7 +42,7 @@ pub fn explore(world: World) -> Exploration {
 
 fn Exploration.room(self) -> Id { @played.now.room_of(player) }
 
-// Does all that helps without moving. Returns true if anything was picked up.
+// Does all that helps in this room. Returns true if anything was picked up.
 fn Exploration.search_here(edit self) -> Bool {
   var has_gained = false
   loop {
@@ -51,15 +52,22 @@ fn Exploration.search_here(edit self) -> Bool {
       _ = @finds.get_or_insert(id, Find { room: @room(), errands_run: @errands.size })
     }
 
-    if @open_all(in_reach) { continue }
-    if not @pick_up_something(in_reach) { return has_gained }
-    has_gained = true
+    // This order makes a route read naturally. In the dark, climbing out has to wait, since the
+    // player would lose hold of what they were in.
+    if has_light(@played.now) and @climb_out() { continue }
+    if @open_all(in_reach, :object) { continue }
+    if @pick_up_something(in_reach) {
+      has_gained = true
+    } else if not @open_all(in_reach, :door) {
+      return has_gained
+    }
   }
 }
 
-fn Exploration.open_all(edit self, ids: [Id]) -> Bool {
+fn Exploration.open_all(edit self, ids: [Id], kind: Kind) -> Bool {
   run_before = @errands.size
   for id in ids {
+    if @played.now.at(id).kind != kind { continue }
     if @played.now.key_of(id) is some(key) { _ = @run(:unlock(id, key)) }
     _ = @run(:open(id))
     _ = @run(:lift(id))

@@ -26,9 +26,9 @@ test "a route fetches the key and a light, and opens nothing else" {
   expect steps_to(world, wine) == some([
     :lift(mat),
     :pick_up(key),
+    :pick_up(lamp),
     :unlock(door, key),
     :open(door),
-    :pick_up(lamp),
     :go_through(door),
   ])
 }
@@ -41,7 +41,7 @@ test "a lamp that's sealed in a glass case is carried in it" {
   door = add_door(edit world, "door", hall, cellar)
   wine = world.add(Thing { name: "wine" }, inside(cellar))
 
-  expect steps_to(world, wine) == some([:open(door), :pick_up(case), :go_through(door)])
+  expect steps_to(world, wine) == some([:pick_up(case), :open(door), :go_through(door)])
   expect steps_to(world, lamp) is none
 }
 

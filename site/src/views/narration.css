@@ -26,9 +26,6 @@
 
 .sense button:hover { background: color-mix(in srgb, var(--tint) 45%, transparent) }
 .sense button :global(svg) { flex: none; width: 0.875rem; height: 0.875rem }
-[data-sense="sight"] { --tint: var(--sight) }
-[data-sense="touch"] { --tint: var(--touch) }
-[data-sense="carry"] { --tint: var(--carry) }
 
 @media (max-width: 1180px) {
   .narration { grid-template-columns: minmax(0, 1fr); gap: 0.75rem; padding-inline: 1rem }

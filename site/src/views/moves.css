@@ -1,0 +1,14 @@
+.moves {
+  display: flex;
+  flex-wrap: wrap;
+  gap: 0 0.1rem;
+  align-items: center;
+  min-height: 2.5rem;
+  padding: 0.2rem 0.75rem 0.2rem 1.5rem;
+  border-bottom: 1px solid var(--border);
+  outline: 0;
+  background: var(--panel);
+}
+
+p { flex: 1 1 12rem; margin: 0; color: var(--muted-foreground); font-size: 0.8125rem }
+b { color: var(--foreground) }

@@ -1,0 +1,30 @@
+// The moves that have been played, and the ways to take them back.
+import icons { Icon }
+import ../prose/explanations { commands }
+import ../prose/phrases { plain }
+import ../studio
+
+pub view Moves() {
+  live count = studio.played.steps.size
+
+  <div class="moves" role="group" aria-label="Moves played" tabindex="-1">
+    <p role="status">
+      if commands(studio.played).last() is some(last) {
+        <b>"Move {@count}"</b> " › {plain(last)}"
+      } else {
+        "The story is at its start. Pick anything to see how the player could reach it."
+      }
+    </p>
+    if @count > 0 {
+      <button type="button" class="small ghost" on.click={studio.take_back(1)}>
+        <Icon name={icons.step_back}/>"Back"
+      </button>
+      <button type="button" class="small ghost" on.click={studio.take_back(@count)}>
+        <Icon name={icons.rotate_ccw}/>"Restart"
+      </button>
+      <button type="button" class="small ghost" on.click={studio.start_here()}>
+        <Icon name={icons.flag}/>"Make this the start"
+      </button>
+    }
+  </div>
+}
