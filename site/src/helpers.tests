@@ -27,3 +27,7 @@ pub fn verdicts(tab: BrowserTab) -> List<Text> { tab.texts(css(".verdicts li")) 
 pub fn steps(tab: BrowserTab) -> List<Text> { tab.texts(css(".route li")) }
 
 pub fn last_move(tab: BrowserTab) -> Text { tab.texts(css(".moves p")).join("") }
+
+pub fn entry(name: Str) -> Text { css("[data-entry='{name}']") }
+
+pub fn checks(tab: BrowserTab) -> List<Text> { tab.texts(css(".checks h3, .checks p")) }

@@ -1,11 +1,13 @@
 // The story that's open, and all that follows from it.
+import widgets/toasts
 import ./examples { Example }
+import ./prose/explanations { explain_refusal }
 import ./rules/actions { Action }
 import ./rules/exploring { explore }
 import ./rules/nesting { Id }
 import ./rules/playthrough { replay }
 import ./rules/story { Story }
-import ./rules/world { World, player }
+import ./rules/world { Refusal, World, player }
 
 pub var story = Example.curator.story()
 pub live played = replay(@story.start, @story.moves)
@@ -38,5 +40,22 @@ pub fn take_back(count: Size) {
 }
 
 pub fn start_here() { change(it => it.start_here()) }
+
+// Changes how the story starts. If the rules refuse, it says why and returns false.
+pub fn revise(make_edit: fn(edit Story) fails Refusal) -> ignorable Bool {
+  var revised = copy @story
+  make_edit(edit revised) catch refusal {
+    toasts.show(explain_refusal(refusal), kind: :warning)
+    return false
+  }
+
+  lost = @story.moves.size - revised.moves.size
+  if lost > 0 {
+    toasts.show("Took back {lost.with_noun("move", "moves")} to make that change.")
+  }
+
+  change(it => it = copy revised)
+  true
+}
 
 fn change(make_change: fn(edit Story)) { make_change(edit @story) }

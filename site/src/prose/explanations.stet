@@ -6,7 +6,7 @@ import ../rules/nesting { Id, Place }
 import ../rules/obstacles { Hindrance, obstacle }
 import ../rules/playthrough { Playthrough }
 import ../rules/problems { Problem }
-import ../rules/world { World, player }
+import ../rules/world { Refusal, World, max_things, player }
 
 // An action as the player would type it, in the world where it's taken.
 pub fn command(world: World, action: Action) -> Phrase {
@@ -122,4 +122,14 @@ fn explain_ring(world: World, key: Id, locks: [Id]) -> Phrase {
 
   every_lock = listed(locks.map(lock => the(world, lock)))
   sentence("Getting _ means unlocking _, and _ takes that very key.", [it, every_lock, own_lock])
+}
+
+pub fn explain_refusal(refusal: Refusal) -> Text {
+  match refusal {
+    :contains_itself => "Nothing can go in, on or under itself, or anything that it holds."
+    :does_not_fit => "That can’t go there. Rooms stand alone, doors go in rooms, and all else goes in a room or with an object."
+    :holds_the_player =>
+      "The story starts with the player in there. Place them somewhere else first."
+    :too_many => "A story can have {max_things} things at most."
+  }
 }

@@ -37,7 +37,14 @@ pub fn Story.add(edit self, take thing: Thing, place: Place?) -> Id {
 }
 
 pub fn Story.move(edit self, id: Id, to: Place) {
+  from = @start.room_of(id)
   @start.move(id, to)
+
+  // A door that's moved to its own far side still joins the same two rooms.
+  if @start.far_side(id) == to.holder {
+    @start.revise(id, Thing { ..@start.at(id), leads_to: from })
+  }
+
   @take_back_until(now => now.place_of(id) == to)
 }
 

@@ -1,4 +1,4 @@
-import ./helpers { hall, top_of }
+import ./helpers { add_door, hall, top_of }
 import ./world { inside, player }
 
 const key = 2
@@ -53,4 +53,12 @@ test "deleting a chest leaves what was in it, including the player" {
   story.move(player, inside(chest))
   story.remove(chest)
   expect story.now().place_of(coin) == inside(hall) and story.now().place_of(player) == inside(hall)
+}
+
+test "a door that's moved to the room it leads to then leads back" {
+  var story = played_story()
+  yard = story.add(Thing { name: "yard", kind: :room }, none)
+  door = add_door(edit story.start, "door", hall, yard)
+  story.move(door, inside(yard))
+  expect story.now().far_side(door) == hall
 }

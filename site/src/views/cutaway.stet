@@ -60,11 +60,11 @@ view Contents(place: Place) {
 // A thing, with what's on it above, what's in it within, and what's under it below.
 view Stack(id: Id) {
   thing = studio.world.things.get(id) else return
-  has_inside = thing.lid != :lidless or not studio.world.contents(inside(id)).is_empty()
+  is_vessel = thing.lid != :lidless or not studio.world.contents(inside(id)).is_empty()
 
   <div class="pile" class.glass={thing.is_transparent} data-pile={thing.name}>
     <Side holder={id} relation={:on}/>
-    if has_inside {
+    if is_vessel {
       <div class="vessel" class.pockets={id == player} data-lid={thing.lid.name}>
         <Side holder={id} relation={:inside} shows_if_empty={true}/>
         <Tile id={id} is_label={true}/>

@@ -1,0 +1,56 @@
+import test_tabs { css, open_tab, role }
+import ./helpers { checks, description, drawn, entry, sensed, tile }
+
+with test_tabs
+
+test "the outline lists everything under its holder, and says how it's held" {
+  tab = open_tab("/")
+  expect tab.texts(css(".entry"))[..9] == [
+    "study", "player", "desk", "on glass case", "in brass lamp", "on letter", "rug",
+    "under silver key", "oak door",
+  ]
+  expect tab.texts(css(".entry:has([data-awareness=in_sight])")) == ["in brass lamp"]
+  expect checks(tab) == ["The player can reach everything."]
+}
+
+test "dragging a key into its own case is caught" {
+  tab = open_tab("/")
+  tab.drag(entry("silver key"), entry("glass case"))
+  expect drawn(tab, "inside", "glass case") == ["brass lamp", "silver key"]
+  expect checks(tab) == [
+    "A key is locked behind itself",
+    "Getting the silver key means unlocking the glass case, which takes that very key.",
+    "It’s too dark",
+    "There are things in the vault that no light can be brought to.",
+  ]
+
+  tab.click(entry("brass lamp"))
+  expect tab.texts(css(".dead-end p")).last() == "So the silver key can never be had."
+}
+
+test "a thing can't be dragged into what it holds, or into a door" {
+  tab = open_tab("/")
+  before = description(tab)
+  tab.drag(entry("desk"), entry("brass lamp"))
+  tab.drag(entry("letter"), entry("oak door"))
+  expect description(tab) == before
+  expect tab.has_text(css(".toasts"), "That can’t go there.")
+}
+
+test "a new object goes inside a container, and beside anything else" {
+  tab = open_tab("/")
+  tab.click(entry("glass case"))
+  tab.click("Add object")
+  expect drawn(tab, "inside", "glass case") == ["brass lamp", "new object"]
+  tab.click(entry("letter"))
+  tab.click("Add object")
+  expect drawn(tab, "on", "desk") == ["glass case", "letter", "new object 2"]
+}
+
+test "a new room comes with a door to it" {
+  tab = open_tab("/")
+  tab.click("Add room")
+  expect tab.texts(tile("new door")) == ["new door to new room", "new door to study"]
+  expect tab.texts(css(".route li"))
+    == ["Open the new door", "Go through the new door to the new room"]
+}

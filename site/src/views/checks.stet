@@ -1,0 +1,33 @@
+// The problems in the world as it stands, or else the good news.
+import icons { Icon }
+import ./prose { Prose }
+import ../prose/explanations { explain_problem }
+import ../rules/problems { Problem, problems }
+import ../studio
+
+pub view Checks() {
+  live found = problems(studio.explored)
+
+  <section class="checks" aria-label="Checks" aria-live="polite">
+    if @found.is_empty() {
+      <p class="all-clear"><Icon name={icons.circle_check}/>"The player can reach everything."</p>
+    } else {
+      <ul>
+        for i, problem in @found key i {
+          <li>
+            <h3><Icon name={icons.triangle_alert}/>{heading(problem)}</h3>
+            <p><Prose phrase={explain_problem(studio.explored.played.now, problem)}/></p>
+          </li>
+        }
+      </ul>
+    }
+  </section>
+}
+
+table heading(problem: Problem) -> Str {
+  :key_behind_itself(_, _) => "A key is locked behind itself"
+  :no_key(_)               => "A lock has no key"
+  :fixed_key(_, _)         => "A key can’t be carried"
+  :no_way_in(_)            => "A room is cut off"
+  :no_light(_)             => "It’s too dark"
+}

@@ -1,0 +1,121 @@
+// The world as a tree, which the writer adds to and rearranges.
+import icons { Icon }
+import extra/tree_view
+import extra/tree_view/movable
+import extra/viewers/trees
+import ./awareness { awareness }
+import ./glyphs { ThingIcon }
+import ../arranging { add_door, add_object, add_room, rearrange }
+import ../prose/phrases { preposition }
+import ../rules/nesting { Id }
+import ../rules/story { Story }
+import ../rules/world { Refusal, World }
+import ../studio
+
+pub view Outline() {
+  // Branches are open unless they've been folded, so that nothing new is ever out of sight.
+  var folded = List<Text>()
+  live branches = studio.world.ids.filter_map(id => holder_of(studio.world, id))
+  live content = tree_of(studio.world)
+  live tree = tree_view.tree(
+    @content,
+    selected: "{studio.selected}",
+    open: @branches.filter(id => not @folded.has(id)),
+    selects_branches: true,
+    on.select: studio.select(id_of(value)),
+    on.open: @folded = @branches.filter(id => not value.has(id)),
+  )
+
+  <section class="outline" aria-label="Outline">
+    <header>
+      <button
+        type="button"
+        class="small"
+        aria-label="Add object"
+        on.click={add((story, near) => add_object(edit story, near))}
+      >
+        <Icon name={icons.plus}/>"Object"
+      </button>
+      <button
+        type="button"
+        class="small"
+        aria-label="Add room"
+        on.click={add((story, near) => add_room(edit story, near))}
+      >
+        <Icon name={icons.plus}/>"Room"
+      </button>
+      <button
+        type="button"
+        class="small"
+        aria-label="Add door"
+        on.click={add((story, near) => add_door(edit story, near))}
+      >
+        <Icon name={icons.plus}/>"Door"
+      </button>
+    </header>
+    <movable.Movable tree={@tree} label="Things" into_leaves class="tree" on.move={move(value)}>
+      view text(row) { <Entry id={id_of(row.id)}/> }
+    </movable.Movable>
+  </section>
+}
+
+view Entry(id: Id) {
+  world = studio.world
+  thing = world.things.get(id) else return
+  state = awareness(world, id)
+
+  <span class="entry" data-kind={thing.kind.name} data-entry={thing.name}>
+    <ThingIcon thing={thing}/>
+    <span class="name">
+      if world.place_of(id) is some(place) and world.at(place.holder).kind == :object {
+        <i>"{preposition(place.relation)} "</i>
+      }
+      {world.name_of(id)}
+    </span>
+    if thing.is_glowing {
+      <span class="flag" role="img" aria-label="glowing"><Icon name={icons.sun}/></span>
+    }
+    if thing.lid == :locked {
+      <span class="flag" role="img" aria-label="locked"><Icon name={icons.lock}/></span>
+    }
+    if thing.kind is :object | :door {
+      <span
+        class="swatch"
+        role="img"
+        aria-label={state.label}
+        title={state.label}
+        data-awareness={state.name}
+      ></span>
+    }
+  </span>
+}
+
+fn tree_of(world: World) -> trees.Tree {
+  trees.from_records(
+    world.ids,
+    id => trees.Item { id: "{id}", label: world.name_of(id) },
+    id => holder_of(world, id),
+  )
+}
+
+fn holder_of(world: World, id: Id) -> Text? { world.place_of(id).map(place => "{place.holder}") }
+
+fn id_of(row: Str) -> Id { row.to_int() else panic("a row's id is a thing's") }
+
+fn move(to: movable.Move) {
+  id = id_of(to.id)
+  studio.revise(
+    story => rearrange(
+      edit story,
+      id,
+      to.parent.map(it => id_of(it)),
+      to.before.map(it => id_of(it)),
+    )
+  )
+}
+
+fn add(make: fn(edit Story, Id) -> Id fails Refusal) {
+  near = studio.selected
+  var added = near
+  if studio.revise(story => added = make(edit story, near)) { studio.select(added) }
+}
