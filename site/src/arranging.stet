@@ -1,7 +1,7 @@
 // Adding things and moving them about, with a sensible guess wherever the writer hasn't said.
-import ./rules/nesting { Id, Place }
+import ./rules/nesting { Id, Place, Relation }
 import ./rules/story { Story }
-import ./rules/thing { Kind, Thing }
+import ./rules/thing { Kind, Thing, can_hold }
 import ./rules/world { Refusal, World, inside }
 
 // Something that's put with a holder goes inside it if it has an inside, and otherwise on top.
@@ -60,4 +60,15 @@ pub fn rearrange(edit story: Story, id: Id, holder: Id?, before: Id?) {
   }
 
   story.start.reorder(id, before)
+}
+
+fn can_go(world: World, id: Id, to: Place) -> Bool {
+  is_own = to.holder == id or world.contains(id, to.holder)
+  not is_own and can_hold(world.at(to.holder).kind, to.relation, world.at(id).kind)
+}
+
+// The ways in which a thing could be put with a holder, from top to bottom.
+pub fn places_at(world: World, id: Id, holder: Id) -> List<Place> {
+  sides = [Relation.on, Relation.inside, Relation.under]
+  sides.map(relation => Place { holder, relation }).filter(to => can_go(world, id, to))
 }

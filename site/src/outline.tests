@@ -6,10 +6,10 @@ with test_tabs
 test "the outline lists everything under its holder, and says how it's held" {
   tab = open_tab("/")
   expect tab.texts(css(".entry"))[..9] == [
-    "study", "player", "desk", "on glass case", "in brass lamp", "on letter", "rug",
-    "under silver key", "oak door",
+    "study", "player", "desk", "glass case on top", "brass lamp inside", "letter on top", "rug",
+    "silver key beneath", "oak door",
   ]
-  expect tab.texts(css(".entry:has([data-awareness=in_sight])")) == ["in brass lamp"]
+  expect tab.texts(css(".entry:has([data-awareness=in_sight])")) == ["brass lamp inside"]
   expect checks(tab) == ["The player can reach everything."]
 }
 

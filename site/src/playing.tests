@@ -17,7 +17,7 @@ test "the route to the lamp is ticked off a step at a time" {
   tab.click("One step")
   tab.click("One step")
   expect tab.texts(css(".route .taken")) == ["Lift the rug", "Take the silver key"]
-  expect last_move(tab) == "Move 2 › Take the silver key"
+  expect last_move(tab) == "Move 2 › Take the silver key" and tab.is_visible("2 steps away")
   expect drawn(tab, "inside", "player") == ["silver key"]
 
   tab.click("Back")

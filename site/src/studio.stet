@@ -2,9 +2,10 @@
 import widgets/toasts
 import ./examples { Example }
 import ./prose/explanations { explain_refusal }
+import ./prose/phrases { plain, the }
 import ./rules/actions { Action }
 import ./rules/exploring { explore }
-import ./rules/nesting { Id }
+import ./rules/nesting { Id, Place }
 import ./rules/playthrough { replay }
 import ./rules/story { Story }
 import ./rules/world { Refusal, World, player }
@@ -41,6 +42,17 @@ pub fn take_back(count: Size) {
 
 pub fn start_here() { change(it => it.start_here()) }
 
+pub fn move(id: Id, to: Place) { revise(it => it.move(id, to)) }
+
+pub fn remove(id: Id) {
+  name = plain(the(@world, id))
+  holder = @world.place_of(id)?.holder else player
+  if revise(it => it.remove(id)) {
+    select(holder)
+    toasts.show("Deleted {name}.")
+  }
+}
+
 // Changes how the story starts. If the rules refuse, it says why and returns false.
 pub fn revise(make_edit: fn(edit Story) fails Refusal) -> ignorable Bool {
   var revised = copy @story
@@ -58,4 +70,8 @@ pub fn revise(make_edit: fn(edit Story) fails Refusal) -> ignorable Bool {
   true
 }
 
-fn change(make_change: fn(edit Story)) { make_change(edit @story) }
+fn change(make_change: fn(edit Story)) {
+  // The showpiece has to stay selected, even if this change would make it something else.
+  @chosen = @selected
+  make_change(edit @story)
+}

@@ -23,7 +23,7 @@ table Glyph | drawing: icons.Drawing | nouns: Str {
   barrel    | icons.barrel           | "barrel cask keg"
   urn       | icons.amphora          | "urn vase sarcophagus coffin pot"
   dome      | icons.concierge_bell   | "jar dome cloche bell"
-  desk      | icons.lamp_desk        | "table desk bar bench counter shelf altar"
+  desk      | icons.rows_2           | "table desk bar bench counter shelf altar"
   chair     | icons.armchair         | "chair armchair sofa throne stool"
   bed       | icons.bed              | "bed cot bunk"
   rug       | icons.waves            | "rug mat carpet cloth blanket"

@@ -1,15 +1,54 @@
 // Everything about the selected thing.
+import icons { Icon }
+import ./editor { Editor }
 import ./glyphs { ThingIcon }
 import ./reach { Reach }
-import ../prose/phrases { capitalized }
+import ../rules/nesting { Id }
 import ../rules/world { player }
 import ../studio
 
 pub view Inspector() {
   id = studio.selected
 
-  <aside id="inspector" aria-label="Selected thing">
-    <h2><ThingIcon thing={studio.world.at(id)}/>{capitalized(studio.world.name_of(id))}</h2>
-    if id != player { <Reach id={id}/> }
+  <aside id="inspector" aria-label="Selected thing" tabindex="-1">
+    <Heading key={id} id={id}/>
+    <Editor key={id} id={id}/>
+    if id == player {
+      <p class="muted">
+        "Place the player anywhere: in a room, on a table, under a bed or shut in a trunk."
+      </p>
+    } else {
+      <Reach id={id}/>
+    }
   </aside>
+}
+
+view Heading(id: Id) {
+  thing = studio.world.things.get(id) else return
+
+  <header>
+    <ThingIcon thing={thing}/>
+    if id == player {
+      <h2>"The player"</h2>
+    } else {
+      <input
+        id="name"
+        aria-label="Name"
+        placeholder="Give it a name"
+        autocapitalize="none"
+        autocomplete="off"
+        value={thing.name}
+        on.input={studio.revise(story => story.revise(id, it => it.name = copy value))}
+      />
+      <button
+        type="button"
+        class="ghost icon"
+        aria-label="Delete"
+        title="Delete"
+        on.click={studio.remove(id)}
+      >
+        <Icon name={icons.trash_2}/>
+      </button>
+    }
+  </header>
 }

@@ -10,6 +10,7 @@
 
 .name { overflow: hidden; text-overflow: ellipsis; white-space: nowrap }
 .name i { color: var(--muted-foreground); font-family: var(--font-heading) }
+.tree :global([aria-selected="true"]) { background: color-mix(in srgb, var(--touch) 28%, transparent) }
 .flag { display: flex }
 .flag :global(svg) { width: 0.75rem; height: 0.75rem }
 
@@ -17,4 +18,4 @@
 .swatch[data-awareness="in_reach"] { background: var(--touch) }
 .swatch[data-awareness="in_sight"] { background: var(--sight) }
 .swatch[data-awareness="felt"] { border: 1.5px dashed var(--touch) }
-.swatch[data-awareness="unknown"] { border: 1px solid var(--border) }
+.swatch[data-awareness="unknown"] { border: 1px solid color-mix(in srgb, var(--muted-foreground) 50%, transparent) }

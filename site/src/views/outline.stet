@@ -1,4 +1,5 @@
 // The world as a tree, which the writer adds to and rearranges.
+import browser
 import icons { Icon }
 import extra/tree_view
 import extra/tree_view/movable
@@ -6,8 +7,7 @@ import extra/viewers/trees
 import ./awareness { awareness }
 import ./glyphs { ThingIcon }
 import ../arranging { add_door, add_object, add_room, rearrange }
-import ../prose/phrases { preposition }
-import ../rules/nesting { Id }
+import ../rules/nesting { Id, Relation }
 import ../rules/story { Story }
 import ../rules/world { Refusal, World }
 import ../studio
@@ -67,10 +67,10 @@ view Entry(id: Id) {
   <span class="entry" data-kind={thing.kind.name} data-entry={thing.name}>
     <ThingIcon thing={thing}/>
     <span class="name">
-      if world.place_of(id) is some(place) and world.at(place.holder).kind == :object {
-        <i>"{preposition(place.relation)} "</i>
-      }
       {world.name_of(id)}
+      if world.place_of(id) is some(place) and world.at(place.holder).kind == :object {
+        <i>" {side(place.relation)}"</i>
+      }
     </span>
     if thing.is_glowing {
       <span class="flag" role="img" aria-label="glowing"><Icon name={icons.sun}/></span>
@@ -88,6 +88,12 @@ view Entry(id: Id) {
       ></span>
     }
   </span>
+}
+
+table side(relation: Relation) -> Str {
+  :inside => "inside"
+  :on     => "on top"
+  :under  => "beneath"
 }
 
 fn tree_of(world: World) -> trees.Tree {
@@ -117,5 +123,17 @@ fn move(to: movable.Move) {
 fn add(make: fn(edit Story, Id) -> Id fails Refusal) {
   near = studio.selected
   var added = near
-  if studio.revise(story => added = make(edit story, near)) { studio.select(added) }
+  if studio.revise(story => added = make(edit story, near)) {
+    studio.select(added)
+    offer_name()
+  }
+}
+
+// Selects the stand-in name, so that typing replaces it.
+action offer_name() {
+  restart if running
+
+  Window.focus("name")
+  await next_draw()
+  if document.get_element_by_id("name")?.as<HTMLInputElement>() is some(field) { field.select() }
 }

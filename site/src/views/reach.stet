@@ -65,7 +65,11 @@ view Route(route: Playthrough) {
   <section class="route" aria-label="Route">
     <header>
       <h3 class="eyebrow">
-        "{if @is_over { "Reached in" } else { "To reach it:" }} {route.steps.size.with_noun("step", "steps")}"
+        if @is_over {
+          "Reached in {count(route.steps.size)}"
+        } else {
+          "{count(route.steps.size - journey.steps_taken)} away"
+        }
       </h3>
       if journey.follow.running {
         <button type="button" class="small" on.click={journey.follow.stop()}>
@@ -90,6 +94,8 @@ view Route(route: Playthrough) {
     </ol>
   </section>
 }
+
+fn count(steps: Int) -> Text { steps.with_noun("step", "steps") }
 
 view DeadEnd(id: Id) {
   <section class="dead-end" aria-label="Dead end">
