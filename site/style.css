@@ -25,18 +25,6 @@
   background: var(--panel);
 }
 
-.top {
-  grid-area: top;
-  display: flex;
-  gap: 0.5rem;
-  align-items: center;
-  padding: 0.5rem 1rem;
-  border-bottom: 1px solid var(--border);
-}
-
-.top h1 { display: flex; flex: none; gap: 0.5rem; align-items: center; width: 16.5rem; margin: 0; font-size: 1.2rem }
-.top h1 svg { color: var(--primary-text) }
-
 .sidebar { grid-area: outline; display: flex; flex-direction: column; min-height: 0; border-inline-end: 1px solid var(--border) }
 .stage { grid-area: stage; display: flex; flex-direction: column; min-height: 0; background: var(--paper) }
 .page { flex: 0 0 38%; overflow: auto }

@@ -1,24 +1,50 @@
-import icons { Icon }
+import widgets/dialog
+import widgets/shortcuts
 import widgets/toasts
+import ./studio
 import ./views/checks { Checks }
 import ./views/cutaway { Cutaway }
 import ./views/inspector { Inspector }
 import ./views/moves { Moves }
 import ./views/narration { Narration }
 import ./views/outline { Outline }
+import ./views/top_bar { TopBar }
+
+type Shortcut = undo | redo
+
+const commands: List<shortcuts.Command<Shortcut>> = [
+  shortcuts.Command { id: :undo, label: "Undo", keys: "mod+z" },
+  shortcuts.Command { id: :redo, label: "Redo", keys: "mod+shift+z" },
+]
+
+fn run(shortcut: Shortcut) {
+  match shortcut {
+    :undo => studio.undo_change()
+    :redo => studio.redo_change()
+  }
+}
 
 view Page() {
-  <div class="app">
-    <header class="top">
-      <h1><Icon name={icons.lamp}/>"Within Sight and Reach"</h1>
-    </header>
+  var listener = shortcuts.Listener()
+
+  <div
+    class="app"
+    on.keydown={if @listener.press(event, commands) is some(shortcut) { run(shortcut) }}
+  >
+    <TopBar/>
     <div class="sidebar"><Outline/><Checks/></div>
     <main class="stage">
+      if studio.is_unreadable {
+        <p class="alert warning" role="alert">
+          "The story that was saved here couldn’t be read, so this is an example."
+        </p>
+      }
       <Cutaway/>
       <Moves/>
       <div class="page"><Narration/></div>
     </main>
     <Inspector/>
     <toasts.ToastList/>
+    <dialog.ConfirmDialog/>
   </div>
 }

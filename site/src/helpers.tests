@@ -31,3 +31,8 @@ pub fn last_move(tab: BrowserTab) -> Text { tab.texts(css(".moves p")).join("") 
 pub fn entry(name: Str) -> Text { css("[data-entry='{name}']") }
 
 pub fn checks(tab: BrowserTab) -> List<Text> { tab.texts(css(".checks h3, .checks p")) }
+
+pub fn open_example(tab: BrowserTab, title: Str) {
+  tab.click("Stories")
+  tab.click(title)
+}

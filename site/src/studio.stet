@@ -1,4 +1,6 @@
 // The story that's open, and all that follows from it.
+import storage
+import extra/undo
 import widgets/toasts
 import ./examples { Example }
 import ./prose/explanations { explain_refusal }
@@ -10,10 +12,20 @@ import ./rules/playthrough { replay }
 import ./rules/story { Story }
 import ./rules/world { Refusal, World, player }
 
-pub var story = Example.curator.story()
+live saved = storage.slot("story", Example.curator.story(), on.outside_change: forget_history())
+
+pub live is_unreadable = @saved.is_unreadable
+pub live story = @saved.value
 pub live played = replay(@story.start, @story.moves)
 pub live world = @played.now
 pub live explored = explore(@world)
+
+var history = undo.History<Story>.new(max_steps: 200)
+pub live can_undo = @history.can_undo()
+pub live can_redo = @history.can_redo()
+
+// The field that the last change was typed in. All that's typed there is one step to undo.
+var last_field: Text? = none
 
 var chosen: Id? = none
 
@@ -54,7 +66,7 @@ pub fn remove(id: Id) {
 }
 
 // Changes how the story starts. If the rules refuse, it says why and returns false.
-pub fn revise(make_edit: fn(edit Story) fails Refusal) -> ignorable Bool {
+pub fn revise(make_edit: fn(edit Story) fails Refusal, field: Str? = none) -> ignorable Bool {
   var revised = copy @story
   make_edit(edit revised) catch refusal {
     toasts.show(explain_refusal(refusal), kind: :warning)
@@ -66,12 +78,43 @@ pub fn revise(make_edit: fn(edit Story) fails Refusal) -> ignorable Bool {
     toasts.show("Took back {lost.with_noun("move", "moves")} to make that change.")
   }
 
-  change(it => it = copy revised)
+  change(it => it = copy revised, field: field)
   true
 }
 
-fn change(make_change: fn(edit Story)) {
+pub fn open(story: Story) {
+  change(it => it = Story { ..story, moves: replay(story.start, story.moves).steps })
+  @chosen = none
+}
+
+fn change(make_change: fn(edit Story), field: Str? = none) {
+  var changed = copy @story
+  make_change(edit changed)
+  if changed == @story { return }
+
+  if field is none or @last_field != field { @history.record(copy @story) }
+  save(changed, field)
+}
+
+pub fn undo_change() {
+  var earlier = copy @story
+  if @history.undo(edit earlier) { save(earlier, none) }
+}
+
+pub fn redo_change() {
+  var later = copy @story
+  if @history.redo(edit later) { save(later, none) }
+}
+
+fn save(story: Story, field: Str?) {
   // The showpiece has to stay selected, even if this change would make it something else.
   @chosen = @selected
-  make_change(edit @story)
+  @last_field = field
+  @saved.set(story)
+}
+
+// Undo would otherwise erase what another tab has done.
+fn forget_history() {
+  @history.clear()
+  @last_field = none
 }

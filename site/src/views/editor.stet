@@ -153,7 +153,10 @@ view Note(id: Id, note: Str) {
     rows="2"
     placeholder="Add your own words to the description"
     value={note}
-    on.input={mark(id, it => it.note = copy value)}
+    on.input={studio.revise(
+      story => story.revise(id, it => it.note = copy value),
+      field: "note {id}",
+    )}
   ></textarea>
   if studio.world.has(id) and can_see(studio.world, id) {
     for i, said in held_back(studio.world, id) key i {

@@ -38,7 +38,10 @@ view Heading(id: Id) {
         autocapitalize="none"
         autocomplete="off"
         value={thing.name}
-        on.input={studio.revise(story => story.revise(id, it => it.name = copy value))}
+        on.input={studio.revise(
+          story => story.revise(id, it => it.name = copy value),
+          field: "name {id}",
+        )}
       />
       <button
         type="button"

@@ -1,0 +1,92 @@
+import test_tabs { css, open_blank_tab, open_tab }
+import ./helpers { checks, description, last_move, open_example, steps, tile }
+
+with test_tabs
+
+test "a story and its moves outlast a reload" {
+  tab = open_tab("/")
+  tab.type("Name", "oil lantern")
+  tab.click("One step")
+  tab.reload()
+  expect description(tab)[1].ends_with("The only light comes from the oil lantern.")
+  expect last_move(tab) == "Move 1 › Lift the rug"
+}
+
+test "a typed name is one step to undo, and so is each other change" {
+  tab = open_tab("/")
+  expect tab.is_disabled("Undo")
+  tab.type("Name", "oil lantern")
+  tab.click("Delete")
+  tab.press("ctrl+z")
+  expect tab.count(tile("oil lantern")) == 1
+  tab.click("Undo")
+  expect tab.count(tile("brass lamp")) == 1 and tab.is_disabled("Undo")
+  tab.click("Redo")
+  expect tab.count(tile("oil lantern")) == 1
+}
+
+test "a second tab follows the first, and can't undo over its work" {
+  first = open_tab("/")
+  second = open_tab("/")
+  second.click("Fixed")
+  expect second.is_enabled("Undo")
+  first.type("Story title", "Night Shift")
+  expect second.value("Story title") == "Night Shift" and second.is_disabled("Undo")
+}
+
+test "the smuggler's ring of keys is reported, and goes once it's mended" {
+  tab = open_tab("/")
+  open_example(tab, "The Smuggler’s Mistake")
+  expect checks(tab) == [
+    "A key is locked behind itself",
+    "Getting the small key means unlocking the strongbox and the cellar door, and the strongbox takes that very key.",
+    "A key is locked behind itself",
+    "Getting the cellar key means unlocking the cellar door and the strongbox, and the cellar door takes that very key.",
+  ]
+
+  tab.click(tile("small key"))
+  tab.type("Holder", "ship’s cat")
+  expect checks(tab) == ["The player can reach everything."]
+}
+
+test "the writer's own story is only replaced if they agree" {
+  tab = open_tab("/")
+  tab.type("Story title", "Mine")
+  open_example(tab, "A New Story")
+  tab.click("Cancel")
+  expect tab.value("Story title") == "Mine"
+
+  open_example(tab, "A New Story")
+  tab.click("Replace")
+  expect description(tab) == ["First room", "You are in the first room."]
+  tab.click("Undo")
+  expect tab.value("Story title") == "Mine"
+}
+
+test "a downloaded story opens in another browser, unless it has been made to hold itself" {
+  tab = open_tab("/")
+  tab.type("Story title", "Mine")
+  tab.click("Download")
+  file = tab.downloads()[0]
+  expect file.name == "Mine.json"
+
+  other = open_tab("/", browser: "other")
+  looped = file.text().replace(`"holder":4`, `"holder":7`)
+  other.add_file("looped.json", "application/json", looped.bytes)
+  other.type(css("input[type=file]"), "looped.json")
+  expect other.has_text(css(".toasts"), "That file isn’t a story")
+  other.add_file(file.name, "application/json", file.body)
+  other.type(css("input[type=file]"), file.name)
+  expect other.value("Story title") == "Mine"
+}
+
+test "the page says so if what was saved can't be read, and works when nothing can be saved" {
+  tab = open_blank_tab()
+  tab.store(:local, "story", "\{")
+  tab.visit("/")
+  expect tab.has_text(css(".stage .alert"), "couldn’t be read")
+  tab.set_storage_full(true)
+  tab.click("One step")
+  tab.click("One step")
+  expect last_move(tab) == "Move 2 › Take the silver key"
+}
