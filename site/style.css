@@ -19,8 +19,9 @@
 }
 
 .app {
+  --sidebar: clamp(15.5rem, 19vw, 21rem);
   display: grid;
-  grid-template: "top top top" auto "outline stage inspector" minmax(0, 1fr) / 18rem minmax(0, 1fr) 21rem;
+  grid-template: "top top top" auto "outline stage inspector" minmax(0, 1fr) / var(--sidebar) minmax(0, 1fr) 20.5rem;
   height: 100dvh;
   background: var(--panel);
 }

@@ -1,6 +1,7 @@
 import widgets/dialog
 import widgets/shortcuts
 import widgets/toasts
+import ./dragging
 import ./studio
 import ./views/checks { Checks }
 import ./views/cutaway { Cutaway }
@@ -10,17 +11,19 @@ import ./views/narration { Narration }
 import ./views/outline { Outline }
 import ./views/top_bar { TopBar }
 
-type Shortcut = undo | redo
+type Shortcut = undo | redo | cancel_drag
 
 const commands: List<shortcuts.Command<Shortcut>> = [
   shortcuts.Command { id: :undo, label: "Undo", keys: "mod+z" },
   shortcuts.Command { id: :redo, label: "Redo", keys: "mod+shift+z" },
+  shortcuts.Command { id: :cancel_drag, label: "Cancel a drag", keys: "escape" },
 ]
 
 fn run(shortcut: Shortcut) {
   match shortcut {
     :undo => studio.undo_change()
     :redo => studio.redo_change()
+    :cancel_drag => dragging.cancel()
   }
 }
 
@@ -29,6 +32,10 @@ view Page() {
 
   <div
     class="app"
+    on.pointermove={dragging.follow(event)}
+    on.pointerup={dragging.cancel()}
+    on.pointerleave={dragging.cancel()}
+    on.pointercancel={dragging.cancel()}
     on.keydown={if @listener.press(event, commands) is some(shortcut) { run(shortcut) }}
   >
     <TopBar/>

@@ -11,7 +11,7 @@ test "making the case opaque puts the study in darkness, and opening it brings t
   tab.click("Transparent")
   expect description(tab) == [
     "Darkness",
-    "It is pitch dark, and you can't see a thing.",
+    "It is pitch dark, and you can’t see a thing.",
     "Within reach, along the wall, is a closed oak door.",
   ]
   expect sensed(tab, "sight").is_empty() and sensed(tab, "touch") == ["oak door"]

@@ -84,6 +84,6 @@ test "moves of the writer's own change the route" {
   expect steps(tab)[0] == "Take the silver key"
 
   tab.click("Make this the start")
-  expect last_move(tab).starts_with("The story is at its start.")
+  expect last_move(tab).starts_with("Pick anything")
   expect description(tab).last() == "You are carrying a rug. One corner of the rug won’t lie flat."
 }

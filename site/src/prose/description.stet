@@ -73,7 +73,7 @@ fn by_sight(world: World, glossary: Glossary, around: Place) -> List<Paragraph> 
 
 fn by_feel(world: World, glossary: Glossary) -> List<Paragraph> {
   [
-    [sentence("It is pitch dark, and you can't see a thing.")] + position(world),
+    [sentence("It is pitch dark, and you can’t see a thing.")] + position(world),
     doors(
       world,
       glossary,

@@ -35,7 +35,7 @@ test "in the dark, only what can be felt is described" {
 
   expect told(world) == [
     "darkness",
-    "It is pitch dark, and you can't see a thing. You are on a bed.",
+    "It is pitch dark, and you can’t see a thing. You are on a bed.",
     "You are carrying an open bag. In the bag are some marbles.",
   ]
 }

@@ -96,6 +96,30 @@
 .legend li { display: flex; gap: 0.35rem; align-items: center }
 .legend li[data-awareness]::before { content: ""; width: 0.75rem; height: 0.75rem; border: 1px var(--edge-style) var(--edge); border-radius: 0.2rem; background: var(--fill) }
 
+.dragging, .dragging :global(*) { cursor: grabbing }
+.dragging .room:hover:not(:has(.pile:hover)), .dragging .side:hover:not(:has(.pile:hover)) { outline: 2px dashed var(--touch); outline-offset: -2px }
+
+.ghost-tile {
+  position: fixed;
+  z-index: 5;
+  display: flex;
+  gap: 0.3rem;
+  align-items: center;
+  margin: 0.9rem 0 0 1.3rem;
+  padding: 0.25rem 0.55rem;
+  border-radius: 0.4rem;
+  background: #fff;
+  box-shadow: 0 0.3rem 1rem #0009;
+  color: #1c1408;
+  font-size: 0.8125rem;
+  white-space: nowrap;
+  pointer-events: none;
+}
+
+.ghost-tile :global(svg) { width: 1rem; height: 1rem }
+
+@media (max-width: 1420px) { .rooms { zoom: 0.85 } }
+
 @keyframes arrive { from { opacity: 0; translate: 0 -0.5rem } }
 
 @media (prefers-reduced-motion: reduce) { .pile { animation: none } }

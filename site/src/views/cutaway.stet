@@ -1,7 +1,9 @@
 // The world drawn like a doll's house, with its walls and lids cut away so that the light shows.
 import icons { Icon }
 import ./awareness { Awareness }
+import ./glyphs { ThingIcon }
 import ./tile { Tile }
+import ../dragging
 import ../prose/phrases { capitalized }
 import ../rules/nesting { Id, Place, Relation }
 import ../rules/senses { is_lit_at }
@@ -9,14 +11,28 @@ import ../rules/world { inside, player }
 import ../studio
 
 pub view Cutaway() {
-  <section class="cutaway" aria-label="Cutaway of the world">
+  <section
+    class="cutaway"
+    class.dragging={dragging.held is not none}
+    aria-label="Cutaway of the world"
+  >
     <div class="rooms">
       for room in studio.world.all_of(:room) { <Room id={room}/> }
     </div>
     <ul class="legend" aria-label="Legend">
       for state in Awareness.all { <li data-awareness={state.name}>{state.label}</li> }
     </ul>
+    <Ghost/>
   </section>
+}
+
+view Ghost() {
+  if dragging.held is some(id) and dragging.grip is some(grip) {
+    <div class="ghost-tile" style.left="{grip.x}px" style.top="{grip.y}px">
+      <ThingIcon thing={studio.world.at(id)}/>
+      {studio.world.name_of(id)}
+    </div>
+  }
 }
 
 view Room(id: Id) {
@@ -30,8 +46,8 @@ view Room(id: Id) {
   <div
     class="room"
     class.lit={is_lit}
-    class.here={world.room_of(player) == id}
     data-room={room.name}
+    on.pointerup={dragging.drop_at(inside(id))}
   >
     <button
       type="button"
@@ -80,7 +96,12 @@ view Side(holder: Id, relation: Relation, shows_if_empty: Bool = false) {
   place = Place { holder, relation }
 
   if shows_if_empty or not studio.world.contents(place).is_empty() {
-    <div class="side" data-side={relation.name} class.lit={is_lit_at(studio.world, place)}>
+    <div
+      class="side"
+      data-side={relation.name}
+      class.lit={is_lit_at(studio.world, place)}
+      on.pointerup={dragging.drop_at(place)}
+    >
       <Contents place={place}/>
     </div>
   }

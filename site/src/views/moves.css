@@ -12,3 +12,5 @@
 
 p { flex: 1 1 12rem; margin: 0; color: var(--muted-foreground); font-size: 0.8125rem }
 b { color: var(--foreground) }
+
+@media (hover: none) { span { display: none } }

@@ -12,7 +12,7 @@ pub view Moves() {
       if commands(studio.played).last() is some(last) {
         <b>"Move {@count}"</b> " › {plain(last)}"
       } else {
-        "The story is at its start. Pick anything to see how the player could reach it."
+        "Pick anything to see how to reach it." <span>" Drag it, or the player, to move it."</span>
       }
     </p>
     if @count > 0 {

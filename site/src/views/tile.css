@@ -48,3 +48,21 @@
 
 [data-kind="door"] .padlock { inset: 0.1rem -0.1rem auto auto }
 .padlock :global(svg) { width: 0.7rem; height: 0.7rem }
+
+.held .tile { opacity: 0.4 }
+
+.targets {
+  position: absolute;
+  inset: 50% 0 auto;
+  z-index: 3;
+  display: none;
+  height: max(100%, 4.2rem);
+  overflow: hidden;
+  border-radius: 0.4rem;
+  outline: 2px solid var(--touch);
+  translate: 0 -50%;
+}
+
+.slot:hover .targets { display: grid }
+.targets div { display: grid; place-items: center; background: #14161fd9; font-size: 0.75rem; font-weight: 600 }
+.targets div:hover { background: var(--touch); color: #1c1408 }

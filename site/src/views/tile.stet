@@ -2,8 +2,12 @@
 import icons { Icon }
 import ./awareness { awareness }
 import ./glyphs { ThingIcon }
+import ../arranging { places_at }
+import ../dragging
+import ../prose/phrases { preposition }
 import ../rules/actions { other_side }
-import ../rules/nesting { Id }
+import ../rules/nesting { Id, Place }
+import ../rules/world { player }
 import ../studio
 
 // A label lies flat along the foot of a container. A door is drawn in both of its rooms, and
@@ -13,7 +17,7 @@ pub view Tile(id: Id, is_label: Bool = false, seen_from: Id? = none) {
   thing = world.things.get(id) else return
   state = awareness(world, id)
 
-  <div class="slot">
+  <div class="slot" class.held={dragging.held == id} on.pointerup={dragging.cancel()}>
     <button
       type="button"
       class="plain tile"
@@ -25,6 +29,7 @@ pub view Tile(id: Id, is_label: Bool = false, seen_from: Id? = none) {
       aria-description={state.label}
       aria-pressed={studio.selected == id}
       on.click={studio.select(id)}
+      on.pointerdown={dragging.press(id, event)}
     >
       <ThingIcon thing={thing}/>
       <span>{world.name_of(id)}</span>
@@ -35,5 +40,19 @@ pub view Tile(id: Id, is_label: Bool = false, seen_from: Id? = none) {
         <span class="padlock" role="img" aria-label="locked"><Icon name={icons.lock}/></span>
       }
     </button>
+    if dragging.held is some(held) { <Targets places={places_at(world, held, id)}/> }
+  </div>
+}
+
+// These cover a tile while something is dragged over it.
+view Targets(places: [Place]) {
+  if places.is_empty() { return }
+
+  <div class="targets">
+    for place in places key place.relation {
+      <div data-target={place.relation.name} on.pointerup={dragging.drop_at(place)}>
+        if place.holder == player { "give" } else { {preposition(place.relation)} }
+      </div>
+    }
   </div>
 }

@@ -104,5 +104,6 @@ action open_story(story: Story) {
 }
 
 fn is_own_work(story: Story) -> Bool {
-  not Example.all.any(example => example.story() == Story { ..story, moves: [] })
+  unplayed = Story { ..story, moves: [] }
+  not Example.all.any(example => example.story() == unplayed)
 }
