@@ -28,7 +28,7 @@
 
 .sidebar { grid-area: outline; display: flex; flex-direction: column; min-height: 0; border-inline-end: 1px solid var(--border) }
 .stage { grid-area: stage; display: flex; flex-direction: column; min-height: 0; background: var(--paper) }
-.page { flex: 0 0 38%; overflow: auto }
+.page { flex: 0 0 39%; overflow: auto }
 
 .eyebrow {
   display: flex;
@@ -53,3 +53,21 @@
 [data-sense="sight"] { --tint: var(--sight) }
 [data-sense="touch"] { --tint: var(--touch) }
 [data-sense="carry"] { --tint: var(--carry) }
+
+.picker { display: none }
+
+/* On a narrow screen the cutaway stays in view, and one panel at a time shows beneath it. */
+@media (max-width: 1020px) {
+  .app { display: flex; flex-direction: column }
+  .stage { display: contents }
+  .stage > .cutaway { flex: 0 0 38% }
+  .picker { display: flex; flex: none; width: auto; margin: 0.4rem 0.75rem }
+  .picker button { flex: 1; white-space: nowrap }
+  .page, .sidebar, #inspector { flex: 1; order: 1; min-height: 0; border: 0 }
+  .page { background: var(--paper) }
+  .sidebar { overflow: auto }
+
+  .app:not([data-panel="story"]) .page,
+  .app:not([data-panel="selected"]) #inspector,
+  .app:not([data-panel="outline"]) .sidebar { display: none }
+}

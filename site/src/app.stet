@@ -9,6 +9,7 @@ import ./views/inspector { Inspector }
 import ./views/moves { Moves }
 import ./views/narration { Narration }
 import ./views/outline { Outline }
+import ./views/panel_picker { PanelPicker }
 import ./views/top_bar { TopBar }
 
 type Shortcut = undo | redo | cancel_drag
@@ -32,6 +33,7 @@ view Page() {
 
   <div
     class="app"
+    data-panel={panel_picker.shown.name}
     on.pointermove={dragging.follow(event)}
     on.pointerup={dragging.cancel()}
     on.pointerleave={dragging.cancel()}
@@ -48,6 +50,7 @@ view Page() {
       }
       <Cutaway/>
       <Moves/>
+      <PanelPicker/>
       <div class="page"><Narration/></div>
     </main>
     <Inspector/>

@@ -1,5 +1,5 @@
-import test_tabs { css, open_tab }
-import ./helpers { description, drawn, lit_rooms, sensed, tile }
+import test_tabs { css, open_tab, wait }
+import ./helpers { description, drawn, entry, lit_rooms, sensed, tile }
 
 with test_tabs
 
@@ -27,4 +27,36 @@ test "the cutaway shows where things are, where the light falls and what the pla
   expect tab.texts(css(".tile[data-awareness=in_sight]")) == ["brass lamp"]
   expect tab.attribute(tile("silver key"), "data-awareness") == "unknown"
   expect tab.texts(tile("trapdoor")) == ["trapdoor to vault", "trapdoor to gallery"]
+}
+
+test "on a phone, a tap shows the thing's route, and the story is one tap back" {
+  tab = open_tab("/")
+  tab.resize(390, 800)
+  expect description(tab)[0] == "Study" and not tab.is_visible("Play")
+  tab.tap(tile("brass lamp"))
+  tab.tap("One step")
+  tab.tap("Story")
+  expect sensed(tab, "touch").has("silver key")
+  tab.tap("Outline")
+  tab.tap("Add object")
+  expect tab.is_focused("Name")
+  expect not tab.overflows_horizontally(css("html"))
+}
+
+test "the cutaway scrolls to keep the player in view" {
+  tab = open_tab("/")
+  tab.resize(390, 800)
+  tab.tap("Outline")
+  tab.click(entry("vault"))
+  tab.click("In it")
+  tab.click(css(".room-name", showing: "Study"))
+  tab.click("In it")
+  tab.click("Undo")
+  wait(1s)
+  expect tab.bounding_box(tile("player")).overlaps(tab.bounding_box(css(".rooms")))
+}
+
+test "no clicking about breaks the page" {
+  set_time_limit(3m)
+  open_tab("/").run_random_steps(60)
 }

@@ -1,9 +1,10 @@
 import json
 import ./rules/exploring { explore }
-import ./rules/problems { problems }
+import ./rules/problems { find_problems }
 
 test "only the smuggler's story has problems" (example: Example) {
-  expect problems(explore(example.story().start)).size == if example == :smuggler { 2 } else { 0 }
+  expect find_problems(explore(example.story().start)).size
+    == if example == :smuggler { 2 } else { 0 }
 }
 
 test "an example reads back from a file as it was" (example: Example) {

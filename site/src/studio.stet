@@ -9,6 +9,7 @@ import ./rules/actions { Action }
 import ./rules/exploring { explore }
 import ./rules/nesting { Id, Place }
 import ./rules/playthrough { replay }
+import ./rules/problems { find_problems }
 import ./rules/story { Story }
 import ./rules/world { Refusal, World, player }
 
@@ -19,6 +20,7 @@ pub live story = @saved.value
 pub live played = replay(@story.start, @story.moves)
 pub live world = @played.now
 pub live explored = explore(@world)
+pub live problems = find_problems(@explored)
 
 var history = undo.History<Story>.new(max_steps: 200)
 pub live can_undo = @history.can_undo()
@@ -44,7 +46,13 @@ fn showpiece(start: World) -> Id {
     else (objects.last() else start.room_of(player))
 }
 
-pub fn select(id: Id) { @chosen = id }
+// How often the writer has picked something, even if it was selected already.
+pub var picks = 0
+
+pub fn select(id: Id) {
+  @chosen = id
+  @picks += 1
+}
 
 pub fn play(action: Action) { change(it => _ = it.play(action)) }
 

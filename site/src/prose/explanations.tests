@@ -2,7 +2,7 @@ import ./phrases { plain }
 import ../examples { Example }
 import ../rules/exploring { explore }
 import ../rules/helpers { hall, under }
-import ../rules/problems { problems }
+import ../rules/problems { find_problems }
 import ../rules/random_worlds { random_world }
 import ../rules/route { route }
 import ../rules/thing { Thing }
@@ -60,5 +60,7 @@ test "every dead end and problem can be put into words" (seed: u64) {
     expect not explain_dead_end(explored, id).is_empty()
   }
 
-  for problem in problems(explored) { expect plain(explain_problem(world, problem)).ends_with(".") }
+  for problem in find_problems(explored) {
+    expect plain(explain_problem(world, problem)).ends_with(".")
+  }
 }

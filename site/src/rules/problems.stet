@@ -23,7 +23,7 @@ pub fn Problem.subject(self) -> Id {
 }
 
 // Only causes are listed. A chest whose key is in an unlit room isn't a second problem.
-pub fn problems(explored: Exploration) -> List<Problem> {
+pub fn find_problems(explored: Exploration) -> List<Problem> {
   world = explored.played.now
   var found = Set<Problem>()
   for lock in world.ids.filter(id => world.is_locked(id)) {

@@ -3,7 +3,7 @@ import ./obstacles { Obstacle }
 import ./random_worlds { random_world }
 import ./world { inside, player }
 
-fn problems_in(world: World) -> List<Problem> { problems(explore(world)) }
+fn problems_in(world: World) -> List<Problem> { find_problems(explore(world)) }
 
 fn add_box(edit world: World, key: Id?, room: Id = hall) -> Id {
   world.add(Thing { name: "box", lid: :locked, key, is_fixed: true }, inside(room))
@@ -109,7 +109,7 @@ test "whenever something is out of reach for good, a problem says why" (seed: u6
 
 fn check_problems(world: World) {
   explored = explore(world)
-  found = problems(explored)
+  found = find_problems(explored)
   if world.ids.any(id => id != player and not explored.has_reached(id)) {
     expect not found.is_empty()
   }

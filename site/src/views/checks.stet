@@ -2,18 +2,16 @@
 import icons { Icon }
 import ./prose { Prose }
 import ../prose/explanations { explain_problem }
-import ../rules/problems { Problem, problems }
+import ../rules/problems { Problem }
 import ../studio
 
 pub view Checks() {
-  live found = problems(studio.explored)
-
   <section class="checks" aria-label="Checks" aria-live="polite">
-    if @found.is_empty() {
+    if studio.problems.is_empty() {
       <p class="all-clear"><Icon name={icons.circle_check}/>"The player can reach everything."</p>
     } else {
       <ul>
-        for i, problem in @found key i {
+        for i, problem in studio.problems key i {
           <li>
             <h3><Icon name={icons.triangle_alert}/>{heading(problem)}</h3>
             <p><Prose phrase={explain_problem(studio.explored.played.now, problem)}/></p>

@@ -60,7 +60,7 @@
 .furniture, .side { display: flex; flex-wrap: wrap-reverse; gap: 0.6rem; align-items: flex-start; justify-content: space-evenly }
 .furniture { flex: 1 }
 
-.pile { display: grid; animation: arrive 0.35s ease-out }
+.pile { display: grid; scroll-margin: 3rem 1rem 1rem; animation: arrive 0.35s ease-out }
 .side[data-side="on"] { padding: 0 0.5rem }
 
 .side[data-side="inside"], .side[data-side="under"] {
@@ -68,8 +68,8 @@
   transition: background-color 0.6s;
 }
 
-.side.lit:not([data-side="on"]) { background-color: #6a4c28 }
-.side[data-side="inside"] { min-height: 1.5rem; padding: 0.65rem 0.6rem 0.3rem; border: 2px solid var(--timber); border-block-width: 0 }
+.side.lit:not([data-side="on"]) { background-color: #7a5a30 }
+.side[data-side="inside"] { min-height: 1.5rem; padding: 0.65rem 0.6rem 0.3rem; border: 3px solid #b08b58; border-block-width: 0 }
 
 .side[data-side="under"] {
   padding: 0.35rem 0.5rem 0.3rem;
@@ -79,8 +79,8 @@
 
 /* A lid is a bar across the top, which swings up when it's open. */
 .vessel { position: relative; display: grid; padding-top: 5px }
-.vessel::before { content: ""; position: absolute; inset: 0 -2px auto; height: 5px; border-radius: 3px; background: #b08b58; transform-origin: left; transition: transform 0.45s, background-color 0.35s }
-.vessel[data-lid="open"]::before { transform: rotate(-38deg) scaleX(0.4) }
+.vessel::before { content: ""; position: absolute; inset: 0 auto auto 0; width: 100%; height: 5px; border-radius: 3px; background: #b08b58; transform-origin: left; transition: rotate 0.45s, width 0.45s }
+.vessel[data-lid="open"]::before { width: 1.2rem; rotate: -120deg }
 .vessel[data-lid="lidless"]::before { display: none }
 
 .glass > .vessel::before { background: #a9dcf7 }
@@ -119,6 +119,7 @@
 .ghost-tile :global(svg) { width: 1rem; height: 1rem }
 
 @media (max-width: 1420px) { .rooms { zoom: 0.85 } }
+@media (max-width: 520px) { .rooms { zoom: 0.75; padding-inline: 0.6rem } .legend { gap: 0 0.6rem; padding-inline: 0.5rem; font-size: 0.65rem } }
 
 @keyframes arrive { from { opacity: 0; translate: 0 -0.5rem } }
 

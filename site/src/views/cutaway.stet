@@ -11,6 +11,16 @@ import ../rules/world { inside, player }
 import ../studio
 
 pub view Cutaway() {
+  task follow_selection {
+    restart on studio.picks
+    if studio.picks > 0 { Window.scroll_into_view("thing-{studio.selected}") }
+  }
+
+  task follow_player {
+    restart on studio.world.place_of(player)
+    Window.scroll_into_view("thing-{player}")
+  }
+
   <section
     class="cutaway"
     class.dragging={dragging.held is not none}
@@ -46,6 +56,7 @@ view Room(id: Id) {
   <div
     class="room"
     class.lit={is_lit}
+    id="thing-{id}"
     data-room={room.name}
     on.pointerup={dragging.drop_at(inside(id))}
   >
@@ -78,7 +89,7 @@ view Stack(id: Id) {
   thing = studio.world.things.get(id) else return
   is_vessel = thing.lid != :lidless or not studio.world.contents(inside(id)).is_empty()
 
-  <div class="pile" class.glass={thing.is_transparent} data-pile={thing.name}>
+  <div class="pile" class.glass={thing.is_transparent} id="thing-{id}" data-pile={thing.name}>
     <Side holder={id} relation={:on}/>
     if is_vessel {
       <div class="vessel" class.pockets={id == player} data-lid={thing.lid.name}>

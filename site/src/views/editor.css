@@ -11,6 +11,9 @@ select { width: 100%; min-height: 2rem; padding-block: 0.1rem; text-overflow: el
 .traits button { flex: 1 1 auto; border-radius: 1rem }
 .traits [aria-pressed="true"], .place-player [aria-pressed="true"] { border-color: transparent; background: var(--touch); color: #1c1408 }
 
+/* On a narrow screen the route comes first, or it would be out of sight. */
+@media (max-width: 1020px) { .editor { order: 1; padding-top: 0.8rem; border-top: 1px solid var(--border); border-bottom: 0 } }
+
 textarea { min-height: 3.4rem; font: 0.975rem/1.35 var(--font-heading) }
 .held-back { margin: 0; color: var(--muted-foreground); font-size: 0.8125rem; overflow-wrap: anywhere }
 

@@ -13,4 +13,10 @@
 p { flex: 1 1 12rem; margin: 0; color: var(--muted-foreground); font-size: 0.8125rem }
 b { color: var(--foreground) }
 
-@media (hover: none) { span { display: none } }
+@media (hover: none), (max-width: 620px) { .drag-hint { display: none } }
+
+/* The words are still there for a screen reader. */
+@media (max-width: 620px) {
+  .moves { padding-inline: 1rem 0.25rem }
+  .word { position: absolute; clip-path: inset(50%); inset-inline-start: 0 }
+}

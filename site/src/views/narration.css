@@ -1,7 +1,7 @@
 .narration {
   display: grid;
-  grid-template-columns: minmax(0, 3fr) minmax(0, 2fr);
-  gap: 1.75rem;
+  grid-template-columns: minmax(0, 5fr) minmax(0, 4fr);
+  gap: 1.5rem;
   padding: 1.1rem 1.5rem 1.25rem;
 }
 

@@ -1,6 +1,6 @@
 .outline { display: flex; flex: 1; flex-direction: column; min-height: 12rem }
 .outline header { display: flex; gap: 0.3rem; padding: 0.75rem 0.75rem 0.5rem }
-.outline header button { flex: 1 }
+.outline header button { flex: 1; gap: 0.2rem; padding-inline: 0.3rem }
 .tree { flex: 1; min-height: 0; margin-inline: 0.4rem; border: 0; background: none }
 
 .entry { display: flex; flex: 1; gap: 0.35rem; align-items: center; min-width: 0 }
@@ -19,3 +19,5 @@
 .swatch[data-awareness="in_sight"] { background: var(--sight) }
 .swatch[data-awareness="felt"] { border: 1.5px dashed var(--touch) }
 .swatch[data-awareness="unknown"] { border: 1px solid color-mix(in srgb, var(--muted-foreground) 50%, transparent) }
+
+@media (max-width: 1020px) { .outline { min-height: 22rem } }

@@ -30,11 +30,11 @@ pub view Reach(id: Id) {
     </ul>
   }
 
+  <Options id={id}/>
   match journey.current {
     some(found) => if not found.route.steps.is_empty() { <Route route={found.route}/> }
     none => <DeadEnd id={id}/>
   }
-  <Options id={id}/>
 }
 
 fn why_not_sensed(world: World, id: Id, sense: Sense) -> Phrase? {

@@ -17,7 +17,12 @@ pub view Tile(id: Id, is_label: Bool = false, seen_from: Id? = none) {
   thing = world.things.get(id) else return
   state = awareness(world, id)
 
-  <div class="slot" class.held={dragging.held == id} on.pointerup={dragging.cancel()}>
+  <div
+    id={if seen_from == world.room_of(id) { "thing-{id}" } else { none }}
+    class="slot"
+    class.held={dragging.held == id}
+    on.pointerup={dragging.cancel()}
+  >
     <button
       type="button"
       class="plain tile"

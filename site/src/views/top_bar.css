@@ -7,3 +7,13 @@ input { flex: 1; min-width: 0; border-color: transparent; background: none; box-
 input:hover, input:focus { background: var(--paper) }
 
 .tools { display: flex; gap: 0.15rem; align-items: center }
+
+@media (max-width: 1020px) {
+  .top { gap: 0.1rem; padding-inline: 0.5rem }
+  h1 { width: auto; font-size: 0; gap: 0 }
+  h1 :global(svg) { width: 1.3rem; height: 1.3rem }
+  input { padding-inline: 0.3rem; font-size: 1rem; text-overflow: ellipsis }
+  .tools { gap: 0 }
+}
+
+@media (max-width: 520px) { .menu-name { display: none } }

@@ -59,8 +59,10 @@ pub view TopBar() {
       >
         <Icon name={icons.download}/>
       </button>
-      <menus.Menu>
-        view label() { <Icon name={icons.book_open}/> "Stories" }
+      <menus.Menu aria-label="Stories">
+        view label() {
+          <Icon name={icons.book_open}/> <span class="menu-name">"Stories"</span>
+        }
         for example in Example.all {
           <menus.MenuItem on.click={open_story(example.story())}>{example.title}</menus.MenuItem>
         }
