@@ -7,8 +7,8 @@
   --font-size: 14px;
   --paper: light-dark(#fdf9f0, #1d1a16);
   --panel: light-dark(#f6f0e3, #171512);
-  --secondary: light-dark(#ebe2cf, #2e2922);
-  --muted: light-dark(#eee6d5, #28241e);
+  --secondary: light-dark(#eee6d5, #2e2922);
+  --muted: light-dark(#f0e9d9, #28241e);
   --border: light-dark(#e2d8c3, #363027);
 
   /* Each sense has one color, wherever it's shown. */

@@ -11,7 +11,7 @@ pub fn usual_place(world: World, holder: Id) -> Place {
 
 fn has_inside(world: World, id: Id) -> Bool {
   thing = world.at(id)
-  thing.kind != :object or thing.lid != :lidless or not world.contents(inside(id)).is_empty()
+  thing.kind != :object or thing.lid != :lidless or world.holds_any(inside(id))
 }
 
 // It goes inside the selected thing if that has an inside, and otherwise beside it.

@@ -33,7 +33,7 @@ pub fn is_possible(world: World, action: Action) -> Bool {
     :close(_) => thing.lid == :open
     :unlock(id, key) => thing.lid == :locked and has_key(world, id, key)
     :lock(id, key) => thing.lid == :closed and has_key(world, id, key)
-    :lift(id) => not thing.is_lifted and not things_under(world, id).is_empty()
+    :lift(id) => not thing.is_lifted and world.holds_any(Place { holder: id, relation: :under })
     :pick_up(id) => not world.is_in_hand(id) and can_carry(world, id)
     :drop(id) => world.is_in_hand(id) and thing.is_portable()
     :climb_out(id) => can_climb_out(world, id)
@@ -53,10 +53,6 @@ pub fn options(world: World, id: Id) -> List<Action> {
 
 fn has_key(world: World, lock: Id, key: Id) -> Bool {
   world.key_of(lock) == key and world.is_in_hand(key)
-}
-
-fn things_under(world: World, id: Id) -> List<Id> {
-  world.contents(Place { holder: id, relation: :under })
 }
 
 fn can_climb_out(world: World, id: Id) -> Bool {
@@ -123,7 +119,7 @@ fn pick_up(edit world: World, id: Id) {
   }
 
   place = place_of(world, id)
-  covered = things_under(world, id)
+  covered = world.contents(Place { holder: id, relation: :under })
   put(edit world, id, inside(player))
   for other in covered {
     invariant identical(world.things, old world.things)

@@ -26,18 +26,23 @@ pub fn Exploration.has_reached(self, id: Id) -> Bool { @finds.has(id) }
 
 pub fn explore(world: World) -> Exploration {
   var explorer = Exploration { played: Playthrough(world) }
-  var finished_rooms = Set<Id>()
+  var finished_rooms = Set<Id>(), exhausted_rooms = Set<Id>()
   loop {
-    // A new key or light may be of use in a room that had been finished.
-    if explorer.search_here() { finished_rooms.clear() }
+    // A new key or light may be of use in a room that still has a lock, or was dark.
+    if explorer.search_here() { finished_rooms = copy exhausted_rooms }
     if explorer.climb_out() { continue }
 
     finished_rooms.add(explorer.room())
+    if is_exhausted(explorer.played.now) { exhausted_rooms.add(explorer.room()) }
     next = ways(explorer.played.now).keys().first_where(room => not finished_rooms.has(room))
     if not walk_to(edit explorer.played, next else break) { break }
   }
 
   explorer
+}
+
+fn is_exhausted(world: World) -> Bool {
+  has_light(world) and not touchable(world).any(id => world.is_locked(id))
 }
 
 fn Exploration.room(self) -> Id { @played.now.room_of(player) }
@@ -78,23 +83,16 @@ fn Exploration.open_all(edit self, ids: [Id], kind: Kind) -> Bool {
 
 // A light is only carried off in its case if it can't be picked up by itself.
 fn Exploration.pick_up_something(edit self, ids: [Id]) -> Bool {
-  wanted = keys_and_lights(@played.now)
-  loose = ids.filter(id => wanted.has(id))
-  cases = ids.filter(id => holds_a_light(@played.now, id))
+  world = @played.now
+  lights = world.ids.filter(id => world.at(id).is_glowing)
+  keys = world.ids.filter(id => world.is_locked(id)).filter_map(id => world.key_of(id))
+  loose = ids.filter(id => keys.has(id) or lights.has(id))
+  cases = ids.filter(id => lights.any(light => world.contains(id, light)))
   for id in loose + cases {
     if @run(:pick_up(id)) { return true }
   }
 
   false
-}
-
-fn keys_and_lights(world: World) -> Set<Id> {
-  keys = world.ids.filter(id => world.is_locked(id)).filter_map(id => world.key_of(id))
-  Set.of(keys + world.ids.filter(id => world.at(id).is_glowing))
-}
-
-fn holds_a_light(world: World, holder: Id) -> Bool {
-  world.things.any((id, thing) => thing.is_glowing and world.contains(holder, id))
 }
 
 fn Exploration.climb_out(edit self) -> Bool {

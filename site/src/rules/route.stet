@@ -19,41 +19,63 @@ pub fn route(world: World, explored: Exploration, target: Id) -> Playthrough? {
   goal = Goal { target, room: find.room }
   errands = explored.errands[..find.errands_run]
 
-  // Where there's a choice of doors or lights, each order keeps a different one.
-  earliest = try run(world, needed(world, errands, goal, drops_last_first: true), goal)
-  latest = try run(world, needed(world, errands, goal, drops_last_first: false), goal)
+  // Where there's a choice of doors or lights, the first that was found may not be the handiest.
+  earliest = try finish(Playthrough(world), earliest_needed(world, errands, goal), goal)
+  latest = try finish(Playthrough(world), latest_needed(world, errands, goal), goal)
   if latest.steps.size < earliest.steps.size { latest } else { earliest }
 }
 
-// Leaves out each errand in turn, and only puts it back if the goal is then missed.
-fn needed(
-  world: World,
-  errands: [Errand],
-  goal: Goal,
-  drops_last_first: Bool = false,
-) -> List<Errand> {
-  var kept = errands.map(errand => errand)
-  for errand in (if drops_last_first { errands.reversed() } else { copy kept }) {
-    if not kept.has(errand) { continue }
-    others = kept.filter(other => other != errand)
-    played = run(world, others, goal) else continue
-    kept = others.filter(other => played.steps.has(other.action))
+// Goes backward through the errands, and keeps each one without which the goal would be missed.
+fn earliest_needed(world: World, errands: [Errand], goal: Goal) -> List<Errand> {
+  var played = Playthrough(world), before = List<Playthrough>()
+  for errand in errands {
+    before.push(copy played)
+    _ = run(edit played, errand)
+  }
+
+  var kept = List<Errand>()
+  for errand in reverse errands {
+    so_far = before.pop() else panic("each errand has one")
+    if finish(so_far, kept, goal) is none { kept.insert(0, errand) }
+  }
+
+  kept
+}
+
+// The same, going forward.
+fn latest_needed(world: World, errands: [Errand], goal: Goal) -> List<Errand> {
+  var played = Playthrough(world), kept = List<Errand>()
+  for i, errand in errands {
+    if finish(copy played, errands[i + 1..], goal) is not none { continue }
+    _ = run(edit played, errand)
+    kept.push(errand)
   }
 
   kept
 }
 
 // Runs those of the errands that can be run, and returns none unless they reach the goal.
-fn run(world: World, errands: [Errand], goal: Goal) -> Playthrough? {
+fn finish(take played: Playthrough, errands: [Errand], goal: Goal) -> Playthrough? {
   claim if result is some(found) {
-    identical(found.start, world) and can_touch(found.now, goal.target)
+    identical(found.start, (old played).start) and can_touch(found.now, goal.target)
   }
 
-  var played = Playthrough(world)
+  var cut_off: Id? = none
   for errand in errands {
-    if walk_to(edit played, errand.room) { _ = played.attempt(errand.action) }
+    // Nothing has been opened since the last errand found no way there.
+    if errand.room == cut_off { continue }
+    cut_off = if run(edit played, errand) { none } else { errand.room }
   }
 
   _ = walk_to(edit played, goal.room)
   if can_touch(played.now, goal.target) { played } else { none }
+}
+
+// Returns false if there's no way to the errand's room.
+fn run(edit played: Playthrough, errand: Errand) -> Bool {
+  claim identical(played.start, old played.start)
+
+  if not walk_to(edit played, errand.room) { return false }
+  _ = played.attempt(errand.action)
+  true
 }

@@ -7,14 +7,13 @@ import ./world { World, player }
 // For each room that can be got to from the player's, the doors on a shortest way there. The
 // nearest rooms come first.
 pub fn ways(world: World, ignores_lids: Bool = false) -> Map<Id, List<Id>> {
-  doors = world.all_of(:door).filter(door => ignores_lids or not world.at(door).is_shut())
+  exits = exits_by_room(world, ignores_lids)
   var found = Map<Id, List<Id>>(), waiting = Deque<Id>()
   found[world.room_of(player)] = []
   waiting.push_back(world.room_of(player))
 
   while waiting.pop_front() is some(room) {
-    for door in doors {
-      next = other_side(world, door, room) else continue
+    for (door, next) in (exits.get(room) else continue) {
       if found.has(next) { continue }
       found[next] = found[room] + [door]
       waiting.push_back(next)
@@ -22,6 +21,20 @@ pub fn ways(world: World, ignores_lids: Bool = false) -> Map<Id, List<Id>> {
   }
 
   found
+}
+
+// Each room's doors, with the rooms that they lead to.
+fn exits_by_room(world: World, ignores_lids: Bool) -> Map<Id, List<(Id, Id)>> {
+  var exits = Map<Id, List<(Id, Id)>>()
+  for door, thing in world.things {
+    if thing.kind != :door or (thing.is_shut() and not ignores_lids) { continue }
+    near = world.room_of(door)
+    far = other_side(world, door, near) else continue
+    exits.get_or_insert(near, []).push((door, far))
+    exits.get_or_insert(far, []).push((door, near))
+  }
+
+  exits
 }
 
 // Walks through doors that are already open. Returns false if they don't lead to the room.

@@ -6,7 +6,8 @@ import ./thing { Kind, Thing, can_hold }
 
 pub const player: Id = 0
 
-// Every route and problem is worked out afresh at each change, which has to feel immediate.
+// Every route and problem is worked out afresh at each change, and at this size a long route
+// can take half a second.
 pub const max_things = 200
 
 pub type Refusal = contains_itself | does_not_fit | holds_the_player | too_many
@@ -70,6 +71,10 @@ pub fn World.contents(self, place: Place) -> List<Id> {
   claim every id: Id { result.has(id) == (@place_of(id) == place) }
 
   @ids.filter(id => @place_of(id) == place)
+}
+
+pub fn World.holds_any(self, place: Place) -> Bool {
+  @nesting.spots.any((_, spot) => spot.place == place)
 }
 
 pub fn World.all_of(self, kind: Kind) -> List<Id> { @ids.filter(id => @at(id).kind == kind) }

@@ -10,6 +10,9 @@ import ../rules/senses { is_lit_at }
 import ../rules/world { inside, player }
 import ../studio
 
+// Deeper piles than this couldn't be read, and far deeper ones overflow the browser's stack.
+const max_drawn_depth = 20
+
 pub view Cutaway() {
   task follow_selection {
     restart on studio.picks
@@ -81,13 +84,18 @@ view Room(id: Id) {
 }
 
 view Contents(place: Place) {
+  if studio.world.nesting.depth_of(place.holder) >= max_drawn_depth {
+    if studio.world.holds_any(place) { <small>"More in the outline"</small> }
+    return
+  }
+
   for id in studio.world.contents(place) if studio.world.at(id).kind != :door { <Stack id={id}/> }
 }
 
 // A thing, with what's on it above, what's in it within, and what's under it below.
 view Stack(id: Id) {
   thing = studio.world.things.get(id) else return
-  is_vessel = thing.lid != :lidless or not studio.world.contents(inside(id)).is_empty()
+  is_vessel = thing.lid != :lidless or studio.world.holds_any(inside(id))
 
   <div class="pile" class.glass={thing.is_transparent} id="thing-{id}" data-pile={thing.name}>
     <Side holder={id} relation={:on}/>
@@ -106,7 +114,7 @@ view Stack(id: Id) {
 view Side(holder: Id, relation: Relation, shows_if_empty: Bool = false) {
   place = Place { holder, relation }
 
-  if shows_if_empty or not studio.world.contents(place).is_empty() {
+  if shows_if_empty or studio.world.holds_any(place) {
     <div
       class="side"
       data-side={relation.name}

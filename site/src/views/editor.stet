@@ -115,7 +115,7 @@ view Lock(id: Id, thing: Thing) {
 }
 
 view Traits(id: Id, thing: Thing) {
-  covers_something = not studio.world.contents(Place { holder: id, relation: :under }).is_empty()
+  covers_something = studio.world.holds_any(Place { holder: id, relation: :under })
 
   <div class="traits">
     if thing.kind == :room {

@@ -1,0 +1,65 @@
+// A story of the largest size that the page takes.
+import json
+import test_tabs { open_blank_tab }
+import ./helpers { checks, tile }
+import ./rules/helpers as builders { add_door, under }
+import ./rules/story { Story }
+import ./rules/thing { Thing }
+import ./rules/world { World, inside, max_things }
+
+const room_count = 33
+
+// A row of dark rooms. The key to each next door is under a cloth in a box, among clutter.
+fn long_house() -> Story {
+  var world = World("room 1"), room = 1
+  _ = world.add(Thing { name: "torch", is_glowing: true }, inside(room))
+  for number in 2..=room_count {
+    box = world.add(Thing { name: "box {number}", lid: :closed }, inside(room))
+    _ = world.add(
+      Thing { name: "tin {number}", lid: :closed, note: "It is near the box." },
+      inside(room),
+    )
+    cloth = world.add(Thing { name: "cloth {number}" }, inside(box))
+    key = world.add(Thing { name: "key {number}" }, under(cloth))
+    next = world.add(Thing { name: "room {number}", kind: :room }, none)
+    _ = add_door(edit world, "door {number}", room, next, key: key)
+    room = next
+  }
+
+  while world.ids.size < max_things {
+    _ = world.add(Thing { name: "coin {world.ids.size}" }, inside(room))
+  }
+
+  Story { title: "The Long House", start: world }
+}
+
+test "the largest story gets its whole route, and takes nothing more" with test_tabs {
+  set_time_limit(3m)
+  tab = open_blank_tab()
+  tab.store(:local, "story", json.encode(long_house()))
+  tab.visit("/")
+  tab.click(tile("coin 199"))
+  expect tab.is_visible("{1 + 6 * (room_count - 1)} steps away")
+  expect checks(tab) == ["The player can reach everything."]
+  tab.click("One step")
+  tab.click("Fixed")
+  tab.click("Add object")
+  expect tab.is_visible("A story can have 200 things at most.")
+
+  tab.click(tile("key 20"))
+  tab.click("Delete")
+  expect checks(tab) == ["A lock has no key", "The door 20 is locked, and no key fits."]
+}
+
+test "the deepest story is solved, and drawn as deep as can be read" with test_tabs {
+  set_time_limit(3m)
+  var world = World("hall"), holder = 1
+  while world.ids.size < max_things {
+    holder = world.add(Thing { name: "doll {world.ids.size}", lid: :closed }, inside(holder))
+  }
+
+  tab = open_blank_tab()
+  tab.store(:local, "story", json.encode(Story { title: "Dolls", start: world }))
+  tab.visit("/")
+  expect tab.is_visible("197 steps away") and tab.is_visible("More in the outline")
+}
