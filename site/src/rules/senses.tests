@@ -1,4 +1,5 @@
 import ./helpers { add_door, dark_hall, hall, names, top_of, under }
+import ./random_worlds { random_world }
 
 test "a lamp in a closed glass case lights the room and stays out of reach" {
   var world = dark_hall()
@@ -49,4 +50,49 @@ test "a door is in both of its rooms, can be found in the dark, and lets no ligh
 
   world.move(player, inside(cellar))
   expect visible(world).is_empty() and names(world, touchable(world)) == ["door"]
+}
+
+// A plain model, which floods from place to place and knows nothing of enclosures.
+fn flooded(world: World, is_light: Bool) -> List<Place> {
+  var wet: List<Place> = [world.place_of(player) else panic("the player is somewhere")]
+  for _ in world.ids {
+    for id in world.ids {
+      outside = world.place_of(id) else continue
+      for relation in Relation.all {
+        side = Place { holder: id, relation }
+        if not leaks(world.at(id), relation, is_light) or wet.has(side) == wet.has(outside) {
+          continue
+        }
+
+        wet.push(if wet.has(side) { outside } else { side })
+      }
+    }
+  }
+
+  wet
+}
+
+fn leaks(thing: Thing, relation: Relation, is_light: Bool) -> Bool {
+  if relation == :on or (is_light and thing.is_transparent) { return true }
+  if relation == :under { thing.is_lifted } else { thing.lid is :lidless | :open }
+}
+
+fn is_wet(world: World, wet: [Place], id: Id) -> Bool {
+  wet.any(
+    place => world.place_of(id) == place
+      or place.holder == id
+      or world.at(id).leads_to == place.holder
+  )
+}
+
+test "sight and touch agree with a flood" (seed: u64) {
+  world = random_world(seed)
+  light = flooded(world, true)
+  reach = flooded(world, false)
+  is_lit = world.ids.any(id => world.at(id).is_glowing and is_wet(world, light, id))
+  for id in world.ids {
+    is_felt = world.at(id).kind == :door or world.contains(id, player) or world.contains(player, id)
+    expect can_see(world, id) == (is_lit and is_wet(world, light, id))
+    expect can_touch(world, id) == ((is_lit or is_felt) and is_wet(world, reach, id))
+  }
 }

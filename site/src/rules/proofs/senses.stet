@@ -11,7 +11,7 @@ pub spec fn is_within(world: World, id: Id, place: Place) -> Bool {
   own == place or is_within(world, own.holder, place)
 }
 
-// Whether a thing is on the other side of an object's lid, or of its underside, from the player.
+// Whether a thing is on the other side of a lid, an underside or a room's walls from the player.
 pub spec fn is_cut_off(world: World, id: Id, place: Place) -> Bool {
   id != place.holder and is_within(world, id, place) != is_within(world, player, place)
 }
@@ -48,6 +48,21 @@ pub proof fn what_is_covered_is_hidden(world: World, cover: Id, id: Id) {
   }
 }
 
+// Only a door is in two rooms at once.
+pub proof fn other_rooms_are_hidden(world: World, room: Id, id: Id) {
+  require world.has(room) and world.at(room).kind == :room
+  require world.has(id) and world.at(id).kind != :door and is_cut_off(world, id, inside(room))
+  claim not can_perceive(world, id)
+
+  barriers_separate(world, id, inside(room), :sight)
+  barriers_separate(world, id, inside(room), :touch)
+}
+
+pub proof fn nothing_is_seen_unless_something_glows(world: World, id: Id) {
+  require every _, thing in world.things { not thing.is_glowing }
+  claim not can_see(world, id)
+}
+
 // What's in a transparent container is in view whenever the container is, and if it glows, then it
 // lights all else that's in view. The lid makes no difference.
 pub proof fn transparent_containers_pass_light(world: World, container: Id, id: Id, other: Id) {
@@ -72,7 +87,8 @@ pub proof fn what_is_beside_the_player_is_in_reach(world: World, id: Id) {
 }
 
 proof fn barriers_separate(world: World, id: Id, place: Place, sense: Sense) {
-  require is_barrier(world, place, sense) and world.at(place.holder).kind == :object
+  require is_barrier(world, place, sense)
+  require world.at(place.holder).kind == :object or world.far_side(id) is none
   require is_cut_off(world, id, place)
   claim not is_exposed(world, id, sense)
 
