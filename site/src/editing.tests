@@ -1,4 +1,4 @@
-import test_tabs { css, open_tab, wait }
+import test_tabs { css, open_tab, role, wait }
 import ./helpers {
   checks, description, drawn, entry, last_move, lit_rooms, sensed, steps, tile, verdicts,
 }
@@ -116,4 +116,22 @@ test "deleting an object leaves its contents, and the player's room can't be del
   tab.click(entry("vault"))
   tab.click("Delete")
   expect tab.count(tile("jade crown")) == 0 and tab.texts(tile("trapdoor")) == ["trapdoor"]
+}
+
+test "a double click deletes one thing" {
+  tab = open_tab("/")
+  tab.double_click("Delete")
+  expect tab.count(tile("brass lamp")) == 0 and tab.count(tile("glass case")) == 1
+}
+
+test "an edit that's refused because of how the story starts leaves its field as it was" {
+  tab = open_tab("/")
+  tab.click("Play")
+  wait(5s)
+  tab.click(role(:button, "Take the brass lamp"))
+  tab.click(tile("desk"))
+  holder = tab.value("Holder")
+  tab.type("Holder", "brass lamp")
+  expect tab.has_text(css(".toasts"), "or anything that it holds at the start.")
+  expect tab.value("Holder") == holder and last_move(tab) == "Move 5 › Take the brass lamp"
 }

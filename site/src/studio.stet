@@ -66,10 +66,11 @@ pub fn move(id: Id, to: Place) { revise(it => it.move(id, to)) }
 
 pub fn remove(id: Id) {
   name = plain(the(@world, id))
+  contents = if @world.at(id).kind == :room { ", and all that was in it" } else { "" }
   holder = @world.place_of(id)?.holder else player
   if revise(it => it.remove(id)) {
     select(holder)
-    toasts.show("Deleted {name}.")
+    toasts.show("Deleted {name}{contents}.")
   }
 }
 

@@ -48,7 +48,10 @@ view Heading(id: Id) {
         class="ghost icon"
         aria-label="Delete"
         title="Delete"
-        on.click={studio.remove(id)}
+        on.click={
+          // The holder is selected next, and a double click would delete that too.
+          if event.click_count <= 1 { studio.remove(id) }
+        }
       >
         <Icon name={icons.trash_2}/>
       </button>
