@@ -3,11 +3,12 @@
 @palette { color: #a8600f; gray: warm }
 
 :root {
-  --font-heading: "Iowan Old Style", "Palatino Linotype", Palatino, Charter, Georgia, "Liberation Serif", serif;
+  --font-heading: "Iowan Old Style", "Palatino Linotype", Palatino, Charter, Georgia,
+    "Liberation Serif", serif;
   --font-size: 14px;
-  --paper: light-dark(#fdf9f0, #1d1a16);
-  --panel: light-dark(#f6f0e3, #171512);
-  --secondary: light-dark(#eee6d5, #2e2922);
+  --paper: light-dark(#fffdf7, #1d1a16);
+  --panel: light-dark(#f9f4e9, #171512);
+  --secondary: light-dark(#f0e9d9, #2e2922);
   --muted: light-dark(#f0e9d9, #28241e);
   --border: light-dark(#e2d8c3, #363027);
 
@@ -19,15 +20,32 @@
 }
 
 .app {
-  --sidebar: clamp(15.5rem, 19vw, 21rem);
+  --sidebar: clamp(16.75rem, 19vw, 21rem);
   display: grid;
-  grid-template: "top top top" auto "outline stage inspector" minmax(0, 1fr) / var(--sidebar) minmax(0, 1fr) 20.5rem;
+  grid-template:
+    "top top top" auto
+    "outline stage inspector" minmax(0, 1fr)
+    / var(--sidebar) minmax(0, 1fr) 20.25rem;
   height: 100dvh;
   background: var(--panel);
 }
 
-.sidebar { grid-area: outline; display: flex; flex-direction: column; min-height: 0; border-inline-end: 1px solid var(--border) }
-.stage { grid-area: stage; display: flex; flex-direction: column; min-height: 0; background: var(--paper) }
+.sidebar {
+  grid-area: outline;
+  display: flex;
+  flex-direction: column;
+  min-height: 0;
+  border-inline-end: 1px solid var(--border);
+}
+
+.stage {
+  grid-area: stage;
+  display: flex;
+  flex-direction: column;
+  min-height: 0;
+  background: var(--paper);
+}
+
 .page { flex: 0 0 39%; overflow: auto }
 
 .eyebrow {
@@ -47,7 +65,14 @@
 [data-awareness] { --edge-style: solid }
 [data-awareness="in_reach"] { --fill: #f8d892; --edge: #fff0c9; --ink: #3a2606 }
 [data-awareness="in_sight"] { --fill: #a9d8f5; --edge: #dff2fd; --ink: #0d2c42 }
-[data-awareness="felt"] { --fill: #2b2417; --edge: var(--touch); --edge-style: dashed; --ink: #f8d892 }
+
+[data-awareness="felt"] {
+  --fill: #2b2417;
+  --edge: var(--touch);
+  --edge-style: dashed;
+  --ink: #f8d892;
+}
+
 [data-awareness="unknown"] { --fill: #242a3d; --edge: #4a526e; --ink: #aab1c7 }
 
 [data-sense="sight"] { --tint: var(--sight) }

@@ -126,7 +126,8 @@ fn explain_ring(world: World, key: Id, locks: [Id]) -> Phrase {
 
 pub fn explain_refusal(refusal: Refusal) -> Text {
   match refusal {
-    :contains_itself => "Nothing can go in, on or under itself, or anything that it holds at the start."
+    :contains_itself =>
+      "Nothing can go in, on or under itself, or anything that it holds at the start."
     :does_not_fit => "That can’t go there. Rooms stand alone, doors go in rooms, and all else goes in a room or with an object."
     :holds_the_player =>
       "The story starts with the player in there. Place them somewhere else first."

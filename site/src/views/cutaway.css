@@ -12,7 +12,15 @@
   user-select: none;
 }
 
-.rooms { display: flex; flex: 1; flex-wrap: wrap; gap: 0.75rem; align-content: safe center; padding: 1rem 1rem 0.5rem; overflow: auto }
+.rooms {
+  display: flex;
+  flex: 1;
+  flex-wrap: wrap;
+  gap: 0.75rem;
+  align-content: safe center;
+  padding: 1rem 1rem 0.5rem;
+  overflow: auto;
+}
 
 .room {
   position: relative;
@@ -53,11 +61,35 @@
 }
 
 .room-name[aria-pressed="true"] { outline: 2px solid #fff }
-.room-name small { display: flex; gap: 0.2rem; align-items: center; color: #c4bfb4; font: 0.7rem var(--font-sans) }
+
+.room-name small {
+  display: flex;
+  gap: 0.2rem;
+  align-items: center;
+  color: #c4bfb4;
+  font: 0.7rem var(--font-sans);
+}
+
 .room-name :global(svg) { width: 0.75rem; height: 0.75rem }
 
-.floor { display: flex; flex: 1; flex-wrap: wrap; gap: 0.6rem; align-items: flex-end; align-content: flex-end; padding: 2.4rem 0.6rem 0 }
-.furniture, .side { display: flex; flex-wrap: wrap-reverse; gap: 0.6rem; align-items: flex-start; justify-content: space-evenly }
+.floor {
+  display: flex;
+  flex: 1;
+  flex-wrap: wrap;
+  gap: 0.6rem;
+  align-items: flex-end;
+  align-content: flex-end;
+  padding: 2.4rem 0.6rem 0;
+}
+
+.furniture, .side {
+  display: flex;
+  flex-wrap: wrap-reverse;
+  gap: 0.6rem;
+  align-items: flex-start;
+  justify-content: space-evenly;
+}
+
 .furniture { flex: 1 }
 
 .pile { display: grid; scroll-margin: 3rem 1rem 1rem; animation: arrive 0.35s ease-out }
@@ -69,7 +101,13 @@
 }
 
 .side.lit:not([data-side="on"]) { background-color: #7a5a30 }
-.side[data-side="inside"] { min-height: 1.5rem; padding: 0.65rem 0.6rem 0.3rem; border: 3px solid #b08b58; border-block-width: 0 }
+
+.side[data-side="inside"] {
+  min-height: 1.5rem;
+  padding: 0.65rem 0.6rem 0.3rem;
+  border: 3px solid #b08b58;
+  border-block-width: 0;
+}
 
 .side[data-side="under"] {
   padding: 0.35rem 0.5rem 0.3rem;
@@ -79,7 +117,19 @@
 
 /* A lid is a bar across the top, which swings up when it's open. */
 .vessel { position: relative; display: grid; padding-top: 5px }
-.vessel::before { content: ""; position: absolute; inset: 0 auto auto 0; width: 100%; height: 5px; border-radius: 3px; background: #b08b58; transform-origin: left; transition: rotate 0.45s, width 0.45s }
+
+.vessel::before {
+  content: "";
+  position: absolute;
+  inset: 0 auto auto 0;
+  width: 100%;
+  height: 5px;
+  border-radius: 3px;
+  background: #b08b58;
+  transform-origin: left;
+  transition: rotate 0.45s, width 0.45s;
+}
+
 .vessel[data-lid="open"]::before { width: 1.2rem; rotate: -120deg }
 .vessel[data-lid="lidless"]::before { display: none }
 
@@ -87,17 +137,47 @@
 .glass > .vessel > .side[data-side="inside"], .glass > .side[data-side="under"] {
   border: 2px solid #a9dcf7a0;
   border-block-width: 0;
-  background-image: linear-gradient(115deg, #bfe8ff45 0 14%, #bfe8ff17 14% 22%, #bfe8ff3a 22% 27%, #bfe8ff17 27%);
+  background-image:
+    linear-gradient(115deg, #bfe8ff45 0 14%, #bfe8ff17 14% 22%, #bfe8ff3a 22% 27%, #bfe8ff17 27%);
 }
 
-.pockets > .side[data-side="inside"] { max-width: 15rem; gap: 0.35rem; padding: 0.4rem; border: 2px solid #c9523f; border-bottom: 0; border-radius: 0.8rem 0.8rem 0 0 }
+.pockets > .side[data-side="inside"] {
+  max-width: 15rem;
+  gap: 0.35rem;
+  padding: 0.4rem;
+  border: 2px solid #c9523f;
+  border-bottom: 0;
+  border-radius: 0.8rem 0.8rem 0 0;
+}
 
-.legend { display: flex; flex-wrap: wrap; gap: 0.2rem 1rem; margin: 0; padding: 0.25rem 1rem 0.6rem; color: #b9bccb; font-size: 0.75rem; list-style: none }
+.legend {
+  display: flex;
+  flex-wrap: wrap;
+  gap: 0.2rem 1rem;
+  margin: 0;
+  padding: 0.25rem 1rem 0.6rem;
+  color: #b9bccb;
+  font-size: 0.75rem;
+  list-style: none;
+}
+
 .legend li { display: flex; gap: 0.35rem; align-items: center }
-.legend li[data-awareness]::before { content: ""; width: 0.75rem; height: 0.75rem; border: 1px var(--edge-style) var(--edge); border-radius: 0.2rem; background: var(--fill) }
+
+.legend li[data-awareness]::before {
+  content: "";
+  width: 0.75rem;
+  height: 0.75rem;
+  border: 1px var(--edge-style) var(--edge);
+  border-radius: 0.2rem;
+  background: var(--fill);
+}
 
 .dragging, .dragging :global(*) { cursor: grabbing }
-.dragging .room:hover:not(:has(.pile:hover)), .dragging .side:hover:not(:has(.pile:hover)) { outline: 2px dashed var(--touch); outline-offset: -2px }
+
+.dragging .room:hover:not(:has(.pile:hover)), .dragging .side:hover:not(:has(.pile:hover)) {
+  outline: 2px dashed var(--touch);
+  outline-offset: -2px;
+}
 
 .ghost-tile {
   position: fixed;
@@ -118,8 +198,13 @@
 
 .ghost-tile :global(svg) { width: 1rem; height: 1rem }
 
+@media (min-width: 1750px) and (min-height: 950px) { .rooms { zoom: 1.25 } }
 @media (max-width: 1420px) { .rooms { zoom: 0.85 } }
-@media (max-width: 520px) { .rooms { zoom: 0.75; padding-inline: 0.6rem } .legend { gap: 0 0.6rem; padding-inline: 0.5rem; font-size: 0.65rem } }
+
+@media (max-width: 520px) {
+  .rooms { zoom: 0.75; padding-inline: 0.6rem }
+  .legend { gap: 0 0.6rem; padding-inline: 0.5rem; font-size: 0.65rem }
+}
 
 @keyframes arrive { from { opacity: 0; translate: 0 -0.5rem } }
 

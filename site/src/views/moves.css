@@ -16,7 +16,7 @@ b { color: var(--foreground) }
 @media (hover: none), (max-width: 620px) { .drag-hint { display: none } }
 
 /* The words are still there for a screen reader. */
-@media (max-width: 620px) {
+@media (max-width: 620px), (1020px < width < 1240px) {
   .moves { padding-inline: 1rem 0.25rem }
   .word { position: absolute; clip-path: inset(50%); inset-inline-start: 0 }
 }

@@ -11,7 +11,15 @@
 
 .senses { display: grid; gap: 0.8rem; align-content: start }
 .sense p { margin: 0.3rem 0 0; font-size: 0.8125rem }
-.sense ul { display: flex; flex-wrap: wrap; gap: 0.25rem; margin: 0.35rem 0 0; padding: 0; list-style: none }
+
+.sense ul {
+  display: flex;
+  flex-wrap: wrap;
+  gap: 0.25rem;
+  margin: 0.35rem 0 0;
+  padding: 0;
+  list-style: none;
+}
 
 .sense button {
   display: flex;

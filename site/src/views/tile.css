@@ -23,15 +23,33 @@
 .tile small { color: inherit; font-size: 0.65rem; font-style: italic }
 .tile :global(svg) { flex: none; width: 1.35rem; height: 1.35rem }
 .tile:hover { filter: brightness(1.12) }
-.tile[aria-pressed="true"], .tile:focus-visible { z-index: 1; outline: 2px solid #fff; outline-offset: 2px }
 
-.label { display: flex; gap: 0.3rem; align-items: center; padding: 0.25rem 0.5rem; border-radius: 0 0 0.35rem 0.35rem }
+.tile[aria-pressed="true"], .tile:focus-visible {
+  z-index: 1;
+  outline: 2px solid #fff;
+  outline-offset: 2px;
+}
+
+.label {
+  display: flex;
+  gap: 0.3rem;
+  align-items: center;
+  padding: 0.25rem 0.5rem;
+  border-radius: 0 0 0.35rem 0.35rem;
+}
+
 .label > :global(svg) { width: 0.95rem; height: 0.95rem }
 .label span { max-width: 9rem }
 
 .glowing { box-shadow: 0 0 0.8rem 0.2rem #ffe9a3, 0 0 2.6rem 1rem #ffc44d80 }
 
-[data-kind="door"] { width: 4.5rem; min-height: 6.25rem; padding-inline: 0.2rem; border-radius: 2.25rem 2.25rem 0 0 }
+[data-kind="door"] {
+  width: 4.5rem;
+  min-height: 6.25rem;
+  padding-inline: 0.2rem;
+  border-radius: 2.25rem 2.25rem 0 0;
+}
+
 [data-kind="player"] { --fill: #b93a2b; --edge: #ff9a85; --edge-style: solid; --ink: #fff }
 [data-kind="player"]:not(.label) { min-height: 4.25rem; border-radius: 1.8rem 1.8rem 0.4rem 0.4rem }
 
@@ -64,5 +82,13 @@
 }
 
 .slot:hover .targets { display: grid }
-.targets div { display: grid; place-items: center; background: #14161fd9; font-size: 0.75rem; font-weight: 600 }
+
+.targets div {
+  display: grid;
+  place-items: center;
+  background: #14161fd9;
+  font-size: 0.75rem;
+  font-weight: 600;
+}
+
 .targets div:hover { background: var(--touch); color: #1c1408 }
