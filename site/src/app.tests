@@ -26,6 +26,8 @@ test "the cutaway shows where things are, where the light falls and what the pla
   expect tab.count(css("[data-pile=sarcophagus] .side.lit")) == 0
   expect tab.texts(css(".tile[data-awareness=in_sight]")) == ["brass lamp"]
   expect tab.attribute(tile("silver key"), "data-awareness") == "unknown"
+  expect tab.texts(css(".tile:has(.padlock)"))
+    == ["glass case", "trapdoor to vault", "trapdoor to gallery"]
   expect tab.texts(tile("trapdoor")) == ["trapdoor to vault", "trapdoor to gallery"]
 }
 

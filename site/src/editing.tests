@@ -15,6 +15,8 @@ test "making the case opaque puts the study in darkness, and opening it brings t
     "Within reach, along the wall, is a closed oak door.",
   ]
   expect sensed(tab, "sight").is_empty() and sensed(tab, "touch") == ["oak door"]
+  expect tab.texts(css(".tile[data-awareness=felt][data-kind=door]"))
+    == ["oak door to gallery", "oak door to study"]
   expect lit_rooms(tab) == ["Gallery lit"] and verdicts(tab)[0] == "Can’t see: too dark"
 
   tab.click("Open")
@@ -134,4 +136,12 @@ test "an edit that's refused because of how the story starts leaves its field as
   tab.type("Holder", "brass lamp")
   expect tab.has_text(css(".toasts"), "or anything that it holds at the start.")
   expect tab.value("Holder") == holder and last_move(tab) == "Move 5 › Take the brass lamp"
+}
+
+test "a fixed thing can be touched but not carried" {
+  tab = open_tab("/")
+  tab.click(tile("letter"))
+  tab.click("Fixed")
+  expect verdicts(tab) == ["Can see", "Can touch", "Can’t carry: fixed in place"]
+  expect sensed(tab, "carry") == ["rug"]
 }

@@ -10,6 +10,8 @@ test "the outline lists everything under its holder, and says how it's held" {
     "silver key beneath", "oak door",
   ]
   expect tab.texts(css(".entry:has([data-awareness=in_sight])")) == ["brass lamp inside"]
+  expect tab.texts(css(".entry:has([aria-label=locked])")) == ["glass case on top", "trapdoor"]
+  expect tab.texts(css(".entry:has([aria-label=glowing])")) == ["brass lamp inside", "gallery"]
   expect checks(tab) == ["The player can reach everything."]
 }
 
@@ -53,4 +55,23 @@ test "a new room comes with a door to it" {
   expect tab.texts(tile("new door")) == ["new door to new room", "new door to study"]
   expect tab.texts(css(".route li"))
     == ["Open the new door", "Go through the new door to the new room"]
+}
+
+test "a new door leads to another room" {
+  tab = open_tab("/")
+  tab.click("Add door")
+  expect tab.texts(tile("new door")) == ["new door to vault", "new door to study"]
+}
+
+test "the keys reorder a thing without changing how it's held, and fold a branch" {
+  tab = open_tab("/")
+  tab.click(entry("letter"))
+  tab.press("alt+shift+up")
+  expect drawn(tab, "on", "desk") == ["letter", "glass case"]
+
+  tab.click(entry("desk"))
+  tab.press("left")
+  expect not tab.is_visible(entry("letter"))
+  tab.click(tile("letter"))
+  expect tab.is_visible(entry("letter"))
 }

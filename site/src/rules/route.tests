@@ -45,6 +45,21 @@ test "a lamp that's sealed in a glass case is carried in it" {
   expect steps_to(world, lamp) is none
 }
 
+test "a candle on the way is taken in place of a lamp that was found first" {
+  var world = World("hall")
+  stairs = world.add(Thing { name: "stairs", kind: :room }, none)
+  cellar = world.add(Thing { name: "cellar", kind: :room }, none)
+  box = world.add(Thing { name: "box", lid: :closed, is_fixed: true }, inside(hall))
+  _ = world.add(Thing { name: "lamp", is_glowing: true }, inside(box))
+  candle = world.add(Thing { name: "candle", is_glowing: true }, inside(stairs))
+  door = add_door(edit world, "door", hall, stairs)
+  hatch = add_door(edit world, "hatch", stairs, cellar)
+  wine = world.add(Thing { name: "wine" }, inside(cellar))
+
+  expect steps_to(world, wine)
+    == some([:open(door), :go_through(door), :pick_up(candle), :open(hatch), :go_through(hatch)])
+}
+
 // Tries every action in every state that the player can get to, including the unhelpful ones.
 fn ever_touchable(start: World) -> Set<Id> {
   var touched = Set<Id>(), seen = Set.of([json.encode(start)]), waiting: List<World> = [start]

@@ -1,6 +1,6 @@
 .narration {
   display: grid;
-  grid-template-columns: minmax(0, 5fr) minmax(0, 4fr);
+  grid-template-columns: minmax(0, 7fr) minmax(0, 5fr);
   gap: 1.5rem;
   padding: 1.1rem 1.5rem 1.25rem;
 }
