@@ -55,6 +55,8 @@ pub fn Nesting.contains(self, outer: Id, id: Id) -> Bool {
   var inner = id
   while @place_of(inner) is some(place) {
     decreases @depth_of(inner)
+
+    // Stepping outward past any other holder leaves the answer as it was.
     invariant @encloses(outer, inner) == @encloses(outer, id)
 
     if place.holder == outer { return true }

@@ -83,7 +83,6 @@ pub proof fn what_is_beside_the_player_is_in_reach(world: World, id: Id) {
   claim can_carry(world, id) == world.at(id).is_portable()
 
   has_a_barrier(world, player, :sight)
-  has_a_barrier(world, player, :touch)
 }
 
 proof fn barriers_separate(world: World, id: Id, place: Place, sense: Sense) {
