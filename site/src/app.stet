@@ -1,6 +1,7 @@
 import widgets/dialog
 import widgets/shortcuts
 import widgets/toasts
+import widgets/tooltips
 import ./dragging
 import ./studio
 import ./views/checks { Checks }
@@ -55,6 +56,7 @@ view Page() {
     </main>
     <Inspector/>
     <toasts.ToastList/>
+    <tooltips.Tooltips/>
     <dialog.ConfirmDialog/>
   </div>
 }

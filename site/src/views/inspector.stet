@@ -47,7 +47,7 @@ view Heading(id: Id) {
         type="button"
         class="ghost icon"
         aria-label="Delete"
-        title="Delete"
+        data-tip="Delete"
         on.click={
           // The holder is selected next, and a double click would delete that too.
           if event.click_count <= 1 { studio.remove(id) }

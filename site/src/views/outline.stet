@@ -83,7 +83,7 @@ view Entry(id: Id) {
         class="swatch"
         role="img"
         aria-label={state.label}
-        title={state.label}
+        data-tip={state.label}
         data-awareness={state.name}
       ></span>
     }

@@ -24,7 +24,7 @@ pub view TopBar() {
         type="button"
         class="ghost icon"
         aria-label="Undo"
-        title="Undo"
+        data-tip="Undo"
         disabled={not studio.can_undo}
         on.click={studio.undo_change()}
       >
@@ -34,7 +34,7 @@ pub view TopBar() {
         type="button"
         class="ghost icon"
         aria-label="Redo"
-        title="Redo"
+        data-tip="Redo"
         disabled={not studio.can_redo}
         on.click={studio.redo_change()}
       >
@@ -43,7 +43,7 @@ pub view TopBar() {
       <uploads.FileButton
         class="ghost icon"
         aria-label="Open a file"
-        title="Open a file"
+        data-tip="Open a file"
         accept=".json"
         multiple={false}
         on.files={for file in value { open_file(file) }}
@@ -54,7 +54,7 @@ pub view TopBar() {
         type="button"
         class="ghost icon"
         aria-label="Download"
-        title="Download"
+        data-tip="Download"
         on.click={download(studio.story)}
       >
         <Icon name={icons.download}/>
