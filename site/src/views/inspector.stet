@@ -48,10 +48,7 @@ view Heading(id: Id) {
         class="ghost icon"
         aria-label="Delete"
         data-tip="Delete"
-        on.click={
-          // The holder is selected next, and a double click would delete that too.
-          if event.click_count <= 1 { studio.remove(id) }
-        }
+        on.click={studio.remove(id)}
       >
         <Icon name={icons.trash_2}/>
       </button>
