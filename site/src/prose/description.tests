@@ -84,3 +84,11 @@ test "the words name all that's perceived, and nothing else" (seed: u64) {
     expect text.contains(world.at(room).name) == can_see(world, room)
   }
 }
+
+test "a hidden thing isn't given away by a note that uses another article" {
+  var world = World("hall")
+  rug = world.add(Thing { name: "rug", note: "The brass key is under it." }, inside(hall))
+  _ = world.add(Thing { name: "iron key" }, inside(hall))
+  _ = world.add(Thing { name: "a brass key" }, under(rug))
+  expect told(world)[2] == "You can see a rug and an iron key."
+}
