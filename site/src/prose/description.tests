@@ -1,4 +1,6 @@
+import random
 import ./phrases { plain }
+import ./random_names { any_article, rename_all }
 import ../rules/helpers { add_door, dark_hall, hall, top_of, under }
 import ../rules/random_worlds { random_world }
 import ../rules/thing { Thing }
@@ -91,4 +93,15 @@ test "a hidden thing isn't given away by a note that uses another article" {
   _ = world.add(Thing { name: "iron key" }, inside(hall))
   _ = world.add(Thing { name: "a brass key" }, under(rug))
   expect told(world)[2] == "You can see a rug and an iron key."
+}
+
+test "a note names a thing just when it's perceived, whatever either one's article" (seed: u64) {
+  var world = random_world(seed), rng = random.new(seed)
+  samples = rename_all(edit world, edit rng)
+  candle = world.add(Thing { name: "candle", is_glowing: true }, inside(player))
+  for id, sample in samples {
+    gossip = "Beware of {any_article(edit rng)}{sample.name}!"
+    world.revise(candle, Thing { ..world.at(candle), note: gossip })
+    expect told(world).join(" ").contains(gossip) == can_perceive(world, id)
+  }
 }
