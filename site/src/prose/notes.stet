@@ -1,33 +1,47 @@
 // Finds the things that a writer's own sentences name, so that a sentence can be held back until
 // the player could know of them.
 import unicode
-import ./phrases { Phrase, Piece, noun }
+import ./phrases { Article, Phrase, Piece, noun, split_article }
 import ../rules/nesting { Id }
 import ../rules/senses { can_perceive }
 import ../rules/world { World, player }
 
-// One way to name a thing, as words in lower case.
-data Alias { words: List<Text>, thing: Id }
+// How some words can name a thing, from the closest fit to the loosest.
+type Fit = with_its_article | whole_name | without_its_article | noun
 
-// Each thing is known by its whole name and by its noun. The best match comes first.
+// One way to name a thing, as words in lower case. They never include its article, or "the cellar"
+// would be found in "the cellar key".
+data Alias { words: List<Text>, fit: Fit, thing: Id, article: Article? = none }
+
+// Each thing is known by its name and by its noun. The best match comes first.
 pub type Glossary { aliases: List<Alias> }
 
 pub fn Glossary.new(world: World) -> Glossary {
-  var ranked = List<(Int, Bool, Bool, Alias)>()
+  var ranked = List<(Bool, Alias)>()
   for thing in world.ids.filter(id => id != player) {
-    name = world.name_of(thing)
     is_unknown = not can_perceive(world, thing)
-    for (is_short, spelling) in [(false, name[..]), (true, noun(name))] {
-      words = words_of(spelling)
-      if not words.is_empty() {
-        ranked.push((-words.size, is_short, is_unknown, Alias { words, thing }))
-      }
-    }
+    for alias in aliases_of(thing, world.name_of(thing)) { ranked.push((is_unknown, alias)) }
   }
 
   // "Cellar door" isn't a mention of the cellar, and "the key" means one that's there, if any is.
-  ranked.sort_by(row => (row.0, row.1, row.2))
-  Glossary { aliases: ranked.map(row => row.3) }
+  ranked.sort_by(((is_unknown, alias)) => (-alias.words.size, Int(alias.fit), is_unknown))
+  Glossary { aliases: ranked.map(row => row.1) }
+}
+
+fn aliases_of(thing: Id, name: Str) -> List<Alias> {
+  // A capital changes how a name reads, but "The Brass Key" is still given away by "a brass key".
+  folded = unicode.lower(name)
+  (article, bare) = split_article(folded)
+  var aliases: List<Alias> = [Alias { words: words_of(noun(name)), fit: :noun, thing }]
+  words = words_of(bare)
+  if article is some(typed) {
+    aliases.push(Alias { words, fit: :with_its_article, article: typed, thing })
+    aliases.push(Alias { words, fit: :without_its_article, thing })
+  } else {
+    aliases.push(Alias { words, fit: :whole_name, thing })
+  }
+
+  aliases.filter(alias => not alias.words.is_empty())
 }
 
 pub fn Glossary.sentences(self, note: Str) -> List<Phrase> {
@@ -50,7 +64,7 @@ fn Glossary.pieces(self, text: Str) -> Phrase {
   folded = runs.map(run => unicode.lower(run))
   var pieces = Phrase(), at = 0
   while at < runs.size {
-    if @aliases.first_where(it => is_named_at(folded, at, it.words)) is some(alias) {
+    if @aliases.first_where(it => it.is_at(folded, at)) is some(alias) {
       end = at + 2 * alias.words.size - 1
       pieces.push(Piece { text: runs[at..end].join(""), thing: alias.thing })
       at = end
@@ -64,12 +78,12 @@ fn Glossary.pieces(self, text: Str) -> Phrase {
 }
 
 // Words and gaps take turns, so a name's words are at every second position.
-fn is_named_at(runs: [Text], at: Int, words: [Text]) -> Bool {
-  for i, word in words {
+fn Alias.is_at(self, runs: [Text], at: Int) -> Bool {
+  for i, word in @words {
     if runs.get(at + 2 * i) != word { return false }
   }
 
-  true
+  @article is not some(article) or (at >= 2 and runs[at - 2] == article.word)
 }
 
 fn words_of(name: Str) -> List<Text> {

@@ -30,6 +30,13 @@ expect split(`Ask Mrs. Pell. "Why?" It weighs 1.5 kg`)
 
 expect split("Dust\n\nCobwebs…") == ["Dust", "Cobwebs…"]
 
+test "of two names that differ only in their article, a note means the one that it spells out" {
+  var world = World("hall")
+  for name in ["a key", "your key", "key"] { _ = world.add(Thing { name }, inside(hall)) }
+  found = Glossary(world).pieces("Key: your key, A key, that key.").filter_map(it => it.thing)
+  expect names(world, found) == ["key", "your key", "a key", "key"]
+}
+
 test "no letter of a note is lost or added" (note: Text) {
   expect unicode.words(split(note).join("")).join("") == unicode.words(note).join("")
 }

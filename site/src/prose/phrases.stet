@@ -54,6 +54,23 @@ pub table preposition(relation: Relation) -> Str {
   :under  => "under"
 }
 
+// The articles that a writer can begin a name with.
+pub table Article | word: Str {
+  a               | "a"
+  an              | "an"
+  partitive       | "some"
+  the             | "the"
+  your            | "your"
+}
+
+// Splits "a brass key" into its article and its bare name, "brass key". Only a word in lower case
+// that has another after it is an article.
+pub fn split_article(name: Str) -> (Article?, Str) {
+  [first, _, ..] = unicode.words(name) else return (none, name)
+  article = Article.all.first_where(it => it.word == first) else return (none, name)
+  (article, unicode.trim(unicode.trim(name)[first.size..]))
+}
+
 pub fn the(world: World, id: Id) -> Phrase {
   name = world.name_of(id)
   if is_proper(name) {
@@ -89,7 +106,10 @@ pub fn is_or_are(world: World, ids: [Id]) -> Phrase {
 }
 
 // The word that says what a thing is, such as "key" for "brass key", or "box" for "box of matches".
-pub fn noun(name: Str) -> Str { unicode.words(name.cut_text(" of ").0).last() else name }
+pub fn noun(name: Str) -> Str {
+  (_, bare) = split_article(name)
+  unicode.words(bare.cut_text(" of ").0).last() else bare
+}
 
 // A writer marks a proper name with a capital, and it then takes no article.
 fn is_proper(name: Str) -> Bool {

@@ -14,5 +14,6 @@ expect introduced("chest", adjective: "open") == "An open chest is here."
 expect introduced("matches") == "Some matches are here."
 expect introduced("box of matches") == "A box of matches is here."
 expect introduced("Mr Jones") == "Mr Jones is here."
+expect noun("the Sword of Dawn") == "Sword" and noun("a") == "a"
 expect plain(listed([words("a"), words("b"), words("c")])) == "a, b and c"
 expect capitalized("élan") == "Élan" and capitalized("") == ""
