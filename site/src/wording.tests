@@ -1,0 +1,84 @@
+// How a writer's own names and notes come out on the page.
+import json
+import test_tabs { BrowserTab, css, open_blank_tab, role }
+import ./helpers { description, sensed, tile }
+import ./rules/helpers as builders { hall, under }
+import ./rules/story { Story }
+import ./rules/thing { Thing }
+import ./rules/world { World, inside }
+
+with test_tabs
+
+fn open_world(world: World) -> BrowserTab {
+  tab = open_blank_tab()
+  tab.store(:local, "story", json.encode(Story { title: "Words", start: world }))
+  tab.visit("/")
+  tab
+}
+
+fn buttons_for(tab: BrowserTab, name: Str) -> List<Text> {
+  tab.click(tile(name))
+  tab.texts(css(".options button"))
+}
+
+test "a brass key is introduced with one article, once the rug is lifted" {
+  var world = World("hall")
+  rug = world.add(Thing { name: "rug", note: "The brass key is under it." }, inside(hall))
+  _ = world.add(Thing { name: "iron key" }, inside(hall))
+  _ = world.add(Thing { name: "a brass key" }, under(rug))
+  tab = open_world(world)
+  expect description(tab)[2] == "You can see a rug and an iron key."
+  tab.click(tile("rug"))
+  tab.click(role(:button, "Lift the rug"))
+  expect description(tab)[2]
+    == "You can see a rug and an iron key. The brass key is under it. Under the rug is a brass key."
+}
+
+test "some water is singular, is taken as the water, and is listed as it was typed" {
+  var world = World("hall")
+  bottle =
+    world.add(Thing { name: "glass bottle", lid: :closed, is_transparent: true }, inside(hall))
+  _ = world.add(Thing { name: "some water" }, inside(bottle))
+  tab = open_world(world)
+  expect description(tab)[2].ends_with("In the glass bottle, out of reach, is some water.")
+  tab.click(tile("glass bottle"))
+  tab.click(role(:button, "Open the glass bottle"))
+  expect buttons_for(tab, "some water") == ["Take the water"]
+  expect sensed(tab, "sight") == ["glass bottle", "some water"]
+  expect tab.texts(tile("some water")) == ["some water"]
+  expect tab.texts(css(".entry .name")).has("some water inside")
+}
+
+test "the and your stay, and a becomes the even before a capital" {
+  var world = World("hall")
+  _ = world.add(Thing { name: "the Sword of Dawn" }, inside(hall))
+  _ = world.add(Thing { name: "a Persian rug" }, inside(hall))
+  _ = world.add(Thing { name: "your diary", lid: :closed }, inside(hall))
+  tab = open_world(world)
+  expect description(tab)[2]
+    == "You can see the Sword of Dawn, a Persian rug and your closed diary."
+  expect buttons_for(tab, "the Sword of Dawn") == ["Take the Sword of Dawn"]
+  expect buttons_for(tab, "a Persian rug") == ["Take the Persian rug"]
+  expect buttons_for(tab, "your diary").has("Open your diary")
+}
+
+test "an urn's article agrees with open or closed, and some coins are plural" {
+  var world = World("hall")
+  urn = world.add(Thing { name: "an urn", lid: :closed }, inside(hall))
+  _ = world.add(Thing { name: "some coins" }, inside(urn))
+  tab = open_world(world)
+  expect description(tab)[2] == "You can see a closed urn."
+  tab.click(tile("an urn"))
+  tab.click(role(:button, "Open the urn"))
+  expect description(tab)[2] == "You can see an open urn. In the urn are some coins."
+}
+
+test "a name with no article of its own is given one, unless it has a capital" {
+  var world = World("hall")
+  for name in ["theatre ticket", "water", "Excalibur", "anvil"] {
+    _ = world.add(Thing { name }, inside(hall))
+  }
+
+  expect description(open_world(world))[2]
+    == "You can see a theatre ticket, a water, Excalibur and an anvil."
+}
