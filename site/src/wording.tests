@@ -1,11 +1,13 @@
 // How a writer's own names and notes come out on the page.
 import json
 import test_tabs { BrowserTab, css, open_blank_tab, role }
-import ./helpers { description, sensed, tile }
+import unicode
+import ./examples { Example }
+import ./helpers { description, entry, sensed, tile }
 import ./rules/helpers as builders { hall, under }
 import ./rules/story { Story }
 import ./rules/thing { Thing }
-import ./rules/world { World, inside }
+import ./rules/world { World, inside, player }
 
 with test_tabs
 
@@ -81,4 +83,38 @@ test "a name with no article of its own is given one, unless it has a capital" {
 
   expect description(open_world(world))[2]
     == "You can see a theatre ticket, a water, Excalibur and an anvil."
+}
+
+const articles: List<Text> = ["a", "an", "some", "the", "your"]
+
+// Each article on the screen that has another after it, with or without "open" or "closed" between.
+fn doubled_articles(tab: BrowserTab) -> List<Text> {
+  words = unicode.words(unicode.lower(tab.screen())).filter(it => it != "open" and it != "closed")
+  var doubled = List<Text>()
+  for i in 1..words.size {
+    if articles.has(words[i - 1]) and articles.has(words[i]) {
+      doubled.push("{words[i - 1]} {words[i]}")
+    }
+  }
+
+  doubled
+}
+
+test "nothing on the page has two articles, whichever thing is picked or deleted" {
+  set_time_limit(2m)
+  var world = Example.smuggler.story().start
+  things = world.ids.filter(id => id != player)
+  for i, id in things {
+    name = "{articles[i % articles.size]} {world.name_of(id)}"
+    world.revise(id, Thing { ..world.at(id), name })
+  }
+
+  tab = open_world(world)
+  for id in things {
+    tab.click(entry(world.name_of(id)))
+    expect doubled_articles(tab) == []
+  }
+
+  tab.click("Delete")
+  expect tab.is_visible("Deleted the cellar door.") and doubled_articles(tab) == []
 }

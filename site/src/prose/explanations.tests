@@ -1,10 +1,15 @@
+import random
+import ./description { describe }
 import ./phrases { plain }
 import ../examples { Example }
+import ../rules/actions { options }
 import ../rules/exploring { explore }
 import ../rules/helpers { hall, under }
+import ../rules/obstacles { hindrance }
 import ../rules/problems { find_problems }
 import ../rules/random_worlds { random_world }
 import ../rules/route { route }
+import ../rules/senses { Sense }
 import ../rules/thing { Thing }
 import ../rules/world { inside }
 
@@ -63,4 +68,46 @@ test "every dead end and problem can be put into words" (seed: u64) {
   for problem in find_problems(explored) {
     expect plain(explain_problem(world, problem)).ends_with(".")
   }
+}
+
+// Every description, button, reason, route and check, with a space before each, in lower case.
+fn all_that_is_said(world: World) -> Text {
+  explored = explore(world)
+  var said = describe(world).paragraphs.flat_map(it => it)
+  for id in world.ids.filter(id => id != player) {
+    said += options(world, id).map(action => command(world, action))
+    said += Sense.all
+      .filter_map(sense => hindrance(world, id, sense))
+      .map(found => explain_hindrance(world, found))
+    said += match route(world, explored, id) {
+      some(found) => commands(found)
+      none => explain_dead_end(explored, id)
+    }
+  }
+
+  said += find_problems(explored).map(problem => explain_problem(world, problem))
+  said.map(it => " {plain(it)}").join("").lower_ascii()
+}
+
+// What's said in place of "a", "an open", "a closed" and "the", for each article that can be typed.
+const readings: List<(Text, Text, Text, Text)> = [
+  ("a", "an open", "a closed", "the"),
+  ("an", "an open", "a closed", "the"),
+  ("some", "some open", "some closed", "the"),
+  ("the", "the open", "the closed", "the"),
+  ("your", "your open", "your closed", "your"),
+]
+
+test "a typed article takes the place of the page's own, and changes nothing else" (seed: u64) {
+  var world = random_world(seed), rng = random.new(seed), expected = all_that_is_said(world)
+  for id in world.ids.filter(id => id != player) {
+    name = copy world.at(id).name
+    (typed, open, closed, definite) = readings[rng.below(readings.size)]
+    world.revise(id, Thing { ..world.at(id), name: "{typed} {name}" })
+    for (was, now) in [("the", definite), ("a", typed), ("an open", open), ("a closed", closed)] {
+      expected = expected.replace(" {was} {name}", " {now} {name}")
+    }
+  }
+
+  expect all_that_is_said(world) == expected
 }
