@@ -118,3 +118,13 @@ test "nothing on the page has two articles, whichever thing is picked or deleted
   tab.click("Delete")
   expect tab.is_visible("Deleted the cellar door.") and doubled_articles(tab) == []
 }
+
+test "the name field says how to set an article" {
+  hint = "Start with a, an, some, the or your to set its article."
+  tab = open_world(World("hall"))
+  expect tab.is_visible(hint)
+  tab.type("Name", "your study")
+  expect description(tab) == ["Your study", "You are in your study."]
+  tab.click(tile("player"))
+  expect not tab.is_visible(hint)
+}

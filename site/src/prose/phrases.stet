@@ -71,33 +71,32 @@ pub fn split_article(name: Str) -> (Article?, Str) {
   (article, unicode.trim(unicode.trim(name)[first.size..]))
 }
 
+// As in "the lamp", "your diary" or "Excalibur".
 pub fn the(world: World, id: Id) -> Phrase {
   name = world.name_of(id)
-  if is_proper(name) {
-    [Piece { text: name, thing: id }]
-  } else {
-    words("the ") + [Piece { text: name, thing: id }]
-  }
+  (typed, bare) = split_article(name)
+  named: Phrase = [Piece { text: bare, thing: id }]
+  if is_proper(name) { return named }
+  words(if typed == Article.your { "your " } else { "the " }) + named
 }
 
-// As in "a lamp", "an open chest", "some matches" or "Excalibur".
+// As in "a lamp", "an open chest", "some matches", "your closed diary" or "Excalibur".
 pub fn a(world: World, id: Id, adjective: Str = "") -> Phrase {
   name = world.name_of(id)
-  named: Phrase = [Piece { text: name, thing: id }]
+  (typed, bare) = split_article(name)
+  named: Phrase = [Piece { text: bare, thing: id }]
   if is_proper(name) {
     return if adjective.is_empty() { named } else { named + words(" ({adjective})") }
   }
 
   lead = if adjective.is_empty() { "" } else { "{adjective} " }
-  article = if is_plural(name) {
-    "some"
-  } else if starts_with_vowel(lead + name) {
-    "an"
-  } else {
-    "a"
+  article = match typed {
+    some(:a | :an) if not adjective.is_empty() => a_or_an(adjective)
+    some(own) => own
+    none => if is_plural(name) { Article.partitive } else { a_or_an(lead + name) }
   }
 
-  words("{article} {lead}") + named
+  words("{article.word} {lead}") + named
 }
 
 // The verb that agrees with these things.
@@ -120,6 +119,10 @@ fn is_plural(name: Str) -> Bool {
   word = noun(name)
   is_singular = ["ss", "us", "is", "as", "lens"].any(ending => word.ends_with(ending))
   word.ends_with("s") and not is_singular and not is_proper(name)
+}
+
+fn a_or_an(next: Str) -> Article {
+  if starts_with_vowel(next) { :an } else { :a }
 }
 
 fn starts_with_vowel(text: Str) -> Bool {

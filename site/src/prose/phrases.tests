@@ -14,6 +14,15 @@ expect introduced("chest", adjective: "open") == "An open chest is here."
 expect introduced("matches") == "Some matches are here."
 expect introduced("box of matches") == "A box of matches is here."
 expect introduced("Mr Jones") == "Mr Jones is here."
+expect introduced("an herb") == "An herb is here."
+expect introduced("a box", adjective: "open") == "An open box is here."
+expect introduced("some Roman coins") == "Some Roman coins are here."
+expect introduced("some luggage", adjective: "closed") == "Some closed luggage is here."
+expect introduced("the Ark", adjective: "open") == "The open Ark is here."
+expect introduced(" your \u{a0}hat ") == "Your hat is here."
+expect introduced("The Ark", adjective: "open") == "The Ark (open) is here."
+expect introduced("a-frame") == "An a-frame is here."
+expect introduced("the") == "A the is here."
 expect noun("the Sword of Dawn") == "Sword" and noun("a") == "a"
 expect plain(listed([words("a"), words("b"), words("c")])) == "a, b and c"
 expect capitalized("élan") == "Élan" and capitalized("") == ""

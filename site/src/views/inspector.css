@@ -31,3 +31,4 @@ input {
 
 input:hover, input:focus { background: var(--paper) }
 p { margin: 0 }
+.hint { margin-top: -0.5rem; color: var(--muted-foreground); font-size: 0.8125rem }

@@ -34,6 +34,7 @@ view Heading(id: Id) {
       <input
         id="name"
         aria-label="Name"
+        aria-describedby="name-hint"
         placeholder="Give it a name"
         autocapitalize="none"
         autocomplete="off"
@@ -54,4 +55,7 @@ view Heading(id: Id) {
       </button>
     }
   </header>
+  if id != player {
+    <p id="name-hint" class="hint">"Start with a, an, some, the or your to set its article."</p>
+  }
 }
