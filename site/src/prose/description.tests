@@ -105,3 +105,31 @@ test "a note names a thing just when it's perceived, whatever either one's artic
     expect told(world).join(" ").contains(gossip) == can_perceive(world, id)
   }
 }
+
+test "the word room alone isn't a mention of the living room" {
+  var world = World("kitchen")
+  kitchen = world.room_of(player)
+  note = "This room smells of soup. The living room is quieter."
+  world.revise(kitchen, Thing { ..world.at(kitchen), note })
+  beyond = world.add(Thing { name: "living room", kind: :room }, none)
+  _ = world.add(Thing { name: "archway", kind: :door, leads_to: beyond }, inside(kitchen))
+  expect told(world)[1] == "You are in the kitchen. This room smells of soup."
+}
+
+test "in the front door's note, the door is the front door" {
+  var world = World("hall")
+  yard = world.add(Thing { name: "yard", kind: :room }, none)
+  shed = world.add(Thing { name: "shed", kind: :room }, none)
+  front = add_door(edit world, "front door", hall, yard)
+  _ = add_door(edit world, "door", yard, shed)
+  world.revise(front, Thing { ..world.at(front), note: "The door is painted green." })
+  expect told(world).last() == "The way out is a closed front door. The door is painted green."
+}
+
+test "a hidden thing's whole name holds a sentence back, though its noun is in view" {
+  var world = World("hall")
+  rug = world.add(Thing { name: "rug", note: "The key is under it." }, inside(hall))
+  _ = world.add(Thing { name: "iron key" }, inside(hall))
+  _ = world.add(Thing { name: each("key", "a key", "The Key") }, under(rug))
+  expect told(world)[2] == "You can see a rug and an iron key."
+}
