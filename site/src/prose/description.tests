@@ -1,6 +1,6 @@
 import random
 import ./phrases { plain }
-import ./random_names { any_article, rename_all }
+import ./random_names { Sample, any_article, rename_all }
 import ../rules/helpers { add_door, dark_hall, hall, top_of, under }
 import ../rules/random_worlds { random_world }
 import ../rules/thing { Thing }
@@ -132,4 +132,27 @@ test "a hidden thing's whole name holds a sentence back, though its noun is in v
   _ = world.add(Thing { name: "iron key" }, inside(hall))
   _ = world.add(Thing { name: each("key", "a key", "The Key") }, under(rug))
   expect told(world)[2] == "You can see a rug and an iron key."
+}
+
+// The things that a sample's name or noun could mean in the owner's note, by README.md's rules.
+fn meanings(samples: Map<Id, Sample>, owner: Id, spelling: Str) -> List<Id> {
+  if samples[owner].noun == spelling { return [owner] }
+  by_name = samples.keys().filter(id => samples[id].name == spelling)
+  if not by_name.is_empty() or spelling == "room" { return by_name }
+  samples.keys().filter(id => samples[id].noun == spelling)
+}
+
+test "a sentence is held back just when all that its words could mean is hidden" (seed: u64) {
+  var world = random_world(seed), rng = random.new(seed)
+  samples = rename_all(edit world, edit rng)
+  spellings = samples.values().flat_map(sample => [Text(sample.name), Text(sample.noun)])
+  for owner in samples.keys().filter(id => can_see(world, id)) {
+    for spelling in spellings {
+      gossip = "Beware of {any_article(edit rng)}{spelling}!"
+      world.revise(owner, Thing { ..world.at(owner), note: gossip })
+      meant = meanings(samples, owner, spelling)
+      is_held = not meant.is_empty() and not meant.any(id => can_perceive(world, id))
+      expect held_back(world, owner).map(it => plain(it)) == if is_held { [gossip] } else { [] }
+    }
+  }
 }
