@@ -35,7 +35,7 @@ pub fn describe(world: World) -> Description {
 
 // The sentences of a thing's note that name something which the player can't perceive now.
 pub fn held_back(world: World, id: Id) -> List<Phrase> {
-  Glossary(world).sentences(world.at(id).note).filter(said => not is_fair(world, said))
+  Glossary(world).sentences(world.at(id).note, id).filter(said => not is_fair(world, said))
 }
 
 pub spec fn names_only_the_perceived(world: World, phrase: [Piece]) -> Bool {
@@ -159,7 +159,7 @@ fn details(world: World, glossary: Glossary, holder: Id) -> Paragraph {
 
 // A note says how a thing looks, so it isn't read out in the dark.
 fn note(world: World, glossary: Glossary, id: Id) -> Paragraph {
-  if can_see(world, id) { glossary.sentences(world.at(id).note) } else { [] }
+  if can_see(world, id) { glossary.sentences(world.at(id).note, id) } else { [] }
 }
 
 fn introduce_all(world: World, ids: [Id]) -> Phrase { listed(ids.map(id => introduce(world, id))) }

@@ -6,8 +6,9 @@ import ../rules/nesting { Id }
 import ../rules/senses { can_perceive }
 import ../rules/world { World, player }
 
-// How some words can name a thing, from the closest fit to the loosest.
-type Fit = with_its_article | whole_name | without_its_article | noun
+// How some words can name a thing, from the closest fit to the loosest. A noun is its thing's
+// `own_noun` in that thing's note, and nowhere else.
+type Fit = own_noun | with_its_article | whole_name | without_its_article | noun
 
 // One way to name a thing, as words in lower case. They never include its article, or "the cellar"
 // would be found in "the cellar key".
@@ -29,10 +30,15 @@ pub fn Glossary.new(world: World) -> Glossary {
 }
 
 fn aliases_of(thing: Id, name: Str) -> List<Alias> {
+  short = words_of(noun(name))
+  var aliases: List<Alias> = [Alias { words: short, fit: :own_noun, thing }]
+
+  // Any place is "this room", so that says nothing of the living room.
+  if short != ["room"] { aliases.push(Alias { words: short, fit: :noun, thing }) }
+
   // A capital changes how a name reads, but "The Brass Key" is still given away by "a brass key".
   folded = unicode.lower(name)
   (article, bare) = split_article(folded)
-  var aliases: List<Alias> = [Alias { words: words_of(noun(name)), fit: :noun, thing }]
   words = words_of(bare)
   if article is some(typed) {
     aliases.push(Alias { words, fit: :with_its_article, article: typed, thing })
@@ -44,9 +50,10 @@ fn aliases_of(thing: Id, name: Str) -> List<Alias> {
   aliases.filter(alias => not alias.words.is_empty())
 }
 
-pub fn Glossary.sentences(self, note: Str) -> List<Phrase> {
+// `owner` is the thing whose note it is.
+pub fn Glossary.sentences(self, note: Str, owner: Id) -> List<Phrase> {
   var sentences = List<Phrase>(), current = Phrase()
-  for piece in @pieces(unicode.trim(note)) {
+  for piece in @pieces(unicode.trim(note), owner) {
     if piece.thing is none and cut_at_sentence_end(piece.text) is some((end, start)) {
       current.push(Piece { text: end })
       sentences.push(replace(edit current, [Piece { text: start }]))
@@ -59,12 +66,12 @@ pub fn Glossary.sentences(self, note: Str) -> List<Phrase> {
   sentences
 }
 
-fn Glossary.pieces(self, text: Str) -> Phrase {
+fn Glossary.pieces(self, text: Str, owner: Id) -> Phrase {
   runs = runs_of(text)
   folded = runs.map(run => unicode.lower(run))
   var pieces = Phrase(), at = 0
   while at < runs.size {
-    if @aliases.first_where(it => it.is_at(folded, at)) is some(alias) {
+    if @aliases.first_where(it => it.is_at(folded, at, owner)) is some(alias) {
       end = at + 2 * alias.words.size - 1
       pieces.push(Piece { text: runs[at..end].join(""), thing: alias.thing })
       at = end
@@ -78,7 +85,8 @@ fn Glossary.pieces(self, text: Str) -> Phrase {
 }
 
 // Words and gaps take turns, so a name's words are at every second position.
-fn Alias.is_at(self, runs: [Text], at: Int) -> Bool {
+fn Alias.is_at(self, runs: [Text], at: Int, owner: Id) -> Bool {
+  if @fit == :own_noun and @thing != owner { return false }
   for i, word in @words {
     if runs.get(at + 2 * i) != word { return false }
   }

@@ -1,5 +1,5 @@
 import ./phrases { plain }
-import ../rules/helpers { add_door, hall, names }
+import ../rules/helpers { add_door, hall, names, under }
 import ../rules/thing { Thing }
 import ../rules/world { inside }
 
@@ -15,10 +15,10 @@ fn house() -> World {
 
 fn named_in(note: Str) -> List<Text> {
   world = house()
-  names(world, Glossary(world).pieces(note).filter_map(piece => piece.thing))
+  names(world, Glossary(world).pieces(note, hall).filter_map(piece => piece.thing))
 }
 
-fn split(note: Str) -> List<Text> { Glossary(house()).sentences(note).map(it => plain(it)) }
+fn split(note: Str) -> List<Text> { Glossary(house()).sentences(note, hall).map(it => plain(it)) }
 
 expect named_in("The Cellar  Door hides the cellar.") == ["cellar door", "cellar"]
 expect named_in("The key’s bow is like the IRON KEY's.") == ["brass key", "iron key"]
@@ -33,8 +33,17 @@ expect split("Dust\n\nCobwebs…") == ["Dust", "Cobwebs…"]
 test "of two names that differ only in their article, a note means the one that it spells out" {
   var world = World("hall")
   for name in ["a key", "your key", "key"] { _ = world.add(Thing { name }, inside(hall)) }
-  found = Glossary(world).pieces("Key: your key, A key, that key.").filter_map(it => it.thing)
+  found = Glossary(world).pieces("Key: your key, A key, that key.", hall).filter_map(it => it.thing)
   expect names(world, found) == ["key", "your key", "a key", "key"]
+}
+
+test "in a thing's own note, its noun is itself, but not as part of another's name" {
+  var world = house()
+  own = world.add(Thing { name: "small key" }, inside(hall))
+  _ = world.add(Thing { name: "the key" }, under(own))
+  _ = world.add(Thing { name: "key ring" }, under(own))
+  found = Glossary(world).pieces("The key, iron key and key ring.", own).filter_map(it => it.thing)
+  expect names(world, found) == ["small key", "iron key", "key ring"]
 }
 
 test "no letter of a note is lost or added" (note: Text) {
