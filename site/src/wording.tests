@@ -128,3 +128,30 @@ test "the name field says how to set an article" {
   tab.click(tile("player"))
   expect not tab.is_visible(hint)
 }
+
+test "the notice under a held-back sentence names the living room, and leads to it" {
+  var world = World("kitchen")
+  kitchen = world.room_of(player)
+  note = "This room smells of soup. The living room is quieter."
+  world.revise(kitchen, Thing { ..world.at(kitchen), note })
+  beyond = world.add(Thing { name: "living room", kind: :room }, none)
+  _ = world.add(Thing { name: "archway", kind: :door, leads_to: beyond }, inside(kitchen))
+  tab = open_world(world)
+  expect description(tab)[1] == "You are in the kitchen. This room smells of soup."
+  expect tab.texts(css(".held-back"))
+    == ["“The living room is quieter.” is held back, as the player can’t perceive the living room."]
+  tab.click(css(".held-back a"))
+  expect tab.value("Name") == "living room"
+}
+
+test "the notice names the hidden key, and not the iron key that's in view" {
+  var world = World("hall")
+  rug = world.add(Thing { name: "rug", note: "The key is under it." }, inside(hall))
+  _ = world.add(Thing { name: "iron key" }, inside(hall))
+  _ = world.add(Thing { name: "key" }, under(rug))
+  tab = open_world(world)
+  tab.click(tile("rug"))
+  expect description(tab)[2] == "You can see a rug and an iron key."
+  expect tab.texts(css(".held-back"))
+    == ["“The key is under it.” is held back, as the player can’t perceive the key."]
+}

@@ -38,6 +38,14 @@ pub fn held_back(world: World, id: Id) -> List<Phrase> {
   Glossary(world).sentences(world.at(id).note, id).filter(said => not is_fair(world, said))
 }
 
+// The things that hold a sentence back. "The key" waits for any of the keys that it could mean.
+pub fn awaited(world: World, said: [Piece]) -> List<Id> {
+  said.flat_map(piece => match piece.thing {
+    some(id) if not can_perceive(world, id) => [id] + piece.namesakes
+    else => []
+  })
+}
+
 pub spec fn names_only_the_perceived(world: World, phrase: [Piece]) -> Bool {
   every piece in phrase {
     if piece.thing is some(id) { can_see(world, id) or can_touch(world, id) }

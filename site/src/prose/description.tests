@@ -152,7 +152,9 @@ test "a sentence is held back just when all that its words could mean is hidden"
       world.revise(owner, Thing { ..world.at(owner), note: gossip })
       meant = meanings(samples, owner, spelling)
       is_held = not meant.is_empty() and not meant.any(id => can_perceive(world, id))
-      expect held_back(world, owner).map(it => plain(it)) == if is_held { [gossip] } else { [] }
+      held = held_back(world, owner)
+      expect held.map(it => plain(it)) == if is_held { [gossip] } else { [] }
+      if is_held { expect awaited(world, held[0]) == meant }
     }
   }
 }

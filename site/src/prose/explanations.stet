@@ -1,5 +1,6 @@
 // What the page says to the writer, who unlike the player may be told of anything.
-import ./phrases { Phrase, fill, is_or_are, listed, preposition, sentence, the, words }
+import ./description { awaited }
+import ./phrases { Phrase, fill, is_or_are, listed, plain, preposition, sentence, the, words }
 import ../rules/actions { Action, other_side }
 import ../rules/exploring { Exploration }
 import ../rules/nesting { Id, Place }
@@ -122,6 +123,13 @@ fn explain_ring(world: World, key: Id, locks: [Id]) -> Phrase {
 
   every_lock = listed(locks.map(lock => the(world, lock)))
   sentence("Getting _ means unlocking _, and _ takes that very key.", [it, every_lock, own_lock])
+}
+
+pub fn explain_held_back(world: World, said: Phrase) -> Phrase {
+  // A name is only said once, even if several things have it.
+  names = Map.of(awaited(world, said).map(id => the(world, id)), name => (plain(name), name))
+  parts = [words(plain(said).trim()), listed(names.values())]
+  fill("“_” is held back, as the player can’t perceive _.", parts)
 }
 
 pub fn explain_refusal(refusal: Refusal) -> Text {

@@ -1,5 +1,5 @@
 import random
-import ./description { describe }
+import ./description { describe, held_back }
 import ./phrases { plain }
 import ../examples { Example }
 import ../rules/actions { options }
@@ -68,6 +68,19 @@ test "every dead end and problem can be put into words" (seed: u64) {
   for problem in find_problems(explored) {
     expect plain(explain_problem(world, problem)).ends_with(".")
   }
+}
+
+test "a notice names each hidden thing once, and nothing that's perceived" {
+  var world = World("hall")
+  note = "Dust. The key, the coin and your diary lie under the rug, with the iron key on top."
+  rug = world.add(Thing { name: "rug", note }, inside(hall))
+  for name in ["a brass key", "iron key", "coin", "coin", "gold coin", "your diary"] {
+    _ = world.add(Thing { name }, under(rug))
+  }
+
+  [said] = held_back(world, rug) else panic("one sentence is held back")
+  expect plain(explain_held_back(world, said))
+    .ends_with("can’t perceive the brass key, the iron key, the coin and your diary.")
 }
 
 // Every description, button, reason, route and check, with a space before each, in lower case.

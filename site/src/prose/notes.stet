@@ -71,9 +71,12 @@ fn Glossary.pieces(self, text: Str, owner: Id) -> Phrase {
   folded = runs.map(run => unicode.lower(run))
   var pieces = Phrase(), at = 0
   while at < runs.size {
-    if @aliases.first_where(it => it.is_at(folded, at, owner)) is some(alias) {
-      end = at + 2 * alias.words.size - 1
-      pieces.push(Piece { text: runs[at..end].join(""), thing: alias.thing })
+    found = @aliases.filter(it => it.is_at(folded, at, owner))
+    if found.first() is some(best) {
+      end = at + 2 * best.words.size - 1
+      namesakes =
+        found[1..].filter(it => it.words == best.words and it.fit == best.fit).map(it => it.thing)
+      pieces.push(Piece { text: runs[at..end].join(""), thing: best.thing, namesakes })
       at = end
     } else {
       pieces.push(Piece { text: runs[at] })

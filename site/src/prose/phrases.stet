@@ -3,8 +3,9 @@ import unicode
 import ../rules/nesting { Id, Relation }
 import ../rules/world { World, player }
 
-// Some words, and the thing that they name, if they do.
-pub data Piece { text: Text, thing: Id? = none }
+// Some words, and the thing that they name, if they do. A writer's words can fit other things just
+// as well, which are its `namesakes`.
+pub data Piece { text: Text, thing: Id? = none, namesakes: List<Id> = [] }
 
 pub type Phrase = List<Piece>
 

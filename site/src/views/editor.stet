@@ -1,8 +1,10 @@
 // The fields that say what a thing is like and where it is.
 import icons { Icon }
+import ./prose { Prose }
 import ../arranging { places_at, usual_place }
 import ../prose/description { held_back }
-import ../prose/phrases { capitalized, plain, preposition }
+import ../prose/explanations { explain_held_back }
+import ../prose/phrases { capitalized, preposition }
 import ../rules/nesting { Id, Place }
 import ../rules/senses { can_see }
 import ../rules/thing { Lid, Thing }
@@ -160,9 +162,7 @@ view Note(id: Id, note: Str) {
   ></textarea>
   if studio.world.has(id) and can_see(studio.world, id) {
     for i, said in held_back(studio.world, id) key i {
-      <p class="held-back">
-        "“{plain(said).trim()}” is held back, as it names something unperceived."
-      </p>
+      <p class="held-back"><Prose phrase={explain_held_back(studio.world, said)}/></p>
     }
   }
 }
