@@ -134,6 +134,14 @@ test "a hidden thing's whole name holds a sentence back, though its noun is in v
   expect told(world)[2] == "You can see a rug and an iron key."
 }
 
+test "your diary isn't given away by the old diary's note" {
+  var world = World("hall")
+  note = "The diary is torn. Your diary is under it."
+  cover = world.add(Thing { name: "old diary", note }, inside(hall))
+  _ = world.add(Thing { name: "your diary" }, under(cover))
+  expect told(world)[2] == "You can see an old diary. The diary is torn."
+}
+
 // The things that a sample's name or noun could mean in the owner's note, by README.md's rules.
 fn meanings(samples: Map<Id, Sample>, owner: Id, spelling: Str) -> List<Id> {
   if samples[owner].noun == spelling { return [owner] }
@@ -142,15 +150,22 @@ fn meanings(samples: Map<Id, Sample>, owner: Id, spelling: Str) -> List<Id> {
   samples.keys().filter(id => samples[id].noun == spelling)
 }
 
+fn is_your(text: Str, spelling: Str) -> Bool {
+  text == "your {spelling}" or text == "Your {spelling}"
+}
+
 test "a sentence is held back just when all that its words could mean is hidden" (seed: u64) {
   var world = random_world(seed), rng = random.new(seed)
   samples = rename_all(edit world, edit rng)
   spellings = samples.values().flat_map(sample => [Text(sample.name), Text(sample.noun)])
   for owner in samples.keys().filter(id => can_see(world, id)) {
     for spelling in spellings {
-      gossip = "Beware of {any_article(edit rng)}{spelling}!"
+      said = any_article(edit rng) + spelling
+      gossip = "Beware of {said}!"
       world.revise(owner, Thing { ..world.at(owner), note: gossip })
-      meant = meanings(samples, owner, spelling)
+      yours =
+        world.ids.filter(id => is_your(said, spelling) and is_your(world.name_of(id), spelling))
+      meant = if yours.is_empty() { meanings(samples, owner, spelling) } else { yours }
       is_held = not meant.is_empty() and not meant.any(id => can_perceive(world, id))
       held = held_back(world, owner)
       expect held.map(it => plain(it)) == if is_held { [gossip] } else { [] }
