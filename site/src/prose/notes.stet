@@ -8,7 +8,7 @@ import ../rules/world { World, player }
 
 // How some words can name a thing, from the closest fit to the loosest. A noun is its thing's
 // `own_noun` in that thing's note, and nowhere else.
-type Fit = own_noun | with_its_article | whole_name | without_its_article | noun
+type Fit = with_your | own_noun | with_its_article | whole_name | without_its_article | noun
 
 // One way to name a thing, as words in lower case. They never include its article, or "the cellar"
 // would be found in "the cellar key".
@@ -41,7 +41,9 @@ fn aliases_of(thing: Id, name: Str) -> List<Alias> {
   (article, bare) = split_article(folded)
   words = words_of(bare)
   if article is some(typed) {
-    aliases.push(Alias { words, fit: :with_its_article, article: typed, thing })
+    // In the old diary's note, "the diary" is that one, but "your diary" is another.
+    fit: Fit = if typed == :your { :with_your } else { :with_its_article }
+    aliases.push(Alias { words, fit, article: typed, thing })
     aliases.push(Alias { words, fit: :without_its_article, thing })
   } else {
     aliases.push(Alias { words, fit: :whole_name, thing })
