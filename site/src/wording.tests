@@ -120,7 +120,7 @@ test "nothing on the page has two articles, whichever thing is picked or deleted
 }
 
 test "the name field says how to set an article" {
-  hint = "Start with a, an, some, the or your to set its article."
+  hint = "Begin with “a”, “an”, “some”, “the” or “your” to set its article, as in “some water”."
   tab = open_world(World("hall"))
   expect tab.is_visible(hint)
   tab.type("Name", "your study")
