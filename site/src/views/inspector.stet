@@ -56,6 +56,8 @@ view Heading(id: Id) {
     }
   </header>
   if id != player {
-    <p id="name-hint" class="hint">"Begin with “a”, “an”, “some”, “the” or “your” to set its article, as in “some water”."</p>
+    <p id="name-hint" class="hint">
+      "Begin with “a”, “an”, “some”, “the” or “your” to set its article, as in “some water”."
+    </p>
   }
 }
