@@ -93,6 +93,12 @@ pub fn can_perceive(world: World, id: Id) -> Bool { can_see(world, id) or can_to
 
 // Nobody can pick up what they're standing on.
 pub fn can_carry(world: World, id: Id) -> Bool {
+  claim result
+    == (can_touch(world, id)
+      and world.at(id).kind == :object
+      and not world.at(id).is_fixed
+      and not world.nesting.encloses(id, player))
+
   can_touch(world, id) and world.at(id).is_portable() and not world.contains(id, player)
 }
 
@@ -112,7 +118,15 @@ pub fn touchable(world: World) -> List<Id> {
   world.ids.filter(id => is_listed(world, id) and can_touch(world, id))
 }
 
-pub fn carriable(world: World) -> List<Id> { world.ids.filter(id => can_carry(world, id)) }
+pub fn carriable(world: World) -> List<Id> {
+  claim every id in world.ids { result.has(id) == can_carry(world, id) }
+
+  world.ids.filter(id => can_carry(world, id))
+}
 
 // The player and the room go without saying.
-fn is_listed(world: World, id: Id) -> Bool { world.at(id).kind is :object | :door }
+fn is_listed(world: World, id: Id) -> Bool {
+  claim result == (id != player and world.at(id).kind != :room)
+
+  world.at(id).kind is :object | :door
+}

@@ -14,6 +14,37 @@ test "a lamp in a closed glass case lights the room and stays out of reach" {
   expect visible(world).is_empty() and touchable(world).is_empty()
 }
 
+fn add_glass(edit world: World, name: Str, place: Place) -> Id {
+  world.add(Thing { name, lid: :locked, is_transparent: true }, place)
+}
+
+test "a lamp in glass inside glass lights the room, unless either is painted over" {
+  var world = dark_hall()
+  case = add_glass(edit world, "case", inside(hall))
+  jar = add_glass(edit world, "jar", inside(case))
+  _ = world.add(Thing { name: "lamp", is_glowing: true }, inside(jar))
+  expect names(world, visible(world)) == ["case", "jar", "lamp"]
+  expect names(world, touchable(world)) == ["case"]
+
+  painted = each(case, jar)
+  world.revise(painted, Thing { ..world.at(painted), is_transparent: false })
+  expect visible(world).is_empty()
+}
+
+test "a player in glass inside glass sees by a lamp outside, and can't reach it" {
+  var world = dark_hall()
+  _ = world.add(Thing { name: "lamp", is_glowing: true }, inside(hall))
+  tank = add_glass(edit world, "tank", inside(hall))
+  bell = add_glass(edit world, "bell", inside(tank))
+  _ = world.add(Thing { name: "pebble" }, inside(bell))
+  world.move(player, inside(bell))
+  expect names(world, visible(world)) == ["lamp", "tank", "bell", "pebble"]
+  expect names(world, touchable(world)) == ["bell", "pebble"]
+
+  world.revise(tank, Thing { ..world.at(tank), is_transparent: false })
+  expect visible(world).is_empty() and names(world, touchable(world)) == ["bell"]
+}
+
 test "the top of a closed chest is in plain view, and what's under it isn't until it's lifted" {
   var world = World("hall")
   chest = world.add(Thing { name: "chest", lid: :closed }, inside(hall))

@@ -6,6 +6,9 @@ import ../world { inside }
 // Whether a thing is in this place, or is held at any depth by something that is.
 pub spec fn is_within(world: World, id: Id, place: Place) -> Bool {
   decreases world.nesting.depth_of(id)
+  claim if result {
+    world.nesting.depth_of(place.holder) < world.nesting.depth_of(id)
+  }
 
   own = world.place_of(id) else return false
   own == place or is_within(world, own.holder, place)
@@ -14,6 +17,91 @@ pub spec fn is_within(world: World, id: Id, place: Place) -> Bool {
 // Whether a thing is on the other side of a lid, an underside or a room's walls from the player.
 pub spec fn is_cut_off(world: World, id: Id, place: Place) -> Bool {
   id != place.holder and is_within(world, id, place) != is_within(world, player, place)
+}
+
+// What stands in a sense's way, in README.md's words. This is kept apart from `blocks`, so that a
+// slip in one isn't in the other.
+pub spec fn stops(world: World, place: Place, sense: Sense) -> Bool {
+  holder = world.things.get(place.holder) else return false
+  is_behind_a_lid = place.relation == :inside and holder.lid is :closed | :locked
+  is_covered = place.relation == :under and not holder.is_lifted
+  passes_through = sense == :sight and holder.is_transparent
+  holder.kind == :room
+    or (holder.kind == :object and (is_behind_a_lid or is_covered) and not passes_through)
+}
+
+// Whether the sense gets past everything between the player and a thing, however many lids that is,
+// and whichever of the two is behind them.
+pub spec fn has_clear_path(world: World, id: Id, sense: Sense) -> Bool {
+  every place: Place {
+    if is_cut_off(world, id, place) { not stops(world, place, sense) }
+  }
+}
+
+// A door can also be come at from the room that it leads to.
+pub spec fn is_open_to(world: World, id: Id, sense: Sense) -> Bool {
+  has_clear_path(world, id, sense)
+    or (world.far_side(id) is some(room) and has_clear_path(world, room, sense))
+}
+
+pub spec fn does_light_arrive(world: World) -> Bool {
+  any lamp, thing in world.things { thing.is_glowing and is_open_to(world, lamp, :sight) }
+}
+
+// All of sight: a thing is seen just when nothing opaque is in the way of it, or of some light.
+pub proof fn what_is_seen(world: World, id: Id) {
+  claim can_see(world, id) == (is_open_to(world, id, :sight) and does_light_arrive(world))
+
+  what_is_exposed(world, id, :sight)
+  when_there_is_light(world)
+}
+
+// All of touch: nothing shut is in the way, and the player can find the thing, by light or by feel.
+pub proof fn what_is_touched(world: World, id: Id) {
+  require world.has(id)
+
+  spec is_at_hand = world.nesting.encloses(player, id) or world.nesting.encloses(id, player)
+  claim can_touch(world, id)
+    == (is_open_to(world, id, :touch)
+      and (does_light_arrive(world) or is_at_hand or world.at(id).kind == :door))
+
+  what_is_exposed(world, id, :touch)
+  when_there_is_light(world)
+}
+
+// Whether all that parts a thing from the player is transparent, or is just the top of something.
+pub spec fn is_only_behind_glass(world: World, id: Id) -> Bool {
+  every place: Place {
+    if is_cut_off(world, id, place) {
+      world.things.get(place.holder) is some(holder)
+        and holder.kind == :object
+        and (holder.is_transparent or place.relation == :on)
+    }
+  }
+}
+
+// Light passes any number of panes, inward and outward. So the lamp, the player and what it shows
+// them can each be in glass inside glass, with every lid locked.
+pub proof fn light_passes_all_glass(world: World, lamp: Id, id: Id) {
+  require world.has(lamp) and world.at(lamp).is_glowing
+  require is_only_behind_glass(world, lamp) and is_only_behind_glass(world, id)
+  claim can_see(world, lamp) and can_see(world, id)
+
+  what_is_seen(world, lamp)
+  what_is_seen(world, id)
+}
+
+// The plainest case of the player inside: a lamp that stands beside their glass lights what's in
+// it.
+pub proof fn light_comes_in_through_glass(world: World, container: Id, lamp: Id, id: Id) {
+  require world.has(container) and world.at(container).kind == :object
+  require world.at(container).is_transparent and world.place_of(player) == inside(container)
+  require world.has(lamp) and world.at(lamp).is_glowing
+  require world.place_of(lamp) == world.place_of(container)
+  require world.place_of(id) == inside(container)
+  claim can_see(world, lamp) and can_see(world, id)
+
+  light_passes_all_glass(world, lamp, id)
 }
 
 // No hand passes a shut lid in either direction, whether or not it's transparent.
@@ -83,6 +171,57 @@ pub proof fn what_is_beside_the_player_is_in_reach(world: World, id: Id) {
   claim can_carry(world, id) == world.at(id).is_portable()
 
   has_a_barrier(world, player, :sight)
+}
+
+proof fn when_there_is_light(world: World) {
+  claim has_light(world) == does_light_arrive(world)
+
+  prove every lamp, _ in world.things {
+    is_exposed(world, lamp, :sight) == is_open_to(world, lamp, :sight)
+  } by {
+    what_is_exposed(world, lamp, :sight)
+  }
+}
+
+proof fn what_is_exposed(world: World, id: Id, sense: Sense) {
+  claim is_exposed(world, id, sense) == is_open_to(world, id, sense)
+
+  has_a_barrier(world, player, sense)
+  if nearest_barrier(world, player, sense) is some(around) {
+    paths_are_clear_within_an_enclosure(world, id, around, sense)
+    if world.far_side(id) is some(room) {
+      paths_are_clear_within_an_enclosure(world, room, around, sense)
+    }
+  }
+}
+
+proof fn paths_are_clear_within_an_enclosure(world: World, id: Id, around: Place, sense: Sense) {
+  require nearest_barrier(world, player, sense) == around
+
+  spec shares_it = id == around.holder or nearest_barrier(world, id, sense) == around
+  claim has_clear_path(world, id, sense) == shares_it
+
+  nearest_barrier_blocks(world, player, sense)
+  if shares_it {
+    prove every place: Place {
+      if stops(world, place, sense) { not is_cut_off(world, id, place) }
+    } by {
+      enclosure_gives_side(world, id, place, sense)
+      enclosure_gives_side(world, player, place, sense)
+    }
+  } else {
+    enclosure_gives_side(world, id, around, sense)
+    enclosure_gives_side(world, player, around, sense)
+    if nearest_barrier(world, id, sense) is some(own) and is_within(world, id, around) {
+      // The thing is shut away somewhere deeper than the player is.
+      nearest_barrier_blocks(world, id, sense)
+      enclosure_gives_side(world, id, own, sense)
+      enclosure_gives_side(world, player, own, sense)
+      prove stops(world, own, sense) and is_cut_off(world, id, own)
+    } else {
+      prove stops(world, around, sense) and is_cut_off(world, id, around)
+    }
+  }
 }
 
 proof fn barriers_separate(world: World, id: Id, place: Place, sense: Sense) {
