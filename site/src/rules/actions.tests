@@ -1,0 +1,32 @@
+import random
+import ./model { Model }
+import ./random_worlds { random_world }
+
+// Everything that a player could try, including with the wrong key.
+fn every_attempt(world: World, id: Id) -> List<Action> {
+  var attempts: List<Action> = [:open(id), :close(id), :lift(id), :pick_up(id), :drop(id)]
+  attempts.append([:climb_out(id), :go_through(id)])
+  for key in world.ids { attempts.append([:unlock(id, key), :lock(id, key)]) }
+  attempts
+}
+
+test "what can be done, and what it changes, agree with a plain model" (seed: u64) {
+  var world = random_world(seed), rng = random.new(seed)
+  var model = Model(world)
+  for _ in 0..20 {
+    allowed = model.actions()
+    for id in world.ids {
+      offered = options(world, id)
+      for attempt in every_attempt(world, id) {
+        expect is_possible(world, attempt) == allowed.has(attempt)
+        expect offered.has(attempt) == allowed.has(attempt)
+      }
+    }
+
+    if allowed.is_empty() { return }
+    action = allowed[rng.below(allowed.size)]
+    perform(edit world, action)
+    model = model.after(action)
+    expect Model(world) == model
+  }
+}

@@ -1,0 +1,149 @@
+// A plain model of what the player can sense and do, written from README.md. It copies a world's
+// data and calls none of the rules, so a slip in them isn't repeated here.
+import ./actions { Action }
+import ./nesting { Id, Place }
+import ./thing { Kind, Lid }
+import ./world { World, player }
+
+pub data Item {
+  kind: Kind,
+  place: Place?,
+  lid: Lid,
+  key: Id?,
+  leads_to: Id?,
+  is_transparent: Bool,
+  is_glowing: Bool,
+  is_fixed: Bool,
+  is_lifted: Bool,
+}
+
+// An item's position is its id.
+pub data Model { items: List<Item> }
+
+const hands = Place { holder: player, relation: :inside }
+
+// The world must not have had anything deleted.
+pub fn Model.new(world: World) -> Model {
+  var items = List<Item>()
+  for id in 0..world.next_id {
+    thing = world.things[id]
+    items.push(Item {
+      kind: thing.kind,
+      place: world.nesting.spots[id].place,
+      lid: thing.lid,
+      key: thing.key,
+      leads_to: thing.leads_to,
+      is_transparent: thing.is_transparent,
+      is_glowing: thing.is_glowing,
+      is_fixed: thing.is_fixed,
+      is_lifted: thing.is_lifted,
+    })
+  }
+
+  Model { items }
+}
+
+pub fn Model.ids(self) -> List<Id> { List.filled_by(@items.size, id => id) }
+
+pub fn Model.is_in_hand(self, id: Id) -> Bool { @items[id].place == hands }
+
+// Every place that a thing is within, out to its room.
+pub fn Model.places_around(self, id: Id) -> List<Place> {
+  var places = List<Place>(), inner = id
+  while @items[inner].place is some(place) {
+    places.push(place)
+    inner = place.holder
+  }
+
+  places
+}
+
+// The places that something leaves or enters on its way from the player to a thing.
+pub fn Model.places_between(self, id: Id) -> List<Place> {
+  mine = @places_around(player)
+  its = @places_around(id)
+  mine.filter(place => place.holder != id and not its.has(place))
+    + its.filter(place => not mine.has(place))
+}
+
+pub fn Model.holds(self, outer: Id, id: Id) -> Bool {
+  @items[id].place is some(place) and (place.holder == outer or @holds(outer, place.holder))
+}
+
+fn Model.lets_by(self, place: Place, is_light: Bool) -> Bool {
+  holder = @items[place.holder]
+  if holder.kind == :room { return false }
+  if place.relation == :on or (is_light and holder.is_transparent) { return true }
+  if place.relation == :under { holder.is_lifted } else { holder.lid is :lidless | :open }
+}
+
+fn Model.is_in_line(self, id: Id, is_light: Bool) -> Bool {
+  @places_between(id).all(place => @lets_by(place, is_light))
+    or (@items[id].leads_to is some(room) and @is_in_line(room, is_light))
+}
+
+// All that the player can touch, which may include their room and themselves.
+pub fn Model.in_reach(self) -> List<Id> {
+  is_lit = @ids().any(id => @items[id].is_glowing and @is_in_line(id, true))
+  @ids().filter(
+    id => (is_lit or @items[id].kind == :door or @holds(id, player) or @holds(player, id))
+      and @is_in_line(id, false)
+  )
+}
+
+// All that the player can do now.
+pub fn Model.actions(self) -> List<Action> { @in_reach().flat_map(id => @actions_on(id)) }
+
+// What the player can do with something that they can touch.
+pub fn Model.actions_on(self, id: Id) -> List<Action> {
+  item = @items[id]
+  var found = List<Action>()
+  if item.lid == :closed { found.push(:open(id)) }
+  if item.lid == :open { found.push(:close(id)) }
+  if item.key is some(key) and @is_in_hand(key) {
+    if item.lid == :locked { found.push(:unlock(id, key)) }
+    if item.lid == :closed { found.push(:lock(id, key)) }
+  }
+
+  covers = @items.any(other => other.place == Place { holder: id, relation: :under })
+  if covers and not item.is_lifted { found.push(:lift(id)) }
+  if item.kind == :object and not item.is_fixed and not @holds(id, player) {
+    found.push(if item.place == hands { :drop(id) } else { :pick_up(id) })
+  }
+
+  here = @whereabouts()
+  if here.holder == id and @lets_by(here, false) { found.push(:climb_out(id)) }
+  if item.lid is :lidless | :open and @room_beyond(id) is not none { found.push(:go_through(id)) }
+  found
+}
+
+fn Model.whereabouts(self) -> Place { @items[player].place else panic("the player is somewhere") }
+
+fn Model.room_beyond(self, door: Id) -> Id? {
+  ends = [(try @items[door].place).holder, try @items[door].leads_to]
+  here = @whereabouts().holder
+  if ends.has(here) { ends.first_where(room => room != here) } else { none }
+}
+
+// The action has to be one that the player can do.
+pub fn Model.after(self, action: Action) -> Model {
+  var items = copy @items
+  match action {
+    :open(id) => items[id].lid = :open
+    :close(id) | :unlock(id, _) => items[id].lid = :closed
+    :lock(id, _) => items[id].lid = :locked
+    :lift(id) => items[id].is_lifted = true
+    :drop(id) => items[id].place = @whereabouts()
+    :climb_out(id) => items[player].place = @items[id].place
+    :go_through(id) =>
+      items[player].place = @room_beyond(id).map(room => Place { holder: room, relation: :inside })
+    :pick_up(id) => {
+      items[id].place = hands
+      for edit other in items {
+        if other.place == Place { holder: id, relation: :under } { other.place = @items[id].place }
+      }
+    }
+  }
+
+  Model { items }
+}
