@@ -147,3 +147,38 @@ pub fn Model.after(self, action: Action) -> Model {
 
   Model { items }
 }
+
+// All that can be touched, and all that can be in hand, after some series of actions.
+pub data Outcome { touched: Set<Id> = Set(), held: Set<Id> = Set() }
+
+// Tries every action in every state that the player can get to, including the unhelpful ones.
+pub fn Model.search_everything(self) -> Outcome { @search(actions => copy actions) }
+
+// For worlds with too many states for that. It opens whatever it can at once, and never shuts or
+// drops anything, but still tries every order of taking things, climbing out and going about.
+pub fn Model.search_forward(self) -> Outcome {
+  @search(actions => match actions.first_where(it => it is :open(_) | :unlock(_, _) | :lift(_)) {
+    some(opening) => [opening]
+    none => actions.filter(it => it is :pick_up(_) | :climb_out(_) | :go_through(_))
+  })
+}
+
+fn Model.search(self, worth_trying: fn([Action]) -> List<Action>) -> Outcome {
+  var outcome = Outcome {}, seen = Set.of([self]), waiting: List<Model> = [self]
+  while waiting.pop() is some(model) {
+    in_reach = model.in_reach()
+    for id in in_reach {
+      outcome.touched.add(id)
+      if model.is_in_hand(id) { outcome.held.add(id) }
+    }
+
+    for action in worth_trying(in_reach.flat_map(id => model.actions_on(id))) {
+      next = model.after(action)
+      if seen.has(next) { continue }
+      seen.add(next)
+      waiting.push(next)
+    }
+  }
+
+  outcome
+}

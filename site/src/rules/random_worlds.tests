@@ -1,4 +1,4 @@
-// Small, crowded worlds for generated tests. Each has three rooms, and up to seven other things.
+// Small, crowded worlds for generated tests.
 import random
 import ./nesting { Id, Place, Relation }
 import ./thing { Lid, Thing }
@@ -6,6 +6,7 @@ import ./world { World, inside, player }
 
 const lids: List<Lid> = [:lidless, :open, :closed, :closed, :locked, :locked]
 
+// Three rooms, and `size` other things that can be anything at all.
 pub fn random_world(seed: u64, size: Int = 7) -> World {
   var rng = random.new(seed), world = World("room1")
   world.revise(1, Thing { name: "room1", kind: :room, is_glowing: rng.below(3) > 0 })
@@ -46,4 +47,59 @@ fn scatter(edit world: World, edit rng: random.Rng, id: Id) {
   is_inside = world.at(holder).kind != :object or rng.below(2) == 0
   relation = if is_inside { Relation.inside } else { Relation.all[rng.below(3)] }
   world.move(id, Place { holder, relation }) catch _ { return }
+}
+
+type Part = key | box | lamp
+
+const parts: List<Part> = [:key, :box, :key, :lamp, :box, :key, :box, :lamp]
+
+// A world that's more like a writer's, and has longer routes and more rings of keys. It has four
+// rooms, four doors that mostly join them up, three keys, three boxes and two lamps.
+pub fn random_puzzle(seed: u64) -> World {
+  var rng = random.new(seed), world = World("room1")
+  world.revise(1, Thing { name: "room1", kind: :room, is_glowing: rng.below(6) > 0 })
+  for id in 2..=4 {
+    _ = world.add(Thing { name: "room{id}", kind: :room, is_glowing: rng.below(2) > 0 }, none)
+  }
+
+  var objects = List<Id>(), keys = List<Id>()
+  for part in parts {
+    id = world.add(Thing { name: "" }, inside(1))
+    objects.push(id)
+    if part == :key { keys.push(id) }
+  }
+
+  for i, id in objects {
+    thing = Thing {
+      name: "{parts[i].name}{id.zero_pad(3)}",
+      is_transparent: rng.below(4) == 0,
+      is_glowing: parts[i] == :lamp,
+      is_fixed: rng.below(if parts[i] == :key { 16 } else { 3 }) == 0,
+    }
+
+    world.revise(id, if parts[i] == :box { with_lock(thing, edit rng, keys) } else { thing })
+  }
+
+  for far in [2, 3, 4, rng.between(2, 4)] {
+    door = Thing { name: "door{world.next_id.zero_pad(3)}", kind: :door, leads_to: far }
+    near = rng.between(1, if rng.below(12) == 0 { 4 } else { far - 1 })
+    _ = world.add(with_lock(door, edit rng, keys), inside(near))
+  }
+
+  boxes = objects.filter(id => world.at(id).lid != :lidless)
+  for id in objects + if rng.below(4) == 0 { [player] } else { [] } {
+    match rng.below(4) {
+      0 => scatter(edit world, edit rng, id)
+      1 => world.move(id, inside(rng.between(1, 4)))
+      2 => world.move(id, inside(boxes[rng.below(boxes.size)])) catch _ { continue }
+      else => {}
+    }
+  }
+
+  world
+}
+
+fn with_lock(thing: Thing, edit rng: random.Rng, keys: [Id]) -> Thing {
+  key = if rng.below(10) > 0 { rng.choice(keys) } else { none }
+  Thing { ..thing, lid: if rng.below(3) > 0 { :locked } else { :closed }, key }
 }

@@ -1,10 +1,9 @@
-import json
-import ./actions { Action, options, perform }
+import ./actions { Action }
 import ./exploring { explore }
 import ./helpers { add_door, hall, under }
+import ./model { Model, Outcome }
 import ./playthrough { replay }
-import ./random_worlds { random_world }
-import ./senses { touchable }
+import ./random_worlds { random_puzzle, random_world }
 import ./thing { Thing }
 import ./world { inside, player }
 
@@ -60,31 +59,37 @@ test "a candle on the way is taken in place of a lamp that was found first" {
     == some([:open(door), :go_through(door), :pick_up(candle), :open(hatch), :go_through(hatch)])
 }
 
-// Tries every action in every state that the player can get to, including the unhelpful ones.
-fn ever_touchable(start: World) -> Set<Id> {
-  var touched = Set<Id>(), seen = Set.of([json.encode(start)]), waiting: List<World> = [start]
-  while waiting.pop() is some(world) {
-    for id in touchable(world) {
-      touched.add(id)
-      for action in options(world, id) {
-        var next = copy world
-        perform(edit next, action)
-        if seen.has(json.encode(next)) { continue }
-        seen.add(json.encode(next))
-        waiting.push(next)
-      }
-    }
-  }
+// There's a route to just the things that the model's search touched, and the model can follow it.
+fn check_routes(world: World, searched: Outcome) {
+  explored = explore(world)
+  for target in world.ids.filter(id => id != player) {
+    found = route(world, explored, target)
+    expect (found is not none) == searched.touched.has(target)
 
-  touched
+    var model = Model(world)
+    for step in (found else continue).steps {
+      expect model.actions().has(step)
+      model = model.after(step)
+    }
+
+    expect model.in_reach().has(target)
+  }
 }
 
 test "there's a route to just those things that some series of actions reaches" (seed: u64) {
   set_time_limit(2m)
-  world = random_world(seed, size: 4)
-  reachable = ever_touchable(world)
-  for id in world.all_of(:object) + world.all_of(:door) {
-    expect (steps_to(world, id) is not none) == reachable.has(id)
+  world = random_world(seed, size: 5)
+  searched = Model(world).search_everything()
+  check_routes(world, searched)
+
+  // The larger worlds below rely on this.
+  expect Model(world).search_forward() == searched
+}
+
+test "in larger worlds, there's a route to just what a search reaches" (seed: u64) {
+  set_time_limit(2m)
+  for world in [random_world(seed, size: 10), random_puzzle(seed)] {
+    check_routes(world, Model(world).search_forward())
   }
 }
 
