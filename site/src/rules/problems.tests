@@ -1,7 +1,9 @@
+import ./exploring { explore }
 import ./helpers { add_door, dark_hall, hall, top_of }
 import ./obstacles { Obstacle }
-import ./random_worlds { random_world }
-import ./world { inside, player }
+import ./random_worlds { random_puzzle, random_world }
+import ./thing { Thing }
+import ./world { World, inside, player }
 
 fn problems_in(world: World) -> List<Problem> { find_problems(explore(world)) }
 
@@ -72,6 +74,78 @@ test "a key is caught in the dark, when the only lamp is in the box that it open
   expect problems_in(world) == [:key_behind_itself(key, [box]), :no_light(cellar)]
 }
 
+test "two keys are caught in the dark, when it takes both to get at the only lamp" {
+  var world = World("hall")
+  cellar = world.add(Thing { name: "cellar", kind: :room }, none)
+  _ = add_door(edit world, "door", hall, cellar)
+  outer_key = world.add(Thing { name: "outer key" }, inside(cellar))
+  inner_key = world.add(Thing { name: "inner key" }, inside(cellar))
+  outer = add_box(edit world, outer_key)
+  inner = add_box(edit world, inner_key)
+  world.move(inner, inside(outer))
+  _ = world.add(Thing { name: "lamp", is_glowing: true }, inside(inner))
+
+  expect problems_in(world) == [
+    :key_behind_itself(outer_key, [outer]),
+    :key_behind_itself(inner_key, [inner]),
+    :no_light(cellar),
+  ]
+}
+
+test "a key is caught when the player begins in the dark on the box that has the only lamp" {
+  var world = dark_hall()
+  key = world.add(Thing { name: "key" }, inside(hall))
+  box = add_box(edit world, key)
+  _ = world.add(Thing { name: "lamp", is_glowing: true }, inside(box))
+  world.move(player, top_of(box))
+  expect problems_in(world) == [:key_behind_itself(key, [box]), :no_light(hall)]
+}
+
+test "two keys are caught when one's box would be lost in the dark on the way to it" {
+  var world = dark_hall()
+  porch = world.add(Thing { name: "porch", kind: :room }, none)
+  yard = world.add(Thing { name: "yard", kind: :room, is_glowing: true }, none)
+  door_key = world.add(Thing { name: "door key" }, inside(hall))
+  box_key = world.add(Thing { name: "box key" }, inside(yard))
+  door = add_door(edit world, "door", hall, porch, key: door_key)
+  gate = world.add(Thing { name: "gate", kind: :door, lid: :locked, leads_to: yard }, inside(porch))
+  box = add_box(edit world, box_key)
+  _ = world.add(Thing { name: "lamp", is_glowing: true }, inside(box))
+  world.move(player, top_of(box))
+
+  expect problems_in(world) == [
+    :key_behind_itself(door_key, [door, box]),
+    :no_key(gate),
+    :key_behind_itself(box_key, [box, door]),
+    :no_light(hall),
+  ]
+}
+
+test "every key is caught when there's a choice of doors at each step, and all are beyond" {
+  var world = World("hall")
+  porch = world.add(Thing { name: "porch", kind: :room, is_glowing: true }, none)
+  yard = world.add(Thing { name: "yard", kind: :room, is_glowing: each(true, false) }, none)
+  var keys = List<Id>()
+  for (near, far) in [(hall, porch), (hall, porch), (porch, yard), (porch, yard)] {
+    key = world.add(Thing { name: "key" }, inside(yard))
+    _ = add_door(edit world, "door", near, far, key: key)
+    keys.push(key)
+  }
+
+  expect problems_in(world).map(problem => problem.subject()) == keys
+}
+
+test "a key isn't blamed for its own door when there's a way round, though neither is in reach" {
+  var world = World("hall")
+  porch = world.add(Thing { name: "porch", kind: :room, is_glowing: true }, none)
+  yard = world.add(Thing { name: "yard", kind: :room, is_glowing: true }, none)
+  hatch =
+    world.add(Thing { name: "hatch", kind: :door, lid: :locked, leads_to: porch }, inside(hall))
+  _ = add_door(edit world, "door", porch, yard, key: world.add(Thing { name: "key" }, inside(yard)))
+  _ = add_door(edit world, "gate", porch, yard)
+  expect problems_in(world) == [:no_key(hatch)]
+}
+
 test "a key that's only behind some other problem isn't blamed" {
   var world = World("hall")
   safe = add_box(edit world, none)
@@ -105,6 +179,7 @@ test "a key that's lost in the dark on stepping off it is reported" {
 
 test "whenever something is out of reach for good, a problem says why" (seed: u64) {
   check_problems(random_world(seed))
+  check_problems(random_puzzle(seed))
 }
 
 fn check_problems(world: World) {

@@ -2,12 +2,18 @@
 import ./actions { other_side }
 import ./nesting { Id }
 import ./playthrough { Playthrough }
+import ./thing { Thing }
 import ./world { World, player }
 
 // For each room that can be got to from the player's, the doors on a shortest way there. The
 // nearest rooms come first.
 pub fn ways(world: World, ignores_lids: Bool = false) -> Map<Id, List<Id>> {
-  exits = exits_by_room(world, ignores_lids)
+  ways_through(world, door => ignores_lids or not door.is_shut())
+}
+
+// The same, by just the doors that pass a test.
+pub fn ways_through(world: World, is_passable: fn(Thing) -> Bool) -> Map<Id, List<Id>> {
+  exits = exits_by_room(world, is_passable)
   var found = Map<Id, List<Id>>(), waiting = Deque<Id>()
   found[world.room_of(player)] = []
   waiting.push_back(world.room_of(player))
@@ -24,10 +30,10 @@ pub fn ways(world: World, ignores_lids: Bool = false) -> Map<Id, List<Id>> {
 }
 
 // Each room's doors, with the rooms that they lead to.
-fn exits_by_room(world: World, ignores_lids: Bool) -> Map<Id, List<(Id, Id)>> {
+fn exits_by_room(world: World, is_passable: fn(Thing) -> Bool) -> Map<Id, List<(Id, Id)>> {
   var exits = Map<Id, List<(Id, Id)>>()
   for door, thing in world.things {
-    if thing.kind != :door or (thing.is_shut() and not ignores_lids) { continue }
+    if thing.kind != :door or not is_passable(thing) { continue }
     near = world.room_of(door)
     far = other_side(world, door, near) else continue
     exits.get_or_insert(near, []).push((door, far))

@@ -1,0 +1,116 @@
+// README.md's rule for a key that's locked behind itself, worked out by brute force in the model.
+import ./model { Model }
+import ./problems { find_problems }
+import ./random_worlds { random_puzzle, random_world }
+
+fn reached(model: Model) -> Set<Id> { model.search_forward().touched }
+
+// All that can be reached once the locks that some keys fit have been picked.
+fn reached_by_picking(model: Model, is_picked: fn(Id?) -> Bool) -> Set<Id> {
+  var picked = copy model
+  for edit item in picked.items {
+    if item.lid == :locked and is_picked(item.key) { item.lid = :closed }
+  }
+
+  reached(picked)
+}
+
+// Whether these keys' own locks are enough to keep all of them out of reach.
+fn is_deadlock(model: Model, keys: [Id]) -> Bool {
+  found = reached_by_picking(model, fitting => not keys.any(key => fitting == key))
+  not keys.any(key => found.has(key))
+}
+
+fn with_a_halo(model: Model) -> Model {
+  var lit = copy model
+  lit.items[player].is_glowing = true
+  lit
+}
+
+// Whether a lock that `other` fits is round a key, or on every way to it.
+fn is_behind(model: Model, key: Id, other: Id) -> Bool {
+  is_boxed_in = model.places_between(key).any(place => {
+    holder = model.items[place.holder]
+    place.relation == :inside and holder.lid == :locked and holder.key == other
+  })
+
+  lit = with_a_halo(model)
+  var sealed = copy lit
+  for edit item in sealed.items {
+    if item.lid != :locked { continue }
+    if item.key == other { item.key = none } else { item.lid = :closed }
+  }
+
+  is_boxed_in or (reached_by_picking(lit, _ => true).has(key) and not reached(sealed).has(key))
+}
+
+// The keys that are behind their own locks, or behind those of keys that are, and so on.
+fn keys_in_rings(model: Model, missing: [Id]) -> List<Id> {
+  var behind = Set<(Id, Id)>()
+  for key in missing {
+    for other in missing.filter(it => is_behind(model, key, it)) { behind.add((key, other)) }
+  }
+
+  for middle in missing {
+    for key in missing.filter(it => behind.has((it, middle))) {
+      for other in missing.filter(it => behind.has((middle, it))) { behind.add((key, other)) }
+    }
+  }
+
+  missing.filter(key => behind.has((key, key)))
+}
+
+// Every deadlock that has no smaller one within it.
+fn knots(model: Model, keys: [Id]) -> List<List<Id>> {
+  with_no_locks = reached_by_picking(model, _ => true)
+  var groups: List<List<Id>> = [[]]
+  for key in keys.filter(it => with_no_locks.has(it)) { groups += groups.map(it => it + [key]) }
+  deadlocks = groups[1..].filter(group => is_deadlock(model, group))
+  deadlocks.filter(
+    group => not deadlocks.any(other => other != group and other.all(key => group.has(key)))
+  )
+}
+
+// `certain` keys have to be named, and so does at least one of each knot.
+data Verdict { certain: List<Id>, knots: List<List<Id>> }
+
+fn judge(model: Model) -> Verdict {
+  found = reached(model)
+  missing = model.ids().filter(
+    id => not found.has(id) and model.items.any(item => item.lid == :locked and item.key == id)
+  )
+
+  // A key that can't be carried is a problem of another kind.
+  suspects = missing.filter(key => not model.items[key].is_fixed and not model.holds(key, player))
+  in_rings = keys_in_rings(model, missing)
+  Verdict {
+    certain: suspects.filter(
+      key => in_rings.has(key) or reached_by_picking(model, fitting => fitting == key).has(key)
+    ),
+    knots: knots(model, suspects) + knots(with_a_halo(model), suspects),
+  }
+}
+
+fn check_rings(world: World) {
+  model = Model(world)
+  var named = List<Id>()
+  for problem in find_problems(explore(world)) {
+    :key_behind_itself(key, locks) = problem else continue
+    named.push(key)
+    expect model.items[locks[0]].key == key and Set.of(locks).size == locks.size
+    expect locks.all(lock => model.items[lock].lid == :locked)
+  }
+
+  verdict = judge(model)
+  for key in verdict.certain { expect named.has(key) }
+  for knot in verdict.knots { expect knot.any(key => named.has(key)) }
+  for key in named {
+    expect verdict.certain.has(key) or verdict.knots.any(knot => knot.has(key))
+  }
+}
+
+test "each key that's locked behind itself is named, and no other is" (seed: u64) {
+  set_time_limit(2m)
+  check_rings(random_world(seed))
+  check_rings(random_puzzle(seed))
+}
