@@ -82,11 +82,12 @@ fn Model.is_in_line(self, id: Id, is_light: Bool) -> Bool {
     or (@items[id].leads_to is some(room) and @is_in_line(room, is_light))
 }
 
-// All that the player can touch, which may include their room and themselves.
+// All else that the player can touch, which may include their room.
 pub fn Model.in_reach(self) -> List<Id> {
   is_lit = @ids().any(id => @items[id].is_glowing and @is_in_line(id, true))
   @ids().filter(
-    id => (is_lit or @items[id].kind == :door or @holds(id, player) or @holds(player, id))
+    id => id != player
+      and (is_lit or @items[id].kind == :door or @holds(id, player) or @holds(player, id))
       and @is_in_line(id, false)
   )
 }
@@ -181,4 +182,23 @@ fn Model.search(self, worth_trying: fn([Action]) -> List<Action>) -> Outcome {
   }
 
   outcome
+}
+
+pub fn Model.reached(self) -> Set<Id> { @search_forward().touched }
+
+// All that can be reached once the locks that some keys fit have been picked.
+pub fn Model.reached_by_picking(self, is_picked: fn(Id?) -> Bool) -> Set<Id> {
+  var picked = copy self
+  for edit item in picked.items {
+    if item.lid == :locked and is_picked(item.key) { item.lid = :closed }
+  }
+
+  picked.reached()
+}
+
+// The same world, with a player who is never in the dark.
+pub fn Model.with_a_halo(self) -> Model {
+  var lit = copy self
+  lit.items[player].is_glowing = true
+  lit
 }

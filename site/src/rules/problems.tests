@@ -1,5 +1,6 @@
 import ./exploring { explore }
 import ./helpers { add_door, dark_hall, hall, top_of }
+import ./model { Model }
 import ./obstacles { Obstacle }
 import ./random_worlds { random_puzzle, random_world }
 import ./thing { Thing }
@@ -192,5 +193,37 @@ fn check_problems(world: World) {
   for problem in found {
     :key_behind_itself(key, locks) = problem else continue
     expect not explored.has_reached(key) and world.key_of(locks[0]) == key
+  }
+}
+
+test "each lock that can't be turned, and each room that's cut off, is named" (seed: u64) {
+  for world in [random_world(seed), random_puzzle(seed)] {
+    model = Model(world)
+    found = problems_in(world)
+    with_no_locks = model.with_a_halo().reached_by_picking(_ => true)
+    for id, item in model.items {
+      expect found.has(:no_way_in(id)) == (item.kind == :room and not with_no_locks.has(id))
+      expect found.has(:no_key(id)) == (item.lid == :locked and item.key is none)
+
+      key = item.key else continue
+      is_stuck = model.items[key].is_fixed and not model.is_in_hand(key)
+      is_out_of_hand = is_stuck or (model.holds(key, player) and not model.reached().has(key))
+      if item.lid == :locked and is_out_of_hand { expect found.has(:fixed_key(key, id)) }
+      if found.has(:fixed_key(key, id)) {
+        expect item.lid == :locked and not model.search_forward().held.has(key)
+      }
+    }
+  }
+}
+
+test "darkness is blamed if a light would put more in reach, and only if one would help" (
+  seed: u64,
+) {
+  for world in [random_world(seed), random_puzzle(seed)] {
+    as_it_is = Model(world).search_forward()
+    with_light = Model(world).with_a_halo().search_forward()
+    is_blamed = problems_in(world).any(problem => problem is :no_light(_))
+    if with_light.touched != as_it_is.touched { expect is_blamed }
+    if with_light == as_it_is { expect not is_blamed }
   }
 }

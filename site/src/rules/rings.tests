@@ -3,28 +3,10 @@ import ./model { Model }
 import ./problems { find_problems }
 import ./random_worlds { random_puzzle, random_world }
 
-fn reached(model: Model) -> Set<Id> { model.search_forward().touched }
-
-// All that can be reached once the locks that some keys fit have been picked.
-fn reached_by_picking(model: Model, is_picked: fn(Id?) -> Bool) -> Set<Id> {
-  var picked = copy model
-  for edit item in picked.items {
-    if item.lid == :locked and is_picked(item.key) { item.lid = :closed }
-  }
-
-  reached(picked)
-}
-
 // Whether these keys' own locks are enough to keep all of them out of reach.
 fn is_deadlock(model: Model, keys: [Id]) -> Bool {
-  found = reached_by_picking(model, fitting => not keys.any(key => fitting == key))
+  found = model.reached_by_picking(fitting => not keys.any(key => fitting == key))
   not keys.any(key => found.has(key))
-}
-
-fn with_a_halo(model: Model) -> Model {
-  var lit = copy model
-  lit.items[player].is_glowing = true
-  lit
 }
 
 // Whether a lock that `other` fits is round a key, or on every way to it.
@@ -34,14 +16,14 @@ fn is_behind(model: Model, key: Id, other: Id) -> Bool {
     place.relation == :inside and holder.lid == :locked and holder.key == other
   })
 
-  lit = with_a_halo(model)
+  lit = model.with_a_halo()
   var sealed = copy lit
   for edit item in sealed.items {
     if item.lid != :locked { continue }
     if item.key == other { item.key = none } else { item.lid = :closed }
   }
 
-  is_boxed_in or (reached_by_picking(lit, _ => true).has(key) and not reached(sealed).has(key))
+  is_boxed_in or (lit.reached_by_picking(_ => true).has(key) and not sealed.reached().has(key))
 }
 
 // The keys that are behind their own locks, or behind those of keys that are, and so on.
@@ -62,7 +44,7 @@ fn keys_in_rings(model: Model, missing: [Id]) -> List<Id> {
 
 // Every deadlock that has no smaller one within it.
 fn knots(model: Model, keys: [Id]) -> List<List<Id>> {
-  with_no_locks = reached_by_picking(model, _ => true)
+  with_no_locks = model.reached_by_picking(_ => true)
   var groups: List<List<Id>> = [[]]
   for key in keys.filter(it => with_no_locks.has(it)) { groups += groups.map(it => it + [key]) }
   deadlocks = groups[1..].filter(group => is_deadlock(model, group))
@@ -75,7 +57,7 @@ fn knots(model: Model, keys: [Id]) -> List<List<Id>> {
 data Verdict { certain: List<Id>, knots: List<List<Id>> }
 
 fn judge(model: Model) -> Verdict {
-  found = reached(model)
+  found = model.reached()
   missing = model.ids().filter(
     id => not found.has(id) and model.items.any(item => item.lid == :locked and item.key == id)
   )
@@ -85,9 +67,9 @@ fn judge(model: Model) -> Verdict {
   in_rings = keys_in_rings(model, missing)
   Verdict {
     certain: suspects.filter(
-      key => in_rings.has(key) or reached_by_picking(model, fitting => fitting == key).has(key)
+      key => in_rings.has(key) or model.reached_by_picking(fitting => fitting == key).has(key)
     ),
-    knots: knots(model, suspects) + knots(with_a_halo(model), suspects),
+    knots: knots(model, suspects) + knots(model.with_a_halo(), suspects),
   }
 }
 
