@@ -142,6 +142,34 @@ test "your diary isn't given away by the old diary's note" {
   expect told(world)[2] == "You can see an old diary. The diary is torn."
 }
 
+test "a hidden name isn't read as the start of a longer one that's across a pause" {
+  var world = World("hall")
+  cellar = world.add(Thing { name: "cellar", kind: :room }, none)
+  _ = add_door(edit world, "cellar door", hall, cellar)
+  pause = each(". ", ", ", "\n", " – ")
+  note = "The cellar  door sticks. Below is the cellar{pause}door and all."
+  world.revise(hall, Thing { ..world.at(hall), note })
+  expect told(world)[1].starts_with("You are in the hall. The cellar  door sticks.")
+  expect not told(world)[1].contains("Below")
+}
+
+test "a hidden name is found across a line break, or with its accents typed another way" {
+  var world = World("hall")
+  note = each("The café\nkey is here.", "The cafe\u{301} key is here.")
+  rug = world.add(Thing { name: "rug", note }, inside(hall))
+  _ = world.add(Thing { name: "iron key" }, inside(hall))
+  _ = world.add(Thing { name: "café key" }, under(rug))
+  expect told(world)[2] == "You can see a rug and an iron key."
+}
+
+test "a hidden name is held back, whatever it's made of" (before: Text, letter: Char, after: Text) {
+  var world = World("hall")
+  name = "{before}x{letter}{after}"
+  rug = world.add(Thing { name: "rug", note: "Beware: {name}" }, inside(hall))
+  _ = world.add(Thing { name }, under(rug))
+  expect not held_back(world, rug).is_empty()
+}
+
 // The things that a sample's name or noun could mean in the owner's note, by README.md's rules.
 fn meanings(samples: Map<Id, Sample>, owner: Id, spelling: Str) -> List<Id> {
   if samples[owner].noun == spelling { return [owner] }

@@ -12,7 +12,13 @@ type Fit = with_your | own_noun | with_its_article | whole_name | without_its_ar
 
 // One way to name a thing, as words in lower case. They never include its article, or "the cellar"
 // would be found in "the cellar key".
-data Alias { words: List<Text>, fit: Fit, thing: Id, article: Article? = none }
+data Alias {
+  words: List<Text>,
+  fit: Fit,
+  thing: Id,
+  article: Article? = none,
+  can_span_a_pause: Bool = false,
+}
 
 // Each thing is known by its name and by its noun. The best match comes first.
 pub type Glossary { aliases: List<Alias> }
@@ -21,7 +27,14 @@ pub fn Glossary.new(world: World) -> Glossary {
   var ranked = List<(Bool, Alias)>()
   for thing in world.ids.filter(id => id != player) {
     is_unknown = not can_perceive(world, thing)
-    for alias in aliases_of(thing, world.name_of(thing)) { ranked.push((is_unknown, alias)) }
+    name = world.name_of(thing)
+
+    // "The cellar. Door…" gives the cellar away, even with a cellar door in view. A hidden name is
+    // found in spite of a pause, since that can only hold a sentence back.
+    can_span_a_pause = is_unknown or has_pause(name)
+    for alias in aliases_of(thing, name) {
+      ranked.push((is_unknown, Alias { ..alias, can_span_a_pause }))
+    }
   }
 
   // "Cellar door" isn't a mention of the cellar, and "the key" means one that's there, if any is.
@@ -70,7 +83,7 @@ pub fn Glossary.sentences(self, note: Str, owner: Id) -> List<Phrase> {
 
 fn Glossary.pieces(self, text: Str, owner: Id) -> Phrase {
   runs = runs_of(text)
-  folded = runs.map(run => unicode.lower(run))
+  folded = runs.map(run => fold(run))
   var pieces = Phrase(), at = 0
   while at < runs.size {
     found = @aliases.filter(it => it.is_at(folded, at, owner))
@@ -94,6 +107,7 @@ fn Alias.is_at(self, runs: [Text], at: Int, owner: Id) -> Bool {
   if @fit == :own_noun and @thing != owner { return false }
   for i, word in @words {
     if runs.get(at + 2 * i) != word { return false }
+    if i > 0 and not @can_span_a_pause and has_pause(runs[at + 2 * i - 1]) { return false }
   }
 
   @article is not some(article) or (at >= 2 and runs[at - 2] == article.word)
@@ -103,8 +117,13 @@ fn words_of(name: Str) -> List<Text> {
   unicode
     .split_where(name, c => not unicode.is_word_char(c))
     .filter(it => not it.is_empty())
-    .map(it => unicode.lower(it))
+    .map(it => fold(it))
 }
+
+// Words are compared without their case, or the way that their accents were typed.
+fn fold(word: Str) -> Text { unicode.nfc(unicode.lower(word)) }
+
+fn has_pause(text: Str) -> Bool { text.chars.any(c => ".,;:!?…–—()\n".chars.has(c)) }
 
 // Splits text into words and the gaps between them.
 fn runs_of(text: Str) -> List<Str> {
