@@ -4,7 +4,8 @@ import extra/undo
 import widgets/toasts
 import ./examples { Example }
 import ./prose/explanations { explain_refusal }
-import ./prose/phrases { plain, the }
+import ./prose/phrases { the }
+import ./prose/pieces { plain }
 import ./rules/actions { Action }
 import ./rules/exploring { explore }
 import ./rules/nesting { Id, Place }

@@ -1,6 +1,7 @@
 // What the game would print for the player, wherever they are.
 import ./notes { Glossary }
-import ./phrases { Phrase, Piece, a, fill, is_or_are, listed, preposition, sentence, the, words }
+import ./phrases { a, is_or_are, listed, preposition, the }
+import ./pieces { Phrase, Piece, fill, full_name, sentence, words }
 import ../rules/nesting { Id, Place, Relation }
 import ../rules/senses {
   can_perceive, can_see, can_touch, enclosure, has_light, touchable, visible,
@@ -61,11 +62,7 @@ fn is_fair(world: World, phrase: [Piece]) -> Bool {
 fn title(world: World, walls: Id) -> Phrase {
   claim names_only_the_perceived(world, result)
 
-  if can_see(world, walls) {
-    [Piece { text: world.name_of(walls), thing: walls }]
-  } else {
-    words("darkness")
-  }
+  if can_see(world, walls) { full_name(world, walls) } else { words("darkness") }
 }
 
 fn by_sight(world: World, glossary: Glossary, around: Place) -> List<Paragraph> {
@@ -100,8 +97,8 @@ fn position(world: World) -> Paragraph {
     is_room = world.at(place.holder).kind == :room
     if is_room and not has_light(world) { break }
     holder = if is_room { the(world, place.holder) } else { introduce(world, place.holder) }
-    lead = if places.is_empty() { "" } else { ", " }
-    places.push(fill("{lead}{preposition(place.relation)} _", [holder]))
+    pattern: Literal = if places.is_empty() { "_ _" } else { ", _ _" }
+    places.push(fill(pattern, [words(preposition(place.relation)), holder]))
     inner = place.holder
   }
 
@@ -126,7 +123,13 @@ fn surroundings(world: World, glossary: Glossary, nearby: [Id]) -> Paragraph {
   paragraph
 }
 
-fn doors(world: World, glossary: Glossary, sensed: [Id], one: Str, several: Str) -> Paragraph {
+fn doors(
+  world: World,
+  glossary: Glossary,
+  sensed: [Id],
+  one: Literal,
+  several: Literal,
+) -> Paragraph {
   found = sensed.filter(id => world.at(id).kind == :door)
   if found.is_empty() { return [] }
   pattern = if found.size == 1 { one } else { several }
@@ -149,14 +152,12 @@ fn details(world: World, glossary: Glossary, holder: Id) -> Paragraph {
       .filter(id => id != player and can_perceive(world, id))
     others = held.filter(id => not world.contains(id, player))
     if others.first() is some(first) {
-      reach = if can_touch(world, holder) and not can_touch(world, first) {
-        ", out of reach,"
-      } else {
-        ""
-      }
-
-      parts = [the(world, holder), is_or_are(world, others), introduce_all(world, others)]
-      paragraph.push(sentence("{preposition(relation)} _{reach} _ _.", parts))
+      is_out_of_reach = can_touch(world, holder) and not can_touch(world, first)
+      place = fill("_ _", [words(preposition(relation)), the(world, holder)])
+      parts = [place, is_or_are(world, others), introduce_all(world, others)]
+      paragraph.push(
+        sentence(if is_out_of_reach { "_, out of reach, _ _." } else { "_ _ _." }, parts)
+      )
     }
 
     for id in held { paragraph.append(details(world, glossary, id)) }
@@ -174,7 +175,7 @@ fn introduce_all(world: World, ids: [Id]) -> Phrase { listed(ids.map(id => intro
 
 // A lock can't be told from a latch by looking, so what's locked is only called closed.
 fn introduce(world: World, id: Id) -> Phrase {
-  adjective = match world.at(id).lid {
+  adjective: Literal = match world.at(id).lid {
     :lidless => ""
     :open => "open"
     :closed | :locked => "closed"

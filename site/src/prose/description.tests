@@ -1,5 +1,5 @@
 import random
-import ./phrases { plain }
+import ./pieces { plain }
 import ./random_names { Sample, any_article, rename_all }
 import ../rules/helpers { add_door, dark_hall, hall, top_of, under }
 import ../rules/random_worlds { random_world }

@@ -1,6 +1,7 @@
 // What the page says to the writer, who unlike the player may be told of anything.
 import ./description { awaited }
-import ./phrases { Phrase, fill, is_or_are, listed, plain, preposition, sentence, the, words }
+import ./phrases { is_or_are, listed, the }
+import ./pieces { Phrase, fill, plain, quote, sentence, words }
 import ../rules/actions { Action, other_side }
 import ../rules/exploring { Exploration }
 import ../rules/nesting { Id, Place }
@@ -38,7 +39,7 @@ pub fn commands(played: Playthrough) -> List<Phrase> {
   said
 }
 
-fn lifting(world: World, id: Id) -> Str {
+fn lifting(world: World, id: Id) -> Literal {
   if world.place_of(player) == Place { holder: id, relation: :under } {
     return "Reach out from under _"
   }
@@ -47,7 +48,7 @@ fn lifting(world: World, id: Id) -> Str {
   if world.at(id).is_transparent { "Reach under _" } else { "Look under _" }
 }
 
-fn climbing(world: World) -> Str {
+fn climbing(world: World) -> Literal {
   match world.place_of(player)?.relation {
     some(:on) => "Get off _"
     some(:under) => "Crawl out from under _"
@@ -65,15 +66,9 @@ pub fn explain_hindrance(world: World, hindrance: Hindrance) -> Phrase {
 }
 
 fn shut(world: World, place: Place) -> Phrase {
-  how = if place.relation == :under {
-    ""
-  } else if world.is_locked(place.holder) {
-    "locked "
-  } else {
-    "shut "
-  }
-
-  fill("{how}{preposition(place.relation)} _", [the(world, place.holder)])
+  holder = the(world, place.holder)
+  if place.relation == :under { return fill("under _", [holder]) }
+  fill(if world.is_locked(place.holder) { "locked in _" } else { "shut in _" }, [holder])
 }
 
 // Follows what keeps a thing out of reach from lock to key, until it comes to the cause.
@@ -128,7 +123,7 @@ fn explain_ring(world: World, key: Id, locks: [Id]) -> Phrase {
 pub fn explain_held_back(world: World, said: Phrase) -> Phrase {
   // A name is only said once, even if several things have it.
   names = Map.of(awaited(world, said).map(id => the(world, id)), name => (plain(name), name))
-  parts = [words(plain(said).trim()), listed(names.values())]
+  parts: List<Phrase> = [[quote(plain(said).trim())], listed(names.values())]
   fill("“_” is held back, as the player can’t perceive _.", parts)
 }
 

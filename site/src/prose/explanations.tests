@@ -1,6 +1,6 @@
 import random
 import ./description { describe, held_back }
-import ./phrases { plain }
+import ./pieces { plain }
 import ../examples { Example }
 import ../rules/actions { options }
 import ../rules/exploring { explore }

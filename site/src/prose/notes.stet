@@ -1,7 +1,9 @@
 // Finds the things that a writer's own sentences name, so that a sentence can be held back until
 // the player could know of them.
 import unicode
-import ./phrases { Article, Phrase, Piece, noun, split_article }
+import ./articles { Article, split_article }
+import ./phrases { noun }
+import ./pieces { Phrase, quote }
 import ../rules/nesting { Id }
 import ../rules/senses { can_perceive }
 import ../rules/world { World, player }
@@ -70,8 +72,8 @@ pub fn Glossary.sentences(self, note: Str, owner: Id) -> List<Phrase> {
   var sentences = List<Phrase>(), current = Phrase()
   for piece in @pieces(unicode.trim(note), owner) {
     if piece.thing is none and cut_at_sentence_end(piece.text) is some((end, start)) {
-      current.push(Piece { text: end })
-      sentences.push(replace(edit current, [Piece { text: start }]))
+      current.push(quote(end))
+      sentences.push(replace(edit current, [quote(start)]))
     } else {
       current.push(piece)
     }
@@ -91,10 +93,10 @@ fn Glossary.pieces(self, text: Str, owner: Id) -> Phrase {
       end = at + 2 * best.words.size - 1
       namesakes =
         found[1..].filter(it => it.words == best.words and it.fit == best.fit).map(it => it.thing)
-      pieces.push(Piece { text: runs[at..end].join(""), thing: best.thing, namesakes })
+      pieces.push(quote(runs[at..end].join(""), thing: best.thing, namesakes: namesakes))
       at = end
     } else {
-      pieces.push(Piece { text: runs[at] })
+      pieces.push(quote(runs[at]))
       at += 1
     }
   }

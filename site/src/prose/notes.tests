@@ -1,4 +1,4 @@
-import ./phrases { plain }
+import ./pieces { plain }
 import ../rules/helpers { add_door, hall, names, under }
 import ../rules/thing { Thing }
 import ../rules/world { inside }

@@ -1,39 +1,9 @@
-// Pieces of English that remember which things they name.
+// How things are named and listed in English.
 import unicode
+import ./articles { Article, split_article }
+import ./pieces { Phrase, bare_name, fill, words }
 import ../rules/nesting { Id, Relation }
 import ../rules/world { World, player }
-
-// Some words, and the thing that they name, if they do. A writer's words can fit other things just
-// as well, which are its `namesakes`.
-pub data Piece { text: Text, thing: Id? = none, namesakes: List<Id> = [] }
-
-pub type Phrase = List<Piece>
-
-pub fn words(text: Str) -> Phrase { [Piece { text }] }
-
-pub fn plain(phrase: [Piece]) -> Text { phrase.map(piece => piece.text).join("") }
-
-// Puts the parts in place of the pattern's underscores.
-pub fn fill(pattern: Str, parts: [Phrase]) -> Phrase {
-  var phrase = Phrase()
-  for i, between in pattern.split('_').list() {
-    if i > 0 { phrase.extend(parts[i - 1]) }
-    if not between.is_empty() { phrase.push(Piece { text: between }) }
-  }
-
-  phrase
-}
-
-pub fn sentence(pattern: Str, parts: [Phrase] = []) -> Phrase {
-  var phrase = fill(pattern, parts)
-  if not phrase.is_empty() { phrase[0].text = capitalized(phrase[0].text) }
-  phrase
-}
-
-pub fn capitalized(text: Str) -> Text {
-  first = unicode.first_graphemes(text, 1)
-  unicode.upper(first) + text[first.size..]
-}
 
 // Joins them as in "a, b and c".
 pub fn listed(items: [Phrase]) -> Phrase {
@@ -49,55 +19,40 @@ pub fn listed(items: [Phrase]) -> Phrase {
   phrase
 }
 
-pub table preposition(relation: Relation) -> Str {
+pub table preposition(relation: Relation) -> Literal {
   :inside => "in"
   :on     => "on"
   :under  => "under"
 }
 
-// The articles that a writer can begin a name with.
-pub table Article | word: Str {
-  a               | "a"
-  an              | "an"
-  partitive       | "some"
-  the             | "the"
-  your            | "your"
-}
-
-// Splits "a brass key" into its article and its bare name, "brass key". Only a word in lower case
-// that has another after it is an article.
-pub fn split_article(name: Str) -> (Article?, Str) {
-  [first, _, ..] = unicode.words(name) else return (none, name)
-  article = Article.all.first_where(it => it.word == first) else return (none, name)
-  (article, unicode.trim(unicode.trim(name)[first.size..]))
-}
-
 // As in "the lamp", "your diary" or "Excalibur".
 pub fn the(world: World, id: Id) -> Phrase {
   name = world.name_of(id)
-  (typed, bare) = split_article(name)
-  named: Phrase = [Piece { text: bare, thing: id }]
+  named = bare_name(world, id)
   if is_proper(name) { return named }
-  words(if typed == Article.your { "your " } else { "the " }) + named
+  words(if split_article(name).0 == Article.your { "your " } else { "the " }) + named
 }
 
 // As in "a lamp", "an open chest", "some matches", "your closed diary" or "Excalibur".
-pub fn a(world: World, id: Id, adjective: Str = "") -> Phrase {
+pub fn a(world: World, id: Id, adjective: Literal = "") -> Phrase {
   name = world.name_of(id)
-  (typed, bare) = split_article(name)
-  named: Phrase = [Piece { text: bare, thing: id }]
+  named = bare_name(world, id)
   if is_proper(name) {
-    return if adjective.is_empty() { named } else { named + words(" ({adjective})") }
+    return if adjective.is_empty() { named } else { fill("_ (_)", [named, words(adjective)]) }
   }
 
-  lead = if adjective.is_empty() { "" } else { "{adjective} " }
-  article = match typed {
+  article = words(indefinite_article(name, adjective).word)
+  if adjective.is_empty() { return fill("_ _", [article, named]) }
+  fill("_ _ _", [article, words(adjective), named])
+}
+
+fn indefinite_article(name: Str, adjective: Str) -> Article {
+  match split_article(name).0 {
     some(:a | :an) if not adjective.is_empty() => a_or_an(adjective)
     some(own) => own
-    none => if is_plural(name) { Article.partitive } else { a_or_an(lead + name) }
+    none if is_plural(name) => :partitive
+    none => a_or_an(if adjective.is_empty() { name } else { adjective })
   }
-
-  words("{article.word} {lead}") + named
 }
 
 // The verb that agrees with these things.

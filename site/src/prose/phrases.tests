@@ -1,7 +1,8 @@
+import ./pieces { plain, sentence }
 import ../rules/thing { Thing }
 import ../rules/world { inside }
 
-fn introduced(name: Str, adjective: Str = "") -> Text {
+fn introduced(name: Str, adjective: Literal = "") -> Text {
   var world = World("hall")
   id = world.add(Thing { name }, inside(1))
   plain(sentence("_ _ here.", [a(world, id, adjective: adjective), is_or_are(world, [id])]))
@@ -25,4 +26,3 @@ expect introduced("a-frame") == "An a-frame is here."
 expect introduced("the") == "A the is here."
 expect noun("the Sword of Dawn") == "Sword" and noun("a") == "a"
 expect plain(listed([words("a"), words("b"), words("c")])) == "a, b and c"
-expect capitalized("élan") == "Élan" and capitalized("") == ""

@@ -4,7 +4,7 @@ import ./awareness { Awareness }
 import ./glyphs { ThingIcon }
 import ./tile { Tile }
 import ../dragging
-import ../prose/phrases { capitalized }
+import ../prose/pieces { capitalized }
 import ../rules/nesting { Id, Place, Relation }
 import ../rules/senses { is_lit_at }
 import ../rules/world { inside, player }

@@ -4,7 +4,8 @@ import ./prose { Prose }
 import ../arranging { places_at, usual_place }
 import ../prose/description { held_back }
 import ../prose/explanations { explain_held_back }
-import ../prose/phrases { capitalized, preposition }
+import ../prose/phrases { preposition }
+import ../prose/pieces { capitalized }
 import ../rules/nesting { Id, Place }
 import ../rules/senses { can_see }
 import ../rules/thing { Lid, Thing }

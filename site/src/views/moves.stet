@@ -1,7 +1,7 @@
 // The moves that have been played, and the ways to take them back.
 import icons { Icon }
 import ../prose/explanations { commands }
-import ../prose/phrases { plain }
+import ../prose/pieces { plain }
 import ../studio
 
 pub view Moves() {

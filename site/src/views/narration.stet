@@ -3,7 +3,7 @@ import icons { Icon }
 import ./glyphs { ThingIcon }
 import ./prose { Prose }
 import ../prose/description { describe }
-import ../prose/phrases { capitalized, plain }
+import ../prose/pieces { capitalized, plain }
 import ../rules/nesting { Id }
 import ../rules/senses { carriable, touchable, visible }
 import ../studio

@@ -1,4 +1,4 @@
-import ../prose/phrases { Piece }
+import ../prose/pieces { Piece }
 import ../studio
 
 // A phrase in which each name selects the thing that it names.

@@ -3,7 +3,7 @@ import icons { Icon }
 import ./prose { Prose }
 import ../journey
 import ../prose/explanations { command, commands, explain_dead_end, explain_hindrance }
-import ../prose/phrases { Phrase, plain, words }
+import ../prose/pieces { Phrase, plain, words }
 import ../rules/actions { options }
 import ../rules/nesting { Id }
 import ../rules/obstacles { hindrance }
