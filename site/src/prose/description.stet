@@ -1,12 +1,15 @@
 // What the game would print for the player, wherever they are.
 import ./notes { Glossary }
 import ./phrases { a, is_or_are, listed, preposition, the }
-import ./pieces { Phrase, Piece, fill, full_name, sentence, words }
-import ../rules/nesting { Id, Place, Relation }
+import ./pieces { Phrase, Piece, fill, full_name, is_about, is_own, mentions, sentence, words }
+import ../rules/nesting { Id, Place }
 import ../rules/senses {
-  can_perceive, can_see, can_touch, enclosure, has_light, touchable, visible,
+  Sense, can_perceive, can_see, can_touch, enclosure, has_a_barrier, has_light, nearest_barrier,
+  nearest_barrier_blocks, touchable, visible, what_is_touched_in_the_light_is_seen,
 }
 import ../rules/world { World, inside, player }
+
+part proofs/description
 
 pub type Paragraph = List<Phrase>
 
@@ -18,6 +21,19 @@ pub fn describe(world: World) -> Description {
     every said in paragraph { names_only_the_perceived(world, said) }
   }
 
+  // Nothing that's perceived is left out, whatever the notes say.
+  claim every id in world.ids {
+    if world.at(id).kind == :room and can_see(world, id) { mentions(result.title, id) }
+  }
+
+  claim every id in world.ids {
+    if world.at(id).kind is :object | :door and can_perceive(world, id) {
+      any paragraph in result.paragraphs {
+        any said in paragraph { is_own(said) and mentions(said, id) }
+      }
+    }
+  }
+
   around = enclosure(world, player, :sight) else panic("the player is always in a room")
   glossary = Glossary(world)
   drafts = if has_light(world) {
@@ -27,7 +43,8 @@ pub fn describe(world: World) -> Description {
   }
 
   // Every sentence passes through here, whoever wrote it.
-  paragraphs = drafts.map(draft => draft.filter(said => is_fair(world, said)))
+  paragraphs = drafts.map(draft => fair_part(world, draft))
+  prove covers_the_perceived(world, paragraphs)
   Description {
     title: title(world, around.holder),
     paragraphs: paragraphs.filter(it => not it.is_empty()),
@@ -53,6 +70,15 @@ pub spec fn names_only_the_perceived(world: World, phrase: [Piece]) -> Bool {
   }
 }
 
+fn fair_part(world: World, draft: Paragraph) -> Paragraph {
+  claim every said in result { draft.has(said) and names_only_the_perceived(world, said) }
+  claim every id: Id {
+    if introduces(world, draft, id) { introduces(world, result, id) }
+  }
+
+  draft.filter(said => is_fair(world, said))
+}
+
 fn is_fair(world: World, phrase: [Piece]) -> Bool {
   claim result == names_only_the_perceived(world, phrase)
 
@@ -66,17 +92,28 @@ fn title(world: World, walls: Id) -> Phrase {
 }
 
 fn by_sight(world: World, glossary: Glossary, around: Place) -> List<Paragraph> {
+  proved require has_light(world) and nearest_barrier(world, player, :sight) == around
+  claim covers_the_perceived(world, result)
+
+  proof what_is_seen_is_walked(world, around)
   seen = visible(world)
   nearby = world.contents(around).filter(id => world.at(id).kind == :object)
-  [
+  paragraphs: List<Paragraph> = [
     position(world) + note(world, glossary, around.holder) + light_sources(world, around.holder),
     surroundings(world, glossary, nearby),
     doors(world, glossary, seen, "The way out _ _.", "The ways out _ _."),
     belongings(world, glossary),
   ]
+
+  proof four_paragraphs_cover_all(world, around, paragraphs)
+  paragraphs
 }
 
 fn by_feel(world: World, glossary: Glossary) -> List<Paragraph> {
+  proved require not has_light(world)
+  claim covers_the_perceived(world, result)
+
+  proof what_is_felt_is_walked(world)
   [
     [sentence("It is pitch dark, and you can’t see a thing.")] + position(world),
     doors(
@@ -92,17 +129,31 @@ fn by_feel(world: World, glossary: Glossary) -> List<Paragraph> {
 
 // Says what the player is in, on or under, as far outward as they can tell.
 fn position(world: World) -> Paragraph {
-  var places = List<Phrase>(), inner = player
+  claim every id: Id {
+    if is_known_holder(world, id) { introduces(world, result, id) }
+  }
+
+  var places = Phrase(), inner = player
   while world.place_of(inner) is some(place) and can_perceive(world, place.holder) {
+    invariant is_sound(world, places) and (inner == player or world.nesting.encloses(inner, player))
+    invariant every id: Id {
+      if is_known_holder(world, id) { mentions(places, id) or world.nesting.encloses(id, inner) }
+    }
+
     is_room = world.at(place.holder).kind == :room
     if is_room and not has_light(world) { break }
     holder = if is_room { the(world, place.holder) } else { introduce(world, place.holder) }
     pattern: Literal = if places.is_empty() { "_ _" } else { ", _ _" }
-    places.push(fill(pattern, [words(preposition(place.relation)), holder]))
+    places.append(fill(pattern, [words(preposition(place.relation)), holder]))
+    proof holders_hold_in_turn(world, player, inner)
     inner = place.holder
   }
 
-  if places.is_empty() { [] } else { [sentence("You are _.", [places.flat_map(it => it)])] }
+  proof no_holder_is_known_beyond(world, inner)
+  if places.is_empty() { return [] }
+  said = sentence("You are _.", [places])
+  prove is_sound(world, said)
+  [said]
 }
 
 fn light_sources(world: World, walls: Id) -> Paragraph {
@@ -112,15 +163,14 @@ fn light_sources(world: World, walls: Id) -> Paragraph {
 }
 
 fn surroundings(world: World, glossary: Glossary, nearby: [Id]) -> Paragraph {
-  // What holds the player has been introduced already.
-  others = nearby.filter(id => not world.contains(id, player))
-  var paragraph = Paragraph()
-  if not others.is_empty() {
-    paragraph.push(sentence("You can see _.", [introduce_all(world, others)]))
+  proved require every id in nearby { can_perceive(world, id) }
+  claim every id in nearby {
+    is_told(world, result, id) and has_details(world, result, id)
   }
 
-  for id in nearby { paragraph.append(details(world, glossary, id)) }
-  paragraph
+  // What holds the player has been introduced already.
+  others = nearby.filter(id => not world.contains(id, player))
+  listing(world, "You can see _.", [], others) + details_of_each(world, glossary, nearby)
 }
 
 fn doors(
@@ -130,40 +180,83 @@ fn doors(
   one: Literal,
   several: Literal,
 ) -> Paragraph {
+  proved require every id in sensed { can_perceive(world, id) }
+  claim every id in sensed {
+    if world.at(id).kind == :door { introduces(world, result, id) }
+  }
+
   found = sensed.filter(id => world.at(id).kind == :door)
-  if found.is_empty() { return [] }
   pattern = if found.size == 1 { one } else { several }
-  [sentence(pattern, [is_or_are(world, found), introduce_all(world, found)])]
+  listing(world, pattern, [is_or_are(world, found)], found)
     + found.flat_map(id => note(world, glossary, id))
 }
 
 fn belongings(world: World, glossary: Glossary) -> Paragraph {
+  claim has_details(world, result, player)
+
   carried = world.contents(inside(player))
-  if carried.is_empty() { return [] }
-  [sentence("You are carrying _.", [introduce_all(world, carried)])]
-    + carried.flat_map(id => details(world, glossary, id))
+  proof what_is_in_hand_is_perceived(world)
+  paragraph =
+    listing(world, "You are carrying _.", [], carried) + details_of_each(world, glossary, carried)
+  proof details_add_up(world, paragraph, player)
+  paragraph
+}
+
+fn details_of_each(world: World, glossary: Glossary, ids: [Id]) -> Paragraph {
+  proved require every id in ids { can_perceive(world, id) }
+  claim every id in ids { has_details(world, result, id) }
+
+  var paragraph = Paragraph()
+  for i, id in ids {
+    invariant every done in ids[..i] { has_details(world, paragraph, done) }
+
+    paragraph.append(details(world, glossary, id))
+  }
+
+  paragraph
 }
 
 // Says what's on, in and under a thing, and then what's on, in and under those.
 fn details(world: World, glossary: Glossary, holder: Id) -> Paragraph {
-  var paragraph = note(world, glossary, holder)
-  for relation in [Relation.on, Relation.inside, Relation.under] {
-    held = world.contents(Place { holder, relation })
-      .filter(id => id != player and can_perceive(world, id))
-    others = held.filter(id => not world.contains(id, player))
-    if others.first() is some(first) {
-      is_out_of_reach = can_touch(world, holder) and not can_touch(world, first)
-      place = fill("_ _", [words(preposition(relation)), the(world, holder)])
-      parts = [place, is_or_are(world, others), introduce_all(world, others)]
-      paragraph.push(
-        sentence(if is_out_of_reach { "_, out of reach, _ _." } else { "_ _ _." }, parts)
-      )
-    }
+  proved require can_perceive(world, holder)
+  claim has_details(world, result, holder)
 
-    for id in held { paragraph.append(details(world, glossary, id)) }
+  paragraph = note(world, glossary, holder)
+    + contents(world, glossary, Place { holder, relation: :on })
+    + contents(world, glossary, Place { holder, relation: :inside })
+    + contents(world, glossary, Place { holder, relation: :under })
+  proof details_add_up(world, paragraph, holder)
+  paragraph
+}
+
+fn contents(world: World, glossary: Glossary, place: Place) -> Paragraph {
+  proved require can_perceive(world, place.holder)
+  claim every id: Id {
+    if world.place_of(id) == place and id != player and can_perceive(world, id) {
+      is_told(world, result, id) and has_details(world, result, id)
+    }
   }
 
-  paragraph
+  held = world.contents(place).filter(id => id != player and can_perceive(world, id))
+  others = held.filter(id => not world.contains(id, player))
+  further = details_of_each(world, glossary, held)
+  first = others.first() else return further
+  is_out_of_reach = can_touch(world, place.holder) and not can_touch(world, first)
+  pattern: Literal = if is_out_of_reach { "_ _, out of reach, _ _." } else { "_ _ _ _." }
+  lead = [words(preposition(place.relation)), the(world, place.holder), is_or_are(world, others)]
+  listing(world, pattern, lead, others) + further
+}
+
+// A sentence that ends by introducing some things, if there are any.
+fn listing(world: World, pattern: Literal, lead: [Phrase], ids: [Id]) -> Paragraph {
+  proved require every part in lead { is_sound(world, part) }
+  proved require every id in ids { can_perceive(world, id) }
+  claim every id in ids { introduces(world, result, id) }
+
+  if ids.is_empty() { return [] }
+  said = sentence(pattern, lead + [introduce_all(world, ids)])
+  prove is_sound(world, said)
+  [said]
 }
 
 // A note says how a thing looks, so it isn't read out in the dark.
@@ -171,10 +264,16 @@ fn note(world: World, glossary: Glossary, id: Id) -> Paragraph {
   if can_see(world, id) { glossary.sentences(world.at(id).note, id) } else { [] }
 }
 
-fn introduce_all(world: World, ids: [Id]) -> Phrase { listed(ids.map(id => introduce(world, id))) }
+fn introduce_all(world: World, ids: [Id]) -> Phrase {
+  claim is_about(result, ids)
+
+  listed(ids.map(id => introduce(world, id)))
+}
 
 // A lock can't be told from a latch by looking, so what's locked is only called closed.
 fn introduce(world: World, id: Id) -> Phrase {
+  claim is_about(result, [id])
+
   adjective: Literal = match world.at(id).lid {
     :lidless => ""
     :open => "open"

@@ -1,14 +1,18 @@
 // How things are named and listed in English.
 import unicode
 import ./articles { Article, split_article }
-import ./pieces { Phrase, bare_name, fill, words }
+import ./pieces { Phrase, bare_name, fill, is_about, is_made_of, words }
 import ../rules/nesting { Id, Relation }
 import ../rules/world { World, player }
 
 // Joins them as in "a, b and c".
 pub fn listed(items: [Phrase]) -> Phrase {
+  claim is_made_of(result, items)
+
   var phrase = Phrase()
   for i, item in items {
+    invariant is_made_of(phrase, items[..i])
+
     if i > 0 {
       phrase.extend(words(if i == items.size - 1 { " and " } else { ", " }))
     }
@@ -27,6 +31,8 @@ pub table preposition(relation: Relation) -> Literal {
 
 // As in "the lamp", "your diary" or "Excalibur".
 pub fn the(world: World, id: Id) -> Phrase {
+  claim is_about(result, [id])
+
   name = world.name_of(id)
   named = bare_name(world, id)
   if is_proper(name) { return named }
@@ -35,6 +41,8 @@ pub fn the(world: World, id: Id) -> Phrase {
 
 // As in "a lamp", "an open chest", "some matches", "your closed diary" or "Excalibur".
 pub fn a(world: World, id: Id, adjective: Literal = "") -> Phrase {
+  claim is_about(result, [id])
+
   name = world.name_of(id)
   named = bare_name(world, id)
   if is_proper(name) {
@@ -57,6 +65,8 @@ fn indefinite_article(name: Str, adjective: Str) -> Article {
 
 // The verb that agrees with these things.
 pub fn is_or_are(world: World, ids: [Id]) -> Phrase {
+  claim is_about(result, [])
+
   words(if ids.size > 1 or ids.any(id => is_plural(world.name_of(id))) { "are" } else { "is" })
 }
 

@@ -46,6 +46,7 @@ pub fn enclosure(world: World, id: Id, sense: Sense) -> Place? {
 
 pub spec fn nearest_barrier(world: World, id: Id, sense: Sense) -> Place? {
   decreases world.nesting.depth_of(id)
+  claim if result is some(barrier) { world.nesting.encloses(barrier.holder, id) }
 
   place = try world.place_of(id)
   if is_barrier(world, place, sense) { place } else { nearest_barrier(world, place.holder, sense) }

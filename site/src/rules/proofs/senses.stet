@@ -69,6 +69,14 @@ pub proof fn what_is_touched(world: World, id: Id) {
   when_there_is_light(world)
 }
 
+// Whatever stops light stops a hand too.
+pub proof fn what_is_touched_in_the_light_is_seen(world: World, id: Id) {
+  claim if can_touch(world, id) and has_light(world) { can_see(world, id) }
+
+  what_is_exposed(world, id, :sight)
+  what_is_exposed(world, id, :touch)
+}
+
 // Whether all that parts a thing from the player is transparent, or is just the top of something.
 pub spec fn is_only_behind_glass(world: World, id: Id) -> Bool {
   every place: Place {
@@ -245,14 +253,14 @@ proof fn enclosure_gives_side(world: World, id: Id, place: Place, sense: Sense) 
   if world.place_of(id) is some(own) { enclosure_gives_side(world, own.holder, place, sense) }
 }
 
-proof fn nearest_barrier_blocks(world: World, id: Id, sense: Sense) {
+pub proof fn nearest_barrier_blocks(world: World, id: Id, sense: Sense) {
   decreases world.nesting.depth_of(id)
   claim if nearest_barrier(world, id, sense) is some(around) { is_barrier(world, around, sense) }
 
   if world.place_of(id) is some(own) { nearest_barrier_blocks(world, own.holder, sense) }
 }
 
-proof fn has_a_barrier(world: World, id: Id, sense: Sense) {
+pub proof fn has_a_barrier(world: World, id: Id, sense: Sense) {
   decreases world.nesting.depth_of(id)
   require world.place_of(id) is not none
   claim nearest_barrier(world, id, sense) is not none
