@@ -21,6 +21,12 @@ pub fn describe(world: World) -> Description {
     every said in paragraph { names_only_the_perceived(world, said) }
   }
 
+  // The page's own wording has no unmarked names, and all else is from the note of something seen.
+  claim is_own(result.title)
+  claim every paragraph in result.paragraphs {
+    quotes_only_the_seen(world, Glossary(world), paragraph)
+  }
+
   // Nothing that's perceived is left out, whatever the notes say.
   claim every id in world.ids {
     if world.at(id).kind == :room and can_see(world, id) { mentions(result.title, id) }
@@ -70,6 +76,18 @@ pub spec fn names_only_the_perceived(world: World, phrase: [Piece]) -> Bool {
   }
 }
 
+pub spec fn quotes_only_the_seen(world: World, glossary: Glossary, paragraph: [Phrase]) -> Bool {
+  every said in paragraph { is_own(said) or is_from_a_seen_note(world, glossary, said) }
+}
+
+pub spec fn is_from_a_seen_note(world: World, glossary: Glossary, said: Phrase) -> Bool {
+  opaque
+
+  any id, thing in world.things {
+    can_see(world, id) and glossary.sentences(thing.note, id).has(said)
+  }
+}
+
 fn fair_part(world: World, draft: Paragraph) -> Paragraph {
   claim every said in result { draft.has(said) and names_only_the_perceived(world, said) }
   claim every id: Id {
@@ -93,6 +111,7 @@ fn title(world: World, walls: Id) -> Phrase {
 
 fn by_sight(world: World, glossary: Glossary, around: Place) -> List<Paragraph> {
   proved require has_light(world) and nearest_barrier(world, player, :sight) == around
+  claim every paragraph in result { quotes_only_the_seen(world, glossary, paragraph) }
   claim covers_the_perceived(world, result)
 
   proof what_is_seen_is_walked(world, around)
@@ -111,6 +130,7 @@ fn by_sight(world: World, glossary: Glossary, around: Place) -> List<Paragraph> 
 
 fn by_feel(world: World, glossary: Glossary) -> List<Paragraph> {
   proved require not has_light(world)
+  claim every paragraph in result { quotes_only_the_seen(world, glossary, paragraph) }
   claim covers_the_perceived(world, result)
 
   proof what_is_felt_is_walked(world)
@@ -129,6 +149,7 @@ fn by_feel(world: World, glossary: Glossary) -> List<Paragraph> {
 
 // Says what the player is in, on or under, as far outward as they can tell.
 fn position(world: World) -> Paragraph {
+  claim every said in result { is_own(said) }
   claim every id: Id {
     if is_known_holder(world, id) { introduces(world, result, id) }
   }
@@ -157,6 +178,8 @@ fn position(world: World) -> Paragraph {
 }
 
 fn light_sources(world: World, walls: Id) -> Paragraph {
+  claim every said in result { is_own(said) }
+
   if world.at(walls).is_glowing { return [] }
   lights = visible(world).filter(id => world.at(id).is_glowing)
   [sentence("The only light comes from _.", [listed(lights.map(id => the(world, id)))])]
@@ -164,6 +187,7 @@ fn light_sources(world: World, walls: Id) -> Paragraph {
 
 fn surroundings(world: World, glossary: Glossary, nearby: [Id]) -> Paragraph {
   proved require every id in nearby { can_perceive(world, id) }
+  claim quotes_only_the_seen(world, glossary, result)
   claim every id in nearby {
     is_told(world, result, id) and has_details(world, result, id)
   }
@@ -181,6 +205,7 @@ fn doors(
   several: Literal,
 ) -> Paragraph {
   proved require every id in sensed { can_perceive(world, id) }
+  claim quotes_only_the_seen(world, glossary, result)
   claim every id in sensed {
     if world.at(id).kind == :door { introduces(world, result, id) }
   }
@@ -192,6 +217,7 @@ fn doors(
 }
 
 fn belongings(world: World, glossary: Glossary) -> Paragraph {
+  claim quotes_only_the_seen(world, glossary, result)
   claim has_details(world, result, player)
 
   carried = world.contents(inside(player))
@@ -204,11 +230,13 @@ fn belongings(world: World, glossary: Glossary) -> Paragraph {
 
 fn details_of_each(world: World, glossary: Glossary, ids: [Id]) -> Paragraph {
   proved require every id in ids { can_perceive(world, id) }
+  claim quotes_only_the_seen(world, glossary, result)
   claim every id in ids { has_details(world, result, id) }
 
   var paragraph = Paragraph()
   for i, id in ids {
     invariant every done in ids[..i] { has_details(world, paragraph, done) }
+    invariant quotes_only_the_seen(world, glossary, paragraph)
 
     paragraph.append(details(world, glossary, id))
   }
@@ -219,6 +247,7 @@ fn details_of_each(world: World, glossary: Glossary, ids: [Id]) -> Paragraph {
 // Says what's on, in and under a thing, and then what's on, in and under those.
 fn details(world: World, glossary: Glossary, holder: Id) -> Paragraph {
   proved require can_perceive(world, holder)
+  claim quotes_only_the_seen(world, glossary, result)
   claim has_details(world, result, holder)
 
   paragraph = note(world, glossary, holder)
@@ -231,6 +260,7 @@ fn details(world: World, glossary: Glossary, holder: Id) -> Paragraph {
 
 fn contents(world: World, glossary: Glossary, place: Place) -> Paragraph {
   proved require can_perceive(world, place.holder)
+  claim quotes_only_the_seen(world, glossary, result)
   claim every id: Id {
     if world.place_of(id) == place and id != player and can_perceive(world, id) {
       is_told(world, result, id) and has_details(world, result, id)
@@ -251,6 +281,7 @@ fn contents(world: World, glossary: Glossary, place: Place) -> Paragraph {
 fn listing(world: World, pattern: Literal, lead: [Phrase], ids: [Id]) -> Paragraph {
   proved require every part in lead { is_sound(world, part) }
   proved require every id in ids { can_perceive(world, id) }
+  claim every said in result { is_own(said) }
   claim every id in ids { introduces(world, result, id) }
 
   if ids.is_empty() { return [] }
@@ -261,6 +292,8 @@ fn listing(world: World, pattern: Literal, lead: [Phrase], ids: [Id]) -> Paragra
 
 // A note says how a thing looks, so it isn't read out in the dark.
 fn note(world: World, glossary: Glossary, id: Id) -> Paragraph {
+  claim every said in result { is_from_a_seen_note(world, glossary, said) }
+
   if can_see(world, id) { glossary.sentences(world.at(id).note, id) } else { [] }
 }
 

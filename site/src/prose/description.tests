@@ -87,6 +87,19 @@ test "the words name all that's perceived, and nothing else" (seed: u64) {
   }
 }
 
+test "a harmless note is told once if its thing is seen, and otherwise not at all" (seed: u64) {
+  var world = random_world(seed)
+  things = world.ids.filter(id => id != player)
+  for id in things {
+    world.revise(id, Thing { ..world.at(id), note: "Remark {id}." })
+  }
+
+  said = describe(world).paragraphs.flat_map(it => it).map(it => plain(it))
+  for id in things {
+    expect said.count(it => it == "Remark {id}.") == if can_see(world, id) { 1 } else { 0 }
+  }
+}
+
 test "a hidden thing isn't given away by a note that uses another article" {
   var world = World("hall")
   rug = world.add(Thing { name: "rug", note: "The brass key is under it." }, inside(hall))
