@@ -3,10 +3,12 @@
 import unicode
 import ./articles { Article, split_article }
 import ./phrases { noun }
-import ./pieces { Phrase, quote }
+import ./pieces { Phrase, Piece, quote }
 import ../rules/nesting { Id }
 import ../rules/senses { can_perceive }
 import ../rules/world { World, player }
+
+part proofs/notes
 
 // How some words can name a thing, from the closest fit to the loosest. A noun is its thing's
 // `own_noun` in that thing's note, and nowhere else.
@@ -26,17 +28,29 @@ data Alias {
 pub type Glossary { aliases: List<Alias> }
 
 pub fn Glossary.new(world: World) -> Glossary {
+  claim every id in world.ids {
+    if has_a_hidden_name(world, id) {
+      any alias in result.aliases { alias.finds(world.name_of(id)) }
+    }
+  }
+
   var ranked = List<(Bool, Alias)>()
-  for thing in world.ids.filter(id => id != player) {
+  things = world.ids.filter(id => id != player)
+  for done, thing in things {
+    invariant every id in things[..done] {
+      if has_a_hidden_name(world, id) {
+        any row in ranked { row.1.finds(world.name_of(id)) }
+      }
+    }
+
     is_unknown = not can_perceive(world, thing)
     name = world.name_of(thing)
 
     // "The cellar. Door…" gives the cellar away, even with a cellar door in view. A hidden name is
     // found in spite of a pause, since that can only hold a sentence back.
     can_span_a_pause = is_unknown or has_pause(name)
-    for alias in aliases_of(thing, name) {
-      ranked.push((is_unknown, Alias { ..alias, can_span_a_pause }))
-    }
+    ranked += aliases_of(thing, name)
+      .map(alias => (is_unknown, Alias { ..alias, can_span_a_pause }))
   }
 
   // "Cellar door" isn't a mention of the cellar, and "the key" means one that's there, if any is.
@@ -45,6 +59,12 @@ pub fn Glossary.new(world: World) -> Glossary {
 }
 
 fn aliases_of(thing: Id, name: Str) -> List<Alias> {
+  claim if not name_words(name).is_empty() {
+    any alias in result {
+      alias.fit != :own_noun and alias.article is none and alias.words == name_words(name)
+    }
+  }
+
   short = words_of(noun(name))
   var aliases: List<Alias> = [Alias { words: short, fit: :own_noun, thing }]
 
@@ -84,16 +104,32 @@ pub fn Glossary.sentences(self, note: Str, owner: Id) -> List<Phrase> {
 }
 
 fn Glossary.pieces(self, text: Str, owner: Id) -> Phrase {
+  claim every alias in @aliases {
+    if alias.is_loose() { not has_unmarked(result, alias.words) }
+  }
+
   runs = runs_of(text)
   folded = runs.map(run => fold(run))
   var pieces = Phrase(), at = 0
+
+  // Where the pieces since the last mention begin. Each of them is one run.
+  spec var plain_from = 0
   while at < runs.size {
+    invariant 0 <= plain_from <= pieces.size and pieces.size - plain_from <= at
+    invariant plain_from == 0 or pieces[plain_from - 1].thing is not none
+    invariant every i in plain_from..pieces.size {
+      @finds_nothing_at(folded, at - pieces.size + i, pieces[i])
+    }
+
+    invariant every start in 0..plain_from { @misses_nothing_at(pieces, start) }
+
     found = @aliases.filter(it => it.is_at(folded, at, owner))
     if found.first() is some(best) {
       end = at + 2 * best.words.size - 1
       namesakes =
         found[1..].filter(it => it.words == best.words and it.fit == best.fit).map(it => it.thing)
       pieces.push(quote(runs[at..end].join(""), thing: best.thing, namesakes: namesakes))
+      spec plain_from = pieces.size
       at = end
     } else {
       pieces.push(quote(runs[at]))
@@ -106,6 +142,8 @@ fn Glossary.pieces(self, text: Str, owner: Id) -> Phrase {
 
 // Words and gaps take turns, so a name's words are at every second position.
 fn Alias.is_at(self, runs: [Text], at: Int, owner: Id) -> Bool {
+  claim if @is_loose() { result == has_words_at(runs, at, @words) }
+
   if @fit == :own_noun and @thing != owner { return false }
   for i, word in @words {
     if runs.get(at + 2 * i) != word { return false }
