@@ -7,7 +7,7 @@ import ../rules/exploring { explore }
 import ../rules/helpers { hall, under }
 import ../rules/obstacles { hindrance }
 import ../rules/problems { find_problems }
-import ../rules/random_worlds { random_world }
+import ../rules/random_worlds { random_puzzle, random_world }
 import ../rules/route { route }
 import ../rules/senses { Sense }
 import ../rules/thing { Thing }
@@ -37,6 +37,21 @@ test "the conjuror's escape reads as commands" {
     "Open the stage door",
     "Go through the stage door to the dressing room",
   ]
+}
+
+test "a route's words take each key before they unlock anything with it" (seed: u64) {
+  world = random_puzzle(seed)
+  explored = explore(world)
+  for target in world.ids {
+    found = route(world, explored, target) else continue
+    said = commands(found).map(it => plain(it))
+    expect said.size == found.steps.size
+    for i, step in found.steps {
+      :unlock(lock, key) = step else continue
+      expect said[i] == "Unlock the {world.name_of(lock)} with the {world.name_of(key)}"
+      expect world.is_in_hand(key) or said[..i].has("Take the {world.name_of(key)}")
+    }
+  }
 }
 
 test "a bed is looked under from outside, and reached out from underneath" {

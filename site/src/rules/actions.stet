@@ -1,7 +1,7 @@
 // What the player can do, when they can do it, and what it changes.
 import json { Json }
 import ./nesting { Id, Place }
-import ./senses { can_carry, can_touch, is_barrier }
+import ./senses { can_carry, can_touch, is_barrier, is_cut_off, shut_containers_block_touch }
 import ./thing { Lid, Thing }
 import ./world { World, inside, player }
 
@@ -43,6 +43,16 @@ pub fn is_possible(world: World, action: Action) -> Bool {
   is_suited and can_touch(world, action.subject())
 }
 
+// So a key that's locked in a box, even a glass one, can't be taken until the box has been opened.
+pub proof fn nothing_is_done_through_a_shut_lid(world: World, container: Id, action: Action) {
+  require world.has(container) and world.at(container).kind == :object
+  require world.at(container).lid is :closed | :locked
+  require is_cut_off(world, action.subject(), inside(container))
+  claim not is_possible(world, action)
+
+  shut_containers_block_touch(world, container, action.subject())
+}
+
 // All that the player could do with one thing now.
 pub fn options(world: World, id: Id) -> List<Action> {
   var actions: List<Action> = [:go_through(id), :open(id), :close(id)]
@@ -74,6 +84,7 @@ pub fn other_side(world: World, door: Id, room: Id) -> Id? {
 
 pub fn perform(edit world: World, action: Action) {
   proved require is_possible(world, action)
+  claim every id: Id { world.has(id) == (old world).has(id) }
   claim every id: Id { world.key_of(id) == (old world).key_of(id) }
   claim every id: Id {
     world.is_in_hand(id) == is_in_hand_after(action, id, (old world).is_in_hand(id))

@@ -17,6 +17,8 @@ pub fn Story.now(self) -> World { replay(@start, @moves).now }
 // Returns false if the player can't do this now.
 pub fn Story.play(edit self, action: Action) -> Bool {
   claim identical(@start, old @start)
+  claim result == is_possible((old self).now(), action)
+  claim if result { @moves.last() == action } else { identical(self, old self) }
 
   played = replay(@start, @moves)
   if not is_possible(played.now, action) { return false }

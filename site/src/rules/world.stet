@@ -36,6 +36,15 @@ fn fits(things: Map<Id, Thing>, kind: Kind, place: Place?) -> Bool {
   things.get(at.holder) is some(holder) and can_hold(holder.kind, at.relation, kind)
 }
 
+// The rule in a writer's words, which doesn't depend on `fits` or `can_hold`.
+pub proof fn everything_has_one_location(world: World, id: Id) {
+  require world.has(id)
+  claim match world.place_of(id) {
+    some(place) => world.at(id).kind != :room and world.has(place.holder)
+    none => world.at(id).kind == :room
+  }
+}
+
 pub fn inside(holder: Id) -> Place { Place { holder, relation: :inside } }
 
 // A world of one lit room, with the player in it.
@@ -103,6 +112,20 @@ pub fn World.far_side(self, id: Id) -> Id? {
 }
 
 pub fn World.add(edit self, take thing: Thing, place: Place?) -> Id {
+  claim succeeds
+    == (old thing.kind != :player
+      and fits(old @things, old thing.kind, place)
+      and old @ids.size < max_things)
+  claim if fails {
+    identical(self, old self)
+  } else {
+    not (old self).has(result) and @place_of(result) == place
+  }
+
+  claim every other, _ in old @things {
+    @has(other) and @place_of(other) == (old self).place_of(other)
+  }
+
   if thing.kind == :player or not fits(@things, thing.kind, place) { fail Refusal.does_not_fit }
   if @ids.size == max_things { fail Refusal.too_many }
   id = @next_id
@@ -115,6 +138,8 @@ pub fn World.add(edit self, take thing: Thing, place: Place?) -> Id {
 
 pub fn World.move(edit self, id: Id, to: Place) {
   require @has(id)
+  spec is_its_own = to.holder == id or (old @nesting).encloses(id, to.holder)
+  claim succeeds == (fits(old @things, (old self).at(id).kind, to) and not is_its_own)
   claim if fails { identical(self, old self) } else { @place_of(id) == to }
   claim every other: Id {
     other == id or @place_of(other) == (old self).place_of(other)
@@ -142,6 +167,18 @@ pub fn World.reorder(edit self, id: Id, before: Id?) {
 
 // Removes a thing along with all that it holds.
 pub fn World.remove(edit self, id: Id) {
+  claim fails == (id == player or (old @nesting).encloses(id, player))
+  claim if fails {
+    identical(self, old self)
+  } else {
+    every other: Id {
+      @has(other)
+        == ((old self).has(other) and other != id and not (old @nesting).encloses(id, other))
+    }
+  }
+
+  claim every other, _ in @things { @place_of(other) == (old self).place_of(other) }
+
   if id == player or @contains(id, player) { fail Refusal.holds_the_player }
   var nesting = copy @nesting
   nesting.remove(id)

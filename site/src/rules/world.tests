@@ -42,3 +42,23 @@ test "things are listed in the order that they're put" {
   world.reorder(player, none)
   expect world.contents(inside(hall)) == [jug, cup, player]
 }
+
+test "a saved world is refused unless each thing has one location that can hold it" {
+  var world = World("hall")
+  box = world.add(Thing { name: "box" }, inside(hall))
+  _ = world.add(Thing { name: "coin" }, Place { holder: box, relation: :under })
+  saved = json.encode(world)
+  expect json.try_decode<World>(saved) == world
+
+  under_the_box = `{"place":{"holder":2,"relation":"under"},"depth":2}`
+  (was, damaged) = each(
+    (under_the_box, `{"place":null,"depth":0}`),
+    (under_the_box, `{"place":{"holder":9,"relation":"under"},"depth":2}`),
+    (under_the_box, `{"place":{"holder":3,"relation":"under"},"depth":2}`),
+    (under_the_box, `{"place":{"holder":0,"relation":"under"},"depth":2}`),
+    (`"ids":[1,0,2,3]`, `"ids":[1,0,2,3,3]`),
+    (`"ids":[1,0,2,3]`, `"ids":[1,0,2]`),
+    (`"next_id":4`, `"next_id":3`),
+  )
+  expect saved.contains(was) and json.try_decode<World>(saved.replace(was, damaged)) is none
+}
