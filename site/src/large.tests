@@ -51,6 +51,21 @@ test "the largest story gets its whole route, and takes nothing more" with test_
   expect checks(tab) == ["A lock has no key", "The door 20 is locked, and no key fits."]
 }
 
+test "every key in the largest story is caught if the torch is left at the far end" with test_tabs {
+  set_time_limit(3m)
+  var story = long_house()
+  torch = 2
+  story.move(torch, inside(story.start.all_of(:room)[room_count - 1]))
+  tab = open_blank_tab()
+  tab.store(:local, "story", json.encode(story))
+  tab.visit("/")
+
+  // The first room is lit, so its key can be had.
+  expect checks(tab).count(it => it == "A key is locked behind itself") == room_count - 2
+  expect checks(tab)[1]
+    == "Getting the key 3 means unlocking the door 3, which takes that very key."
+}
+
 test "the deepest story is solved, and drawn as deep as can be read" with test_tabs {
   set_time_limit(3m)
   var world = World("hall"), holder = 1
