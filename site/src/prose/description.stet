@@ -234,13 +234,7 @@ fn details_of_each(world: World, glossary: Glossary, ids: [Id]) -> Paragraph {
   claim every id in ids { has_details(world, result, id) }
 
   var paragraph = Paragraph()
-  for i, id in ids {
-    invariant every done in ids[..i] { has_details(world, paragraph, done) }
-    invariant quotes_only_the_seen(world, glossary, paragraph)
-
-    paragraph.append(details(world, glossary, id))
-  }
-
+  for id in ids { paragraph.append(details(world, glossary, id)) }
   paragraph
 }
 
@@ -285,9 +279,7 @@ fn listing(world: World, pattern: Literal, lead: [Phrase], ids: [Id]) -> Paragra
   claim every id in ids { introduces(world, result, id) }
 
   if ids.is_empty() { return [] }
-  said = sentence(pattern, lead + [introduce_all(world, ids)])
-  prove is_sound(world, said)
-  [said]
+  [sentence(pattern, lead + [introduce_all(world, ids)])]
 }
 
 // A note says how a thing looks, so it isn't read out in the dark.

@@ -11,8 +11,6 @@ pub fn listed(items: [Phrase]) -> Phrase {
 
   var phrase = Phrase()
   for i, item in items {
-    invariant is_made_of(phrase, items[..i])
-
     if i > 0 {
       phrase.extend(words(if i == items.size - 1 { " and " } else { ", " }))
     }

@@ -65,8 +65,6 @@ pub fn fill(pattern: Literal, parts: [Phrase]) -> Phrase {
 
   var phrase = Phrase()
   for i, between in gaps {
-    invariant is_made_of(phrase, parts[..max(i - 1, 0)])
-
     if i > 0 { phrase.extend(parts[i - 1]) }
     if not between.is_empty() { phrase.push(Piece { text: between }) }
   }

@@ -132,14 +132,7 @@ fn pick_up(edit world: World, id: Id) {
   place = place_of(world, id)
   covered = world.contents(Place { holder: id, relation: :under })
   put(edit world, id, inside(player))
-  for other in covered {
-    invariant identical(world.things, old world.things)
-    invariant every held: Id {
-      world.is_in_hand(held) == (held == id or (old world).is_in_hand(held))
-    }
-
-    put(edit world, other, place)
-  }
+  for other in covered { put(edit world, other, place) }
 }
 
 fn place_of(world: World, id: Id) -> Place {

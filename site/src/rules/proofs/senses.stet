@@ -73,7 +73,6 @@ pub proof fn what_is_touched(world: World, id: Id) {
 pub proof fn what_is_touched_in_the_light_is_seen(world: World, id: Id) {
   claim if can_touch(world, id) and has_light(world) { can_see(world, id) }
 
-  what_is_exposed(world, id, :sight)
   what_is_exposed(world, id, :touch)
 }
 
@@ -151,7 +150,6 @@ pub proof fn other_rooms_are_hidden(world: World, room: Id, id: Id) {
   claim not can_perceive(world, id)
 
   barriers_separate(world, id, inside(room), :sight)
-  barriers_separate(world, id, inside(room), :touch)
 }
 
 pub proof fn nothing_is_seen_unless_something_glows(world: World, id: Id) {
@@ -211,6 +209,7 @@ proof fn paths_are_clear_within_an_enclosure(world: World, id: Id, around: Place
 
   nearest_barrier_blocks(world, player, sense)
   if shares_it {
+    // The two are on the same side of every barrier.
     prove every place: Place {
       if stops(world, place, sense) { not is_cut_off(world, id, place) }
     } by {
@@ -218,15 +217,15 @@ proof fn paths_are_clear_within_an_enclosure(world: World, id: Id, around: Place
       enclosure_gives_side(world, player, place, sense)
     }
   } else {
-    enclosure_gives_side(world, id, around, sense)
-    enclosure_gives_side(world, player, around, sense)
     if nearest_barrier(world, id, sense) is some(own) and is_within(world, id, around) {
       // The thing is shut away somewhere deeper than the player is.
       nearest_barrier_blocks(world, id, sense)
       enclosure_gives_side(world, id, own, sense)
-      enclosure_gives_side(world, player, own, sense)
+
+      // So its own enclosure is in the way.
       prove stops(world, own, sense) and is_cut_off(world, id, own)
     } else {
+      // Otherwise the player's is.
       prove stops(world, around, sense) and is_cut_off(world, id, around)
     }
   }
