@@ -114,6 +114,9 @@ test "two keys are caught when one's box would be lost in the dark on the way to
   _ = world.add(Thing { name: "lamp", is_glowing: true }, inside(box))
   world.move(player, top_of(box))
 
+  // This key only waits for the other two.
+  _ = add_box(edit world, world.add(Thing { name: "spare key" }, inside(hall)))
+
   expect problems_in(world) == [
     :key_behind_itself(door_key, [door, box]),
     :no_key(gate),

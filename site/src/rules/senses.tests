@@ -84,8 +84,8 @@ test "a door is in both of its rooms, can be found in the dark, and lets no ligh
 }
 
 // A plain model, which floods from place to place and knows nothing of enclosures.
-fn flooded(world: World, is_light: Bool) -> List<Place> {
-  var wet: List<Place> = [world.place_of(player) else panic("the player is somewhere")]
+fn flooded(world: World, source: Place, is_light: Bool) -> List<Place> {
+  var wet: List<Place> = [source]
   for _ in world.ids {
     for id in world.ids {
       outside = world.place_of(id) else continue
@@ -118,12 +118,23 @@ fn is_wet(world: World, wet: [Place], id: Id) -> Bool {
 
 test "sight and touch agree with a flood" (seed: u64) {
   world = random_world(seed)
-  light = flooded(world, true)
-  reach = flooded(world, false)
+  here = world.place_of(player) else panic("the player is somewhere")
+  light = flooded(world, here, true)
+  reach = flooded(world, here, false)
   is_lit = world.ids.any(id => world.at(id).is_glowing and is_wet(world, light, id))
   for id in world.ids {
     is_felt = world.at(id).kind == :door or world.contains(id, player) or world.contains(player, id)
     expect can_see(world, id) == (is_lit and is_wet(world, light, id))
     expect can_touch(world, id) == ((is_lit or is_felt) and is_wet(world, reach, id))
+  }
+}
+
+// The cutaway shows this, wherever the player is.
+test "the light in every place agrees with a flood" (seed: u64) {
+  world = random_world(seed)
+  for place in world.ids.filter_map(id => world.place_of(id)) {
+    light = flooded(world, place, true)
+    expect is_lit_at(world, place)
+      == world.ids.any(id => world.at(id).is_glowing and is_wet(world, light, id))
   }
 }
