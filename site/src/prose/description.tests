@@ -166,6 +166,18 @@ test "a hidden name isn't read as the start of a longer one that's across a paus
   expect not told(world)[1].contains("Below")
 }
 
+test "a hidden name isn't given away by sharing its first word with a name that's in view" {
+  (seen, hidden, note) = each(
+    ("red box", "box of matches", "The red box of matches is under it."),
+    ("cellar door", "door key", "The cellar door key is under it."),
+  )
+  var world = World("hall")
+  rug = world.add(Thing { name: "rug", note }, inside(hall))
+  for name in [seen, "iron key"] { _ = world.add(Thing { name }, inside(hall)) }
+  _ = world.add(Thing { name: hidden }, under(rug))
+  expect told(world)[2] == "You can see a rug, a {seen} and an iron key."
+}
+
 test "a hidden name is found across a line break, or with its accents typed another way" {
   var world = World("hall")
   note = each("The café\nkey is here.", "The cafe\u{301} key is here.")
