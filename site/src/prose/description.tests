@@ -226,3 +226,48 @@ test "a sentence is held back just when all that its words could mean is hidden"
     }
   }
 }
+
+// So few words that names made of them often overlap, or lie within one another.
+const overlapping: List<Text> = ["box", "key", "door", "case"]
+
+fn any_words(edit rng: random.Rng, most: Int) -> List<Text> {
+  var said = List<Text>()
+  for _ in 0..rng.between(1, most) { said.push(overlapping[rng.below(overlapping.size)]) }
+  said
+}
+
+// Each stretch of a sentence's words that's one of the names, as its start and its end.
+fn stretches(said: [Text], names: [List<Text>]) -> List<(Int, Int)> {
+  var found = List<(Int, Int)>()
+  for start in 0..said.size {
+    for end in start + 1..=said.size {
+      if names.any(name => name == said[start..end]) { found.push((start, end)) }
+    }
+  }
+
+  found
+}
+
+test "a hidden name is only printed as part of a name that's perceived" (seed: u64) {
+  var rng = random.new(seed), seen = List<List<Text>>(), hidden = List<List<Text>>()
+  var world = World("hall")
+  rug = world.add(Thing { name: "rug" }, inside(hall))
+  for _ in 0..3 {
+    seen.push(any_words(edit rng, 3))
+    hidden.push(any_words(edit rng, 3))
+  }
+
+  for name in seen { _ = world.add(Thing { name: name.join(" ") }, inside(hall)) }
+  for name in hidden { _ = world.add(Thing { name: name.join(" ") }, under(rug)) }
+  for _ in 0..20 {
+    said = any_words(edit rng, 6)
+    gossip = "Beware of {said.join(" ")}!"
+    world.revise(rug, Thing { name: "rug", note: gossip })
+    fair = stretches(said, seen)
+    gives_away = stretches(said, hidden)
+      .any(((start, end)) => not fair.any(((from, to)) => from <= start and end <= to))
+    is_printed = told(world)[2].contains(gossip)
+    if gives_away { expect not is_printed }
+    if seen.has(said) { expect is_printed }
+  }
+}
