@@ -21,8 +21,12 @@ data Alias {
   fit: Fit,
   thing: Id,
   article: Article? = none,
+  is_hidden: Bool = false,
   can_span_a_pause: Bool = false,
 }
+
+// A name that has been found in a note. `end` is the position of the run after it.
+data Mention { thing: Id, namesakes: List<Id>, is_hidden: Bool, end: Int }
 
 // Each thing is known by its name and by its noun. The best match comes first.
 pub type Glossary { aliases: List<Alias> }
@@ -34,28 +38,27 @@ pub fn Glossary.new(world: World) -> Glossary {
     }
   }
 
-  var ranked = List<(Bool, Alias)>()
+  var aliases = List<Alias>()
   things = world.ids.filter(id => id != player)
   for done, thing in things {
     invariant every id in things[..done] {
       if has_a_hidden_name(world, id) {
-        any row in ranked { row.1.finds(world.name_of(id)) }
+        any alias in aliases { alias.finds(world.name_of(id)) }
       }
     }
 
-    is_unknown = not can_perceive(world, thing)
+    is_hidden = not can_perceive(world, thing)
     name = world.name_of(thing)
 
     // "The cellar. Door…" gives the cellar away, even with a cellar door in view. A hidden name is
     // found in spite of a pause, since that can only hold a sentence back.
-    can_span_a_pause = is_unknown or has_pause(name)
-    ranked += aliases_of(thing, name)
-      .map(alias => (is_unknown, Alias { ..alias, can_span_a_pause }))
+    can_span_a_pause = is_hidden or has_pause(name)
+    aliases += aliases_of(thing, name).map(alias => Alias { ..alias, is_hidden, can_span_a_pause })
   }
 
   // "Cellar door" isn't a mention of the cellar, and "the key" means one that's there, if any is.
-  ranked.sort_by(((is_unknown, alias)) => (-alias.words.size, Int(alias.fit), is_unknown))
-  Glossary { aliases: ranked.map(row => row.1) }
+  aliases.sort_by(alias => (-alias.words.size, Int(alias.fit), alias.is_hidden))
+  Glossary { aliases }
 }
 
 fn aliases_of(thing: Id, name: Str) -> List<Alias> {
@@ -123,14 +126,17 @@ fn Glossary.pieces(self, text: Str, owner: Id) -> Phrase {
 
     invariant every start in 0..plain_from { @misses_nothing_at(pieces, start) }
 
-    found = @aliases.filter(it => it.is_at(folded, at, owner))
-    if found.first() is some(best) {
-      end = at + 2 * best.words.size - 1
-      namesakes =
-        found[1..].filter(it => it.words == best.words and it.fit == best.fit).map(it => it.thing)
-      pieces.push(quote(runs[at..end].join(""), thing: best.thing, namesakes: namesakes))
+    if @mention_at(folded, at, owner) is some(first) {
+      found = if first.is_hidden {
+        first
+      } else {
+        @hidden_overlap(folded, at, first.end, owner) else first
+      }
+
+      name = runs[at..found.end].join("")
+      pieces.push(quote(name, thing: found.thing, namesakes: found.namesakes))
       spec plain_from = pieces.size
-      at = end
+      at = found.end
     } else {
       pieces.push(quote(runs[at]))
       at += 1
@@ -138,6 +144,31 @@ fn Glossary.pieces(self, text: Str, owner: Id) -> Phrase {
   }
 
   pieces
+}
+
+// The best match that begins at this run.
+fn Glossary.mention_at(self, runs: [Text], at: Int, owner: Id) -> Mention? {
+  found = @aliases.filter(it => it.is_at(runs, at, owner))
+  best = try found.first()
+  Mention {
+    thing: best.thing,
+    namesakes: found[1..]
+      .filter(it => it.words == best.words and it.fit == best.fit)
+      .map(it => it.thing),
+    is_hidden: best.is_hidden,
+    end: at + 2 * best.words.size - 1,
+  }
+}
+
+// A hidden name that begins within these runs and goes on past them. "The red box of matches" gives
+// away a box of matches, even with a red box in view.
+fn Glossary.hidden_overlap(self, runs: [Text], start: Int, end: Int, owner: Id) -> Mention? {
+  for at in start + 2..end by 2 {
+    found = @mention_at(runs, at, owner) else continue
+    if found.is_hidden and found.end > end { return found }
+  }
+
+  none
 }
 
 // Words and gaps take turns, so a name's words are at every second position.
