@@ -187,6 +187,25 @@ test "a hidden name is found across a line break, or with its accents typed anot
   expect told(world)[2] == "You can see a rug and an iron key."
 }
 
+test "a hidden name is found if it has no letters, or a note only types them another way" {
+  (name, gossip) = each(
+    ("🔑", "The 🔑 is under it."),
+    ("the ???", "Under it is a ???."),
+    ("🗝\u{fe0f}", "The 🗝 is under it."),
+    ("key", "The 🗝\u{fe0f}key is under it."),
+    ("lantern", "The lan\u{ad}tern is under it."),
+    ("flask", "The \u{fb02}ask is under it."),
+    ("Straße", "STRASSE is written under it."),
+  )
+  var world = World("hall")
+  rug = world.add(Thing { name: "rug", note: "I ❤\u{fe0f} it. {gossip}" }, inside(hall))
+  _ = world.add(Thing { name }, under(rug))
+  expect told(world)[2] == "You can see a rug. I ❤\u{fe0f} it."
+
+  world.revise(rug, Thing { ..world.at(rug), is_lifted: true })
+  expect told(world)[2].contains(gossip)
+}
+
 test "a hidden name is held back, whatever it's made of" (before: Text, letter: Char, after: Text) {
   var world = World("hall")
   name = "{before}x{letter}{after}"
