@@ -1,4 +1,5 @@
 import random
+import unicode
 import ./pieces { plain }
 import ./random_names { Sample, any_article, rename_all }
 import ../rules/helpers { add_door, dark_hall, hall, top_of, under }
@@ -214,6 +215,53 @@ test "a hidden name is held back, whatever it's made of" (before: Text, letter: 
   expect not held_back(world, rug).is_empty()
 }
 
+// Each row has ways to type what a reader would take for the same thing.
+const lookalikes: List<List<Text>> = [
+  ["key", "KEY", "k\u{ad}ey", "ke\u{2060}y"],
+  ["café", "cafe\u{301}", "CAFÉ"],
+  ["flask", "\u{fb02}ask"],
+  ["straße", "STRASSE"],
+  ["ναός", "ΝΑΌΣ"],
+  ["🗝", "🗝\u{fe0f}"],
+  ["🔑"],
+  ["???"],
+  ["#"],
+]
+
+const spaces: List<Text> = [" ", "  ", "\u{a0}", "\n"]
+const borders: List<Text> = [" ", "\u{200b}", "_", "“", "—", "❤\u{fe0f}", "(", "/"]
+
+fn one_of(edit rng: random.Rng, choices: [Text]) -> Text { choices[rng.below(choices.size)] }
+
+test "a hidden name is held back however it's typed, and whatever sets it off" (seed: u64) {
+  var rng = random.new(seed), name = "", said = ""
+  for i, ways in rng.sample(lookalikes, rng.between(1, 3)) {
+    name += " " + one_of(edit rng, ways)
+    if i > 0 { said += one_of(edit rng, spaces) }
+    said += one_of(edit rng, ways)
+  }
+
+  (before, after) = (one_of(edit rng, borders), one_of(edit rng, borders))
+  var world = World("hall")
+  note = "It is{before}dusty{after}here. Beware of{before}{said}{after}"
+  rug = world.add(Thing { name: "rug", note }, inside(hall))
+  hidden = world.add(Thing { name }, under(rug))
+  expect told(world)[2].starts_with("You can see a rug. It is{before}dusty{after}here.")
+  expect held_back(world, rug).any(it => awaited(world, it).has(hidden))
+
+  world.move(hidden, top_of(rug))
+  expect held_back(world, rug).is_empty()
+}
+
+test "any one character that shows is held back, if it's a hidden name" (sign: Char) {
+  if not unicode.is_printable(sign) or unicode.is_default_ignorable(sign) { return }
+  if sign.is_space() { return }
+  var world = World("hall")
+  rug = world.add(Thing { name: "rug", note: "Beware: {sign}" }, inside(hall))
+  _ = world.add(Thing { name: "{sign}" }, under(rug))
+  expect not held_back(world, rug).is_empty()
+}
+
 // The things that a sample's name or noun could mean in the owner's note, by README.md's rules.
 fn meanings(samples: Map<Id, Sample>, owner: Id, spelling: Str) -> List<Id> {
   if samples[owner].noun == spelling { return [owner] }
@@ -251,7 +299,7 @@ const overlapping: List<Text> = ["box", "key", "door", "case"]
 
 fn any_words(edit rng: random.Rng, most: Int) -> List<Text> {
   var said = List<Text>()
-  for _ in 0..rng.between(1, most) { said.push(overlapping[rng.below(overlapping.size)]) }
+  for _ in 0..rng.between(1, most) { said.push(one_of(edit rng, overlapping)) }
   said
 }
 
