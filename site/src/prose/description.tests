@@ -191,7 +191,7 @@ test "a hidden name is found across a line break, or with its accents typed anot
 test "a hidden name is found if it has no letters, or a note only types them another way" {
   (name, gossip) = each(
     ("🔑", "The 🔑 is under it."),
-    ("the ???", "Under it is a ???."),
+    ("the ???", "The ??? is under it."),
     ("🗝\u{fe0f}", "The 🗝 is under it."),
     ("key", "The 🗝\u{fe0f}key is under it."),
     ("lantern", "The lan\u{ad}tern is under it."),

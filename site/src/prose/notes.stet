@@ -3,7 +3,7 @@
 import unicode
 import ./articles { Article, split_article }
 import ./phrases { noun }
-import ./pieces { Phrase, Piece, quote }
+import ./pieces { Phrase, Piece, plain, quote }
 import ../rules/nesting { Id }
 import ../rules/senses { can_perceive }
 import ../rules/world { World, player }
@@ -28,8 +28,11 @@ data Alias {
 // A name that has been found in a note. `end` is the position of the run after it.
 data Mention { thing: Id, namesakes: List<Id>, is_hidden: Bool, end: Int }
 
+// A name that has no letters or digits, such as "🔑" or "???", or a part of one between spaces.
+data Sign { text: Text, thing: Id }
+
 // Each thing is known by its name and by its noun. The best match comes first.
-pub type Glossary { aliases: List<Alias> }
+pub type Glossary { aliases: List<Alias>, hidden_signs: List<Sign> }
 
 pub fn Glossary.new(world: World) -> Glossary {
   claim every id in world.ids {
@@ -58,7 +61,21 @@ pub fn Glossary.new(world: World) -> Glossary {
 
   // "Cellar door" isn't a mention of the cellar, and "the key" means one that's there, if any is.
   aliases.sort_by(alias => (-alias.words.size, Int(alias.fit), alias.is_hidden))
-  Glossary { aliases }
+  Glossary { aliases, hidden_signs: hidden_signs(world, things) }
+}
+
+// A sign that's also the name of something perceived means that thing.
+fn hidden_signs(world: World, things: [Id]) -> List<Sign> {
+  signs = things.flat_map(thing => signs_of(thing, world.name_of(thing)))
+  known = signs.filter(sign => can_perceive(world, sign.thing)).map(sign => sign.text)
+  signs.filter(sign => not known.has(sign.text))
+}
+
+fn signs_of(thing: Id, name: Str) -> List<Sign> {
+  folded = unicode.lower(name)
+  (_, bare) = split_article(folded)
+  if not words_of(bare).is_empty() { return [] }
+  unicode.words(fold(bare)).map(text => Sign { text, thing })
 }
 
 fn aliases_of(thing: Id, name: Str) -> List<Alias> {
@@ -94,7 +111,9 @@ fn aliases_of(thing: Id, name: Str) -> List<Alias> {
 pub fn Glossary.sentences(self, note: Str, owner: Id) -> List<Phrase> {
   var sentences = List<Phrase>(), current = Phrase()
   for piece in @pieces(unicode.trim(note), owner) {
-    if piece.thing is none and cut_at_sentence_end(piece.text) is some((end, start)) {
+    if piece.thing is none
+        and cut_at_sentence_end(piece.text) is some((end, start))
+        and not @hidden_signs.any(sign => end.ends_with(sign.text)) {
       current.push(quote(end))
       sentences.push(replace(edit current, [quote(start)]))
     } else {
@@ -103,7 +122,14 @@ pub fn Glossary.sentences(self, note: Str, owner: Id) -> List<Phrase> {
   }
 
   if not current.is_empty() { sentences.push(current) }
-  sentences
+  sentences.map(said => said + @signs_in(plain(said)))
+}
+
+// A sign isn't a word of the sentence, so its mark is an empty piece at the end.
+fn Glossary.signs_in(self, said: Str) -> Phrase {
+  @hidden_signs
+    .filter(sign => fold(said).contains(sign.text))
+    .map(sign => quote("", thing: sign.thing))
 }
 
 fn Glossary.pieces(self, text: Str, owner: Id) -> Phrase {
@@ -185,28 +211,50 @@ fn Alias.is_at(self, runs: [Text], at: Int, owner: Id) -> Bool {
 }
 
 fn words_of(name: Str) -> List<Text> {
-  unicode
-    .split_where(name, c => not unicode.is_word_char(c))
-    .filter(it => not it.is_empty())
-    .map(it => fold(it))
+  runs_of(name).filter(run => starts_with_a_word(run)).map(run => fold(run))
 }
 
-// Words are compared without their case, or the way that their accents were typed.
-fn fold(word: Str) -> Text { unicode.nfc(unicode.lower(word)) }
+// Text is compared without its case, the way that its accents were typed, or what's invisible.
+// `unicode.name_key` would also trim a gap, and so lose a line break's pause.
+fn fold(text: Str) -> Text {
+  shown = unicode.split_where(text, c => unicode.is_default_ignorable(c)).join("")
+  unicode.nfc(unicode.fold_full(unicode.nfd(shown)))
+}
 
 fn has_pause(text: Str) -> Bool { text.chars.any(c => ".,;:!?…–—()\n".chars.has(c)) }
 
 // Splits text into words and the gaps between them.
 fn runs_of(text: Str) -> List<Str> {
   var runs = List<Str>(), rest = text
-  while rest.chars.first() is some(first) {
-    (run, after) =
-      unicode.split_prefix_where(rest, c => unicode.is_word_char(c) == unicode.is_word_char(first))
+  while not rest.is_empty() {
+    is_word = starts_with_a_word(rest)
+    (run, after) = unicode.split_prefix_where(rest, c => if is_word {
+      can_continue_a_word(c)
+    } else {
+      not can_begin_a_word(c)
+    })
+
     runs.push(run)
     rest = after
   }
 
   runs
+}
+
+fn starts_with_a_word(text: Str) -> Bool {
+  text.chars.first() is some(first) and can_begin_a_word(first)
+}
+
+// A mark goes with what's before it, and many emoji end in one.
+fn can_begin_a_word(c: Char) -> Bool {
+  unicode.is_word_char(c)
+    and unicode.mark_category(c) is none
+    and not unicode.is_default_ignorable(c)
+}
+
+// A soft hyphen doesn't end a word, but a zero-width space does.
+fn can_continue_a_word(c: Char) -> Bool {
+  unicode.is_word_char(c) or (unicode.is_default_ignorable(c) and c != '\u{200b}')
 }
 
 // A sentence ends at the first space after a full stop, or at a line break.

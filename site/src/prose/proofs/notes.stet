@@ -12,7 +12,7 @@ pub proof fn hidden_names_are_marked(world: World, hidden: Id, note: Str, owner:
   }
 }
 
-// A name that has no letters or digits can't be looked for.
+// A name that has no letters or digits is looked for as a `Sign`, which is only tested.
 pub spec fn has_a_hidden_name(world: World, id: Id) -> Bool {
   id != player and not can_perceive(world, id) and not name_words(world.name_of(id)).is_empty()
 }
