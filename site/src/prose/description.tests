@@ -120,6 +120,18 @@ test "a note names a thing just when it's perceived, whatever either one's artic
   }
 }
 
+test "the key to the cellar is a key, and not a cellar" {
+  name = each("key to the cellar", "Key Of Dawn", "key (brass)", "key 2", "brass key 🔑")
+  var world = World("hall")
+  rug = world.add(Thing { name: "rug", note: "The key is under it." }, inside(hall))
+  key = world.add(Thing { name, note: "It smells of the cellar." }, under(rug))
+  _ = world.add(Thing { name: "cellar", kind: :room }, none)
+  expect told(world)[2] == "You can see a rug."
+
+  world.move(key, inside(hall))
+  expect not told(world)[2].contains("smells")
+}
+
 test "the word room alone isn't a mention of the living room" {
   var world = World("kitchen")
   kitchen = world.room_of(player)
