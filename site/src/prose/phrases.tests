@@ -1,4 +1,7 @@
+import random
+import unicode
 import ./pieces { plain, sentence }
+import ./random_names { any_article }
 import ../rules/thing { Thing }
 import ../rules/world { inside }
 
@@ -26,3 +29,32 @@ expect introduced("a-frame") == "An a-frame is here."
 expect introduced("the") == "A the is here."
 expect noun("the Sword of Dawn") == "Sword" and noun("a") == "a"
 expect plain(listed([words("a"), words("b"), words("c")])) == "a, b and c"
+
+const fronts: List<Text> = [
+  "", "old ", "small, bent ", "walk in ", "slip on ", "old (very) ", "2 ", "🔑 ",
+]
+
+const tails: List<Text> = [
+  "",
+  " of dreams",
+  " to the stables",
+  " for Anna",
+  " from some ruins",
+  " with teeth",
+  " in a bottle",
+  " on the stairs",
+  " under your pillows",
+  " (two halves)",
+  " 2",
+  " 🔑",
+]
+
+test "a name's noun is the word that the rest describe, in any case or spacing" (seed: u64) {
+  var rng = random.new(seed)
+  word = if rng.below(2) == 0 { "key" } else { "keys" }
+  name = fronts[rng.below(fronts.size)] + word + tails[rng.below(tails.size)]
+  expect noun(any_article(edit rng) + name) == word
+  expect noun(name.replace(" ", " \u{a0}")) == word
+  expect noun(unicode.upper(name)) == unicode.upper(word)
+  expect introduced(name).ends_with(if word == "key" { " is here." } else { " are here." })
+}

@@ -19,20 +19,22 @@ pub const articles: List<Text> = [
   "a \u{a0}",
 ]
 
-pub table Sample | name: Str        | noun: Str {
-  key            | "key"            | "key"
-  iron_key       | "iron key"       | "key"
-  cellar_key     | "cellar key"     | "key"
-  key_ring       | "key ring"       | "ring"
-  cellar         | "cellar"         | "cellar"
-  door           | "door"           | "door"
-  cellar_door    | "cellar door"    | "door"
-  front_door     | "front door"     | "door"
-  sword_of_dawn  | "Sword of Dawn"  | "sword"
-  rusty_sword    | "rusty sword"    | "sword"
-  room           | "room"           | "room"
-  living_room    | "living room"    | "room"
-  room_of_clocks | "Room of Clocks" | "room"
+pub table Sample | name: Str           | noun: Str {
+  key            | "key"               | "key"
+  iron_key       | "iron key"          | "key"
+  cellar_key     | "cellar key"        | "key"
+  key_to_cellar  | "key to the cellar" | "key"
+  key_ring       | "key ring"          | "ring"
+  cellar         | "cellar"            | "cellar"
+  door           | "door"              | "door"
+  cellar_door    | "cellar door"       | "door"
+  front_door     | "front door"        | "door"
+  sword_of_dawn  | "Sword of Dawn"     | "sword"
+  sword_of_dusk  | "Sword Of Dusk"     | "sword"
+  rusty_sword    | "rusty sword"       | "sword"
+  room           | "room"              | "room"
+  living_room    | "living room"       | "room"
+  room_of_clocks | "Room of Clocks"    | "room"
 }
 
 // Gives each thing a different sample's name, and says which.
