@@ -68,10 +68,23 @@ pub fn is_or_are(world: World, ids: [Id]) -> Phrase {
   words(if ids.size > 1 or ids.any(id => is_plural(world.name_of(id))) { "are" } else { "is" })
 }
 
-// The word that says what a thing is, such as "key" for "brass key", or "box" for "box of matches".
+// The word that says what a thing is. It's "key" in "brass key", "key to the cellar" and "key 2".
 pub fn noun(name: Str) -> Str {
   (_, bare) = split_article(name)
-  unicode.words(bare.cut_text(" of ").0).last() else bare
+  said = unicode.words(if bare.ends_with(")") { bare.cut_last('(').0 } else { bare })
+  var size = min(1, said.size)
+  while size < said.size and not begins_a_qualifier(said[size..]) { size += 1 }
+  said[..size].last_where(word => word.chars.any(c => unicode.is_letter(c))) else bare
+}
+
+// "In" and "on" need an article after them, or a "walk in wardrobe" would be a walk.
+fn begins_a_qualifier(said: [Str]) -> Bool {
+  [first, second, ..] = said else return false
+  match first.lower_ascii() {
+    "of" | "to" | "for" | "from" | "with" => true
+    "in" | "on" | "under" => Article.all.any(it => it.word == second.lower_ascii())
+    else => false
+  }
 }
 
 // A writer marks a proper name with a capital, and it then takes no article.
