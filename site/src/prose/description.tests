@@ -74,6 +74,20 @@ test "a writer's sentence is held back until the player can perceive what it nam
     == "You can see a rug. It is faded. The key has left a dent. Under the rug is a brass key."
 }
 
+test "a sentence with Mr. or Dr. in it is held back whole" {
+  var world = World("hall")
+  note = "Mr. Brown hid the key. It is faded. The key was left by Dr. Pell on Sunday."
+  rug = world.add(Thing { name: "rug", note }, inside(hall))
+  _ = world.add(Thing { name: "key" }, under(rug))
+  expect told(world)[2] == "You can see a rug. It is faded."
+}
+
+test "a sentence keeps the space after a dash or a dot that it begins with" {
+  var world = World("hall")
+  _ = world.add(Thing { name: "rug", note: "Wait . . . no. — It has:\n- moths" }, inside(hall))
+  expect told(world)[2] == "You can see a rug. Wait . . . no. — It has: - moths"
+}
+
 test "the words name all that's perceived, and nothing else" (seed: u64) {
   var world = random_world(seed)
   gossip = world.ids.map(id => "Beware of {world.at(id).name}!").join(" ")
