@@ -1,3 +1,4 @@
+import random
 import ./pieces { plain }
 import ../rules/helpers { add_door, hall, names, under }
 import ../rules/thing { Thing }
@@ -46,6 +47,19 @@ test "in a thing's own note, its noun is itself, but not as part of another's na
   expect names(world, found) == ["small key", "iron key", "key ring"]
 }
 
-test "no letter of a note is lost or added" (note: Text) {
-  expect unicode.words(split(note).join("")).join("") == unicode.words(note).join("")
+test "no word of a note is lost, added, split or run into the next" (note: Text) {
+  expect unicode.words(split(note).join(" ")) == unicode.words(note)
+}
+
+const openings: List<Text> = ["", "— ", "- ", "“", "« ", "🔥 ", "Mr. ", "St. "]
+const middles: List<Text> = ["Ivo left", "Ivo met Dr. Watt", "Ivo paid Ms. Fry 1.5 florins"]
+const endings: List<Text> = [".", "!", "?", "?”", ".)", "...", " with the cellar."]
+
+test "a note is cut into just the sentences that it was written from" (seed: u64) {
+  var rng = random.new(seed), written = List<Text>()
+  for _ in 0..4 {
+    written.push([openings, middles, endings].map(it => it[rng.below(it.size)]).join(""))
+  }
+
+  for between in [" ", "  ", "\n\n"] { expect split(written.join(between)) == written }
 }
