@@ -10,6 +10,10 @@ import ../rules/world { World, player }
 
 part proofs/notes
 
+const titles: List<Text> = [
+  "Mr", "Mrs", "Ms", "Dr", "St", "Prof", "Rev", "Capt", "Col", "Lt", "Sgt",
+]
+
 // How some words can name a thing, from the closest fit to the loosest. A noun is its thing's
 // `own_noun` in that thing's note, and nowhere else.
 type Fit = with_your | own_noun | with_its_article | whole_name | without_its_article | noun
@@ -113,7 +117,7 @@ pub fn Glossary.sentences(self, note: Str, owner: Id) -> List<Phrase> {
   for piece in @pieces(unicode.trim(note), owner) {
     if piece.thing is none
         and cut_at_sentence_end(piece.text) is some((end, start))
-        and not @hidden_signs.any(sign => end.ends_with(sign.text)) {
+        and (piece.text.has('\n') or not @is_mid_sentence(current, end)) {
       current.push(quote(end))
       sentences.push(replace(edit current, [quote(start)]))
     } else {
@@ -123,6 +127,12 @@ pub fn Glossary.sentences(self, note: Str, owner: Id) -> List<Phrase> {
 
   if not current.is_empty() { sentences.push(current) }
   sentences.map(said => said + @signs_in(plain(said)))
+}
+
+// Whether the stop after some words is only that of a title, or part of a name such as "???".
+fn Glossary.is_mid_sentence(self, before: [Piece], stop: Str) -> Bool {
+  is_after_a_title = before.last() is some(word) and titles.has(word.text)
+  (is_after_a_title and stop == ".") or @hidden_signs.any(sign => stop.ends_with(sign.text))
 }
 
 // A sign isn't a word of the sentence, so its mark is an empty piece at the end.
@@ -261,5 +271,5 @@ fn can_continue_a_word(c: Char) -> Bool {
 fn cut_at_sentence_end(gap: Str) -> (Str, Str)? {
   stop = try gap.bytes.find_where(c => c is '.' | '!' | '?' | '\n')
   space = stop + try gap.bytes[stop..].find_where(c => c.is_space())
-  (gap[..space], gap[space..].trim())
+  (gap[..space], unicode.split_prefix_where(gap[space..], c => c.is_space()).1)
 }

@@ -30,6 +30,7 @@ expect split(`Ask Mrs. Pell. "Why?" It weighs 1.5 kg`)
   == ["Ask Mrs. Pell.", `"Why?"`, "It weighs 1.5 kg"]
 
 expect split("Dust\n\nCobwebs…") == ["Dust", "Cobwebs…"]
+expect split("Baker St.\nLondon") == ["Baker St.", "London"]
 
 test "of two names that differ only in their article, a note means the one that it spells out" {
   var world = World("hall")
