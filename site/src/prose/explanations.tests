@@ -63,6 +63,18 @@ test "a bed is looked under from outside, and reached out from underneath" {
   expect route_to(world, "slipper") == ["Reach out from under the bed"]
 }
 
+test "the conjuror doesn't lift the trunk while locked inside it" {
+  var world = Example.conjuror.story().start
+  _ = world.add(Thing { name: "coin" }, under(named(world, "trunk")))
+  expect route_to(world, "coin") == [
+    "Open the purse",
+    "Take the hairpin",
+    "Unlock the trunk with the hairpin",
+    "Open the trunk",
+    "Look under the trunk",
+  ]
+}
+
 test "a dead end is followed round the ring of keys" {
   world = Example.smuggler.story().start
   expect explain_dead_end(explore(world), named(world, "pearls")).map(it => plain(it)) == [
