@@ -1,7 +1,9 @@
 // What the player can do, when they can do it, and what it changes.
 import json { Json }
 import ./nesting { Id, Place }
-import ./senses { can_carry, can_touch, is_barrier, is_cut_off, shut_containers_block_touch }
+import ./senses {
+  can_carry, can_touch, is_barrier, is_cut_off, is_within, shut_containers_block_touch,
+}
 import ./thing { Lid, Thing }
 import ./world { World, inside, player }
 
@@ -51,6 +53,17 @@ pub proof fn nothing_is_done_through_a_shut_lid(world: World, container: Id, act
   claim not is_possible(world, action)
 
   shut_containers_block_touch(world, container, action.subject())
+}
+
+// The container itself is on both sides of its lid, but only the lid can be got at from within.
+pub proof fn only_the_lid_is_worked_from_inside(world: World, action: Action) {
+  spec container = action.subject()
+
+  require world.has(container) and world.at(container).kind == :object
+  require world.at(container).lid is :closed | :locked
+  require is_within(world, player, inside(container))
+
+  claim if is_possible(world, action) { action is :open(_) | :unlock(_, _) | :lock(_, _) }
 }
 
 // All that the player could do with one thing now.

@@ -107,7 +107,9 @@ pub fn Model.actions_on(self, id: Id) -> List<Action> {
   }
 
   covers = @items.any(other => other.place == Place { holder: id, relation: :under })
-  if covers and not item.is_lifted { found.push(:lift(id)) }
+  lid = Place { holder: id, relation: :inside }
+  is_shut_in = @places_around(player).has(lid) and not @lets_by(lid, false)
+  if covers and not item.is_lifted and not is_shut_in { found.push(:lift(id)) }
   if item.kind == :object and not item.is_fixed and not @holds(id, player) {
     found.push(if item.place == hands { :drop(id) } else { :pick_up(id) })
   }
