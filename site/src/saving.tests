@@ -1,5 +1,10 @@
+import json
 import test_tabs { css, open_blank_tab, open_tab }
 import ./helpers { checks, description, last_move, open_example, steps, tile }
+import ./rules/helpers as builders { hall, under }
+import ./rules/story { Story }
+import ./rules/thing { Thing }
+import ./rules/world { World, inside, player }
 
 with test_tabs
 
@@ -10,6 +15,22 @@ test "a story and its moves outlast a reload" {
   tab.reload()
   expect description(tab)[1].ends_with("The only light comes from the oil lantern.")
   expect last_move(tab) == "Move 1 › Lift the rug"
+}
+
+test "a saved move that's no longer allowed is left out, and those before it can be taken back" {
+  var start = World("hall")
+  purse = start.add(Thing { name: "purse", lid: :closed }, inside(player))
+  trunk = start.add(Thing { name: "trunk", lid: :closed }, inside(hall))
+  _ = start.add(Thing { name: "coin" }, under(trunk))
+  start.move(player, inside(trunk))
+  story = Story { title: "", start, moves: [:open(purse), :lift(trunk), :open(trunk)] }
+
+  tab = open_blank_tab()
+  tab.store(:local, "story", json.encode(story))
+  tab.visit("/")
+  expect last_move(tab) == "Move 1 › Open the purse"
+  tab.click(each("Back", "Restart"))
+  expect last_move(tab).starts_with("Pick anything")
 }
 
 test "a typed name is one step to undo, and so is each other change" {

@@ -57,8 +57,10 @@ pub fn select(id: Id) {
 
 pub fn play(action: Action) { change(it => _ = it.play(action)) }
 
+// A story that was saved under other rules may end with moves that can't be played.
 pub fn take_back(count: Size) {
-  change(it => it.moves.truncate(max(it.moves.size - count, 0)))
+  kept = max(@played.steps.size - count, 0)
+  change(it => it.moves.truncate(kept))
 }
 
 pub fn start_here() { change(it => it.start_here()) }

@@ -2,7 +2,8 @@
 import json { Json }
 import ./nesting { Id, Place }
 import ./senses {
-  can_carry, can_touch, is_barrier, is_cut_off, is_within, shut_containers_block_touch,
+  can_carry, can_touch, enclosure, is_barrier, is_cut_off, is_within,
+  its_lid_is_the_nearest_barrier, shut_containers_block_touch,
 }
 import ./thing { Lid, Thing }
 import ./world { World, inside, player }
@@ -35,7 +36,7 @@ pub fn is_possible(world: World, action: Action) -> Bool {
     :close(_) => thing.lid == :open
     :unlock(id, key) => thing.lid == :locked and has_key(world, id, key)
     :lock(id, key) => thing.lid == :closed and has_key(world, id, key)
-    :lift(id) => not thing.is_lifted and world.holds_any(Place { holder: id, relation: :under })
+    :lift(id) => not thing.is_lifted and can_get_under(world, id)
     :pick_up(id) => not world.is_in_hand(id) and can_carry(world, id)
     :drop(id) => world.is_in_hand(id) and thing.is_portable()
     :climb_out(id) => can_climb_out(world, id)
@@ -64,6 +65,8 @@ pub proof fn only_the_lid_is_worked_from_inside(world: World, action: Action) {
   require is_within(world, player, inside(container))
 
   claim if is_possible(world, action) { action is :open(_) | :unlock(_, _) | :lock(_, _) }
+
+  its_lid_is_the_nearest_barrier(world, container)
 }
 
 // All that the player could do with one thing now.
@@ -76,6 +79,11 @@ pub fn options(world: World, id: Id) -> List<Action> {
 
 fn has_key(world: World, lock: Id, key: Id) -> Bool {
   world.key_of(lock) == key and world.is_in_hand(key)
+}
+
+fn can_get_under(world: World, id: Id) -> Bool {
+  world.holds_any(Place { holder: id, relation: :under })
+    and enclosure(world, player, :touch) != inside(id)
 }
 
 fn can_climb_out(world: World, id: Id) -> Bool {

@@ -121,6 +121,18 @@ pub proof fn shut_containers_block_touch(world: World, container: Id, id: Id) {
   barriers_separate(world, id, inside(container), :touch)
 }
 
+// A player who is shut in something, and can touch it, is stopped by its lid and nothing nearer.
+pub proof fn its_lid_is_the_nearest_barrier(world: World, container: Id) {
+  require world.has(container) and world.at(container).kind == :object
+  require world.at(container).lid is :closed | :locked
+  require is_within(world, player, inside(container))
+  claim if can_touch(world, container) {
+    nearest_barrier(world, player, :touch) == inside(container)
+  }
+
+  enclosure_gives_side(world, player, inside(container), :touch)
+}
+
 pub proof fn shut_opaque_containers_block_sight(world: World, container: Id, id: Id) {
   require world.has(container) and world.at(container).kind == :object
   require world.at(container).lid is :closed | :locked and not world.at(container).is_transparent
