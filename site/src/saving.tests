@@ -46,6 +46,17 @@ test "a typed name is one step to undo, and so is each other change" {
   expect tab.count(tile("oil lantern")) == 1
 }
 
+test "a note that's typed over on a later visit comes back with Undo" {
+  tab = open_tab("/")
+  tab.click(tile("letter"))
+  tab.type("Note", "A long and careful note.")
+  tab.click(tile("rug"))
+  tab.click(tile("letter"))
+  tab.type("Note", "x")
+  tab.click("Undo")
+  expect tab.value("Note") == "A long and careful note."
+}
+
 test "a second tab follows the first, and can't undo over its work" {
   first = open_tab("/")
   second = open_tab("/")
