@@ -57,6 +57,26 @@ test "a note that's typed over on a later visit comes back with Undo" {
   expect tab.value("Note") == "A long and careful note."
 }
 
+test "each visit to any field is one step to undo" {
+  fields = ["Story title", "Name", "Note"]
+  (field, elsewhere) = (each(fields), each("Download", "Holder"))
+  tab = open_tab("/")
+  var versions: List<Text> = [tab.value(field)]
+  for text in ["first", "second", "third"] {
+    tab.type(field, "{text} dr")
+    tab.type(field, "{text} draft")
+    tab.focus(elsewhere)
+    versions.push("{text} draft")
+  }
+
+  for version in reverse versions[..3] {
+    tab.click("Undo")
+    expect tab.value(field) == version
+  }
+
+  expect tab.is_disabled("Undo")
+}
+
 test "a second tab follows the first, and can't undo over its work" {
   first = open_tab("/")
   second = open_tab("/")
