@@ -27,8 +27,10 @@ var history = undo.History<Story>.new(max_steps: 200)
 pub live can_undo = @history.can_undo()
 pub live can_redo = @history.can_redo()
 
-// The field that the last change was typed in. All that's typed there is one step to undo.
+// The field that the last change was typed in. All that's typed in one visit is one step to undo.
 var last_field: Text? = none
+
+pub fn begin_undo_step() { @last_field = none }
 
 var chosen: Id? = none
 

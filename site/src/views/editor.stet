@@ -156,6 +156,7 @@ view Note(id: Id, note: Str) {
     rows="2"
     placeholder="Add your own words to the description"
     value={note}
+    on.focus={studio.begin_undo_step()}
     on.input={studio.revise(
       story => story.revise(id, it => it.note = copy value),
       field: "note {id}",

@@ -39,6 +39,7 @@ view Heading(id: Id) {
         autocapitalize="none"
         autocomplete="off"
         value={thing.name}
+        on.focus={studio.begin_undo_step()}
         on.input={studio.revise(
           story => story.revise(id, it => it.name = copy value),
           field: "name {id}",

@@ -17,6 +17,7 @@ pub view TopBar() {
       aria-label="Story title"
       placeholder="Untitled"
       value={studio.story.title}
+      on.focus={studio.begin_undo_step()}
       on.input={studio.revise(it => it.title = copy value, field: "title")}
     />
     <div class="tools">
