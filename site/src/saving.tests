@@ -1,5 +1,5 @@
 import json
-import test_tabs { css, open_blank_tab, open_tab }
+import test_tabs { css, open_blank_tab, open_tab, wait }
 import ./helpers { checks, description, last_move, open_example, steps, tile }
 import ./rules/helpers as builders { hall, under }
 import ./rules/story { Story }
@@ -75,6 +75,22 @@ test "each visit to any field is one step to undo" {
   }
 
   expect tab.is_disabled("Undo")
+}
+
+test "a deletion can still be undone after a long route has been played a few times" {
+  set_time_limit(3m)
+  tab = open_tab("/")
+  tab.click(tile("letter"))
+  tab.click("Delete")
+  tab.click(tile("jade crown"))
+  for _ in 0..14 {
+    tab.click("Play")
+    wait(11s)
+    tab.click("Restart")
+  }
+
+  while tab.is_enabled("Undo") { tab.click("Undo") }
+  expect tab.count(tile("letter")) == 1
 }
 
 test "a second tab follows the first, and can't undo over its work" {
