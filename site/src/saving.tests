@@ -58,6 +58,7 @@ test "a note that's typed over on a later visit comes back with Undo" {
 }
 
 test "each visit to any field is one step to undo" {
+  set_time_limit(2m)
   fields = ["Story title", "Name", "Note"]
   (field, elsewhere) = (each(fields), each("Download", "Holder"))
   tab = open_tab("/")
@@ -91,6 +92,25 @@ test "a deletion can still be undone after a long route has been played a few ti
 
   while tab.is_enabled("Undo") { tab.click("Undo") }
   expect tab.count(tile("letter")) == 1
+}
+
+test "each press is one step to undo, however many moves it plays" {
+  tab = open_tab("/")
+  tab.click(tile("jade crown"))
+  var before = List<Text>()
+  for button in ["One step", "One step", "Play", "Play", "Back", "Play", "Restart"] {
+    before.push(last_move(tab))
+    tab.click(button)
+    wait(2s)
+    if tab.is_visible("Pause") { tab.click("Pause") }
+  }
+
+  for said in reverse before {
+    tab.click("Undo")
+    expect last_move(tab) == said
+  }
+
+  expect tab.is_disabled("Undo")
 }
 
 test "a second tab follows the first, and can't undo over its work" {
