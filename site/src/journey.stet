@@ -36,18 +36,19 @@ fn is_under_way(journey: Journey, story: Story, target: Id) -> Bool {
     and story.moves == journey.story.moves + journey.route.steps[..taken]
 }
 
-pub fn take_step() {
+pub fn take_step(burst: Str? = none) {
   step = copy (@next_step else return)
   @begun = @current
-  studio.play(step)
+  studio.play(step, burst: burst)
 }
 
 // Takes the steps one by one, until the writer does anything else.
 pub action follow() {
   skip if running
 
+  studio.begin_undo_step()
   loop {
-    take_step()
+    take_step(burst: "route")
     if @next_step is none { return }
     left_at = (copy studio.story, studio.selected)
     await sleep(pace)

@@ -27,10 +27,11 @@ var history = undo.History<Story>.new(max_steps: 200)
 pub live can_undo = @history.can_undo()
 pub live can_redo = @history.can_redo()
 
-// The field that the last change was typed in. All that's typed in one visit is one step to undo.
-var last_field: Text? = none
+// Changes in a row that name the same *burst* are one step to undo, such as all that's typed in one
+// visit to a field, or all the moves from one press of Play.
+var last_burst: Text? = none
 
-pub fn begin_undo_step() { @last_field = none }
+pub fn begin_undo_step() { @last_burst = none }
 
 var chosen: Id? = none
 
@@ -57,7 +58,7 @@ pub fn select(id: Id) {
   @picks += 1
 }
 
-pub fn play(action: Action) { change(it => _ = it.play(action)) }
+pub fn play(action: Action, burst: Str? = none) { change(it => _ = it.play(action), burst: burst) }
 
 // A story that was saved under other rules may end with moves that can't be played.
 pub fn take_back(count: Size) {
@@ -80,7 +81,7 @@ pub fn remove(id: Id) {
 }
 
 // Changes how the story starts. If the rules refuse, it says why and returns false.
-pub fn revise(make_edit: fn(edit Story) fails Refusal, field: Str? = none) -> ignorable Bool {
+pub fn revise(make_edit: fn(edit Story) fails Refusal, burst: Str? = none) -> ignorable Bool {
   var revised = copy @story
   make_edit(edit revised) catch refusal {
     toasts.show(explain_refusal(refusal), kind: :warning)
@@ -92,7 +93,7 @@ pub fn revise(make_edit: fn(edit Story) fails Refusal, field: Str? = none) -> ig
     toasts.show("Took back {lost.with_noun("move", "moves")} to make that change.")
   }
 
-  change(it => it = copy revised, field: field)
+  change(it => it = copy revised, burst: burst)
   true
 }
 
@@ -101,13 +102,13 @@ pub fn open(story: Story) {
   @chosen = none
 }
 
-fn change(make_change: fn(edit Story), field: Str? = none) {
+fn change(make_change: fn(edit Story), burst: Str? = none) {
   var changed = copy @story
   make_change(edit changed)
   if changed == @story { return }
 
-  if field is none or @last_field != field { @history.record(copy @story) }
-  save(changed, field)
+  if burst is none or @last_burst != burst { @history.record(copy @story) }
+  save(changed, burst)
 }
 
 pub fn undo_change() {
@@ -120,15 +121,15 @@ pub fn redo_change() {
   if @history.redo(edit later) { save(later, none) }
 }
 
-fn save(story: Story, field: Str?) {
+fn save(story: Story, burst: Str?) {
   // The showpiece has to stay selected, even if this change would make it something else.
   @chosen = @selected
-  @last_field = field
+  @last_burst = burst
   @saved.set(story)
 }
 
 // Undo would otherwise erase what another tab has done.
 fn forget_history() {
   @history.clear()
-  @last_field = none
+  @last_burst = none
 }

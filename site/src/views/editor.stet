@@ -159,7 +159,7 @@ view Note(id: Id, note: Str) {
     on.focus={studio.begin_undo_step()}
     on.input={studio.revise(
       story => story.revise(id, it => it.note = copy value),
-      field: "note {id}",
+      burst: "note {id}",
     )}
   ></textarea>
   if studio.world.has(id) and can_see(studio.world, id) {

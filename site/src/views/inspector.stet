@@ -42,7 +42,7 @@ view Heading(id: Id) {
         on.focus={studio.begin_undo_step()}
         on.input={studio.revise(
           story => story.revise(id, it => it.name = copy value),
-          field: "name {id}",
+          burst: "name {id}",
         )}
       />
       <button
