@@ -36,6 +36,19 @@ test "the player is dropped in a dark room, and given the lamp" {
   expect description(tab)[0] == "Vault" and lit_rooms(tab) == ["Gallery lit", "Vault lit"]
 }
 
+fn drag_door(tab: BrowserTab, name: Str, from: Str, to: Str) {
+  tab.point_at(css("[data-room={from}] .tile[data-name='{name}']"), 20.0, 15.0)
+  tab.pointer_down()
+  tab.point_at(css("[data-room={to}]"), 150.0, 12.0)
+  tab.pointer_up()
+}
+
+test "the trapdoor is dragged out of the vault, and stays in the gallery" {
+  tab = open_tab("/")
+  drag_door(tab, "trapdoor", "vault", "study")
+  expect tab.texts(tile("trapdoor")) == ["trapdoor to gallery", "trapdoor to study"]
+}
+
 test "nothing moves if it's dropped on what it holds, or the drag is given up" {
   tab = open_tab("/")
   pick_up(tab, "desk")
