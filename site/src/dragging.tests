@@ -49,6 +49,18 @@ test "the trapdoor is dragged out of the vault, and stays in the gallery" {
   expect tab.texts(tile("trapdoor")) == ["trapdoor to gallery", "trapdoor to study"]
 }
 
+test "only the end of a door that's dragged moves, and it never leads to its own room" {
+  set_time_limit(2m)
+  (dragged, other) = each(("gallery", "vault"), ("vault", "gallery"))
+  to = each("study", "gallery", "vault")
+  tab = open_tab("/")
+  drag_door(tab, "trapdoor", dragged, to)
+  beyond = if to == other { dragged } else { to }
+  expect tab.texts(css("[data-room={other}] .tile[data-name=trapdoor]")) == ["trapdoor to {beyond}"]
+  expect tab.texts(css("[data-room={beyond}] .tile[data-name=trapdoor]")) == ["trapdoor to {other}"]
+  expect tab.count(tile("trapdoor")) == 2
+}
+
 test "nothing moves if it's dropped on what it holds, or the drag is given up" {
   tab = open_tab("/")
   pick_up(tab, "desk")
