@@ -34,7 +34,7 @@ pub view Tile(id: Id, is_label: Bool = false, seen_from: Id? = none) {
       aria-description={state.label}
       aria-pressed={studio.selected == id}
       on.click={studio.select(id)}
-      on.pointerdown={dragging.press(id, event)}
+      on.pointerdown={dragging.press(id, seen_from, event)}
     >
       <ThingIcon thing={thing}/>
       <span>{world.name_of(id)}</span>
