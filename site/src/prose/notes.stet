@@ -10,6 +10,7 @@ import ../rules/world { World, player }
 
 part proofs/notes
 
+// The full stop after one of these doesn't end a sentence.
 const titles: List<Text> = [
   "Mr", "Mrs", "Ms", "Dr", "St", "Prof", "Rev", "Capt", "Col", "Lt", "Sgt",
 ]
