@@ -63,6 +63,15 @@ test "a bed is looked under from outside, and reached out from underneath" {
   expect route_to(world, "slipper") == ["Reach out from under the bed"]
 }
 
+test "a player who sits in an open trunk looks under it, or reaches if it's glass" {
+  (is_transparent, step) = each((false, "Look under the trunk"), (true, "Reach under the trunk"))
+  var world = World("hall")
+  trunk = world.add(Thing { name: "trunk", lid: :open, is_transparent }, inside(hall))
+  _ = world.add(Thing { name: "key" }, under(trunk))
+  world.move(player, inside(trunk))
+  expect route_to(world, "key") == [step]
+}
+
 test "the conjuror doesn't lift the trunk while locked inside it" {
   var world = Example.conjuror.story().start
   _ = world.add(Thing { name: "coin" }, under(named(world, "trunk")))
