@@ -4,8 +4,11 @@ import ./pieces { plain }
 import ../examples { Example }
 import ../rules/actions { options }
 import ../rules/exploring { explore }
-import ../rules/helpers { hall, under }
+import ../rules/helpers { hall, top_of, under }
+import ../rules/model { Model }
+import ../rules/nesting { Relation }
 import ../rules/obstacles { hindrance }
+import ../rules/playthrough { replay }
 import ../rules/problems { find_problems }
 import ../rules/random_worlds { random_puzzle, random_world }
 import ../rules/route { route }
@@ -82,6 +85,45 @@ test "the conjuror doesn't lift the trunk while locked inside it" {
     "Open the trunk",
     "Look under the trunk",
   ]
+}
+
+// How README.md words getting at what's under a thing.
+fn way_under(model: Model, id: Id) -> Str {
+  around = model.places_around(player)
+  if around[0] == under(id) { return "Reach out from under" }
+  bears_the_player = around.has(inside(id)) or around.has(top_of(id))
+  if not model.items[id].is_fixed and not bears_the_player { return "Lift" }
+  if model.items[id].is_transparent { "Reach under" } else { "Look under" }
+}
+
+test "wherever the player gets to, they only lift what's loose and doesn't bear them" (seed: u64) {
+  var world = random_world(seed), rng = random.new(seed)
+  objects = world.all_of(:object)
+  for id in objects {
+    _ = world.add(Thing { name: "speck", is_glowing: true }, under(id))
+  }
+
+  world.move(player, Place {
+    holder: rng.choice(objects) else hall,
+    relation: Relation.all[rng.below(3)],
+  }) catch _ {
+    return
+  }
+
+  var played = Playthrough(world), model = Model(world)
+  for _ in 0..8 {
+    for action in model.actions() {
+      :lift(id) = action else continue
+      expected = "{way_under(model, id)} the {world.name_of(id)}"
+      expect plain(command(played.now, action)) == expected
+      expect commands(replay(world, played.steps + [action])).last().map(it => plain(it))
+        == expected
+    }
+
+    step = rng.choice(model.actions()) else return
+    expect played.attempt(step)
+    model = model.after(step)
+  }
 }
 
 test "a dead end is followed round the ring of keys" {
