@@ -44,8 +44,18 @@ fn lifting(world: World, id: Id) -> Literal {
     return "Reach out from under _"
   }
 
-  if not world.at(id).is_fixed { return "Lift _" }
+  if not world.at(id).is_fixed and not is_in_or_on(world, player, id) { return "Lift _" }
   if world.at(id).is_transparent { "Reach under _" } else { "Look under _" }
+}
+
+// Directly, or by way of other things.
+fn is_in_or_on(world: World, id: Id, outer: Id) -> Bool {
+  place = world.place_of(id) else return false
+  if place.holder == outer {
+    place.relation != :under
+  } else {
+    is_in_or_on(world, place.holder, outer)
+  }
 }
 
 fn climbing(world: World) -> Literal {
