@@ -174,3 +174,22 @@ test "a rug is looked under by a player who is on it, and lifted by one who is b
   tab.click("One step")
   expect last_move(tab) == "Move 1 › {step}"
 }
+
+test "a small brass key isn't given away as the brass key or the small key" {
+  var world = World("hall")
+  note = "The brass key is under it. The small key is bent. The key is cold."
+  rug = world.add(Thing { name: "rug", note }, inside(hall))
+  _ = world.add(Thing { name: "iron key" }, inside(hall))
+  _ = world.add(Thing { name: "small brass key" }, under(rug))
+  tab = open_world(world)
+  tab.click(tile("rug"))
+  expect description(tab)[2] == "You can see a rug and an iron key. The key is cold."
+  expect tab.texts(css(".held-back")) == [
+    "“The brass key is under it.” is held back, as the player can’t perceive the small brass key.",
+    "“The small key is bent.” is held back, as the player can’t perceive the small brass key.",
+  ]
+
+  tab.click(role(:button, "Lift the rug"))
+  expect description(tab)[2]
+    == "You can see a rug and an iron key. {note} Under the rug is a small brass key."
+}

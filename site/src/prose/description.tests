@@ -146,6 +146,36 @@ test "the key to the cellar is a key, and not a cellar" {
   expect not told(world)[2].contains("smells")
 }
 
+// The second paragraph, in a hall whose rug has a note and hides some things.
+fn told_of_rug(note: Str, in_view: [Text], hidden: [Text]) -> Text {
+  var world = World("hall")
+  rug = world.add(Thing { name: "rug", note }, inside(hall))
+  for name in in_view { _ = world.add(Thing { name }, inside(hall)) }
+  for name in hidden { _ = world.add(Thing { name }, under(rug)) }
+  told(world)[2]
+}
+
+test "a shortened name means a thing in view, unless it's a hidden thing's whole name" {
+  note = "The brass key is cold. The small key is under it."
+  expect told_of_rug(note, ["large brass key"], ["small brass key"])
+    == "You can see a rug and a large brass key. The brass key is cold."
+  expect told_of_rug(note, ["large brass key"], ["brass key"])
+    == "You can see a rug and a large brass key. The small key is under it."
+}
+
+test "a hidden thing isn't given away in the other number" {
+  note = "Two keys lie under it. So does a coin. Rubies glint. Boxes rattle. It hides no keyhole."
+  expect told_of_rug(note, [], ["key", "some coins", "ruby", "box of matches"])
+    == "You can see a rug. It hides no keyhole."
+}
+
+test "the number as typed beats the other number, and a longer match beats both" {
+  note =
+    "The key is cold. It is not flat. A note is under it. Coins are scarce. Gold coins are scarcer."
+  expect told_of_rug(note, ["iron key", "silver coin"], ["some keys", "some notes", "gold coin"])
+    == "You can see a rug, an iron key and a silver coin. The key is cold. It is not flat. Coins are scarce."
+}
+
 test "the word room alone isn't a mention of the living room" {
   var world = World("kitchen")
   kitchen = world.room_of(player)
