@@ -176,6 +176,23 @@ test "the number as typed beats the other number, and a longer match beats both"
     == "You can see a rug, an iron key and a silver coin. The key is cold. It is not flat. Coins are scarce."
 }
 
+test "a shortened name that's in view is only read across a pause that it has" {
+  in_view = each("small, bent brass key", "small brass key (bent)")
+  expect told_of_rug("It is small. Key below.", [in_view], ["key"]).ends_with(" It is small.")
+  expect told_of_rug("Mr. Key waves.", ["Mr. John Key"], ["key"]).ends_with(" Mr. Key waves.")
+}
+
+test "a word with an apostrophe is kept or left out whole" {
+  expect told_of_rug("The maid’s key is under it.", ["cook’s key"], ["key"])
+    == "You can see a rug and a cook’s key."
+}
+
+test "a name of many words is found by any of them, without trying every choice" {
+  front = List.filled_by(100, i => "w{i}").join(" ")
+  expect told_of_rug("The w7 w50 w99 keys. The w50 key.", ["w50 key"], ["{front} key"])
+    == "You can see a rug and a w50 key. The w50 key."
+}
+
 test "the word room alone isn't a mention of the living room" {
   var world = World("kitchen")
   kitchen = world.room_of(player)
@@ -387,8 +404,15 @@ test "a hidden name is only printed as part of a name that's perceived" (seed: u
     gossip = "Beware of {said.join(" ")}!"
     world.revise(rug, Thing { name: "rug", note: gossip })
     fair = stretches(said, seen)
-    gives_away = stretches(said, hidden)
-      .any(((start, end)) => not fair.any(((from, to)) => from <= start and end <= to))
+
+    // A shortened name only wins by being longer, which here means that it has two words.
+    shortened = seen.flat_map(name => name[..name.size - 1].map(it => [it] + name[name.size - 1..]))
+    fair_if_longer = stretches(said, shortened)
+    gives_away = stretches(said, hidden).any(((start, end)) => {
+      covers = fair + fair_if_longer.filter(((from, to)) => to - from > end - start)
+      not covers.any(((from, to)) => from <= start and end <= to)
+    })
+
     is_printed = told(world)[2].contains(gossip)
     if gives_away { expect not is_printed }
     if seen.has(said) { expect is_printed }

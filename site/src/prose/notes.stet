@@ -2,7 +2,7 @@
 // the player could know of them.
 import unicode
 import ./articles { Article, split_article }
-import ./phrases { noun }
+import ./phrases { other_numbers, split_at_noun }
 import ./pieces { Phrase, Piece, plain, quote }
 import ../rules/nesting { Id }
 import ../rules/senses { can_perceive }
@@ -16,27 +16,41 @@ const titles: List<Text> = [
 ]
 
 // How some words can name a thing, from the closest fit to the loosest. A noun is its thing's
-// `own_noun` in that thing's note, and nowhere else.
-type Fit = with_your | own_noun | with_its_article | whole_name | without_its_article | noun
+// `own_noun` in that thing's note. Anywhere else, it's the shortest of its `shortened` names.
+type Fit = with_your | own_noun | with_its_article | whole_name | without_its_article | shortened
 
 // One way to name a thing, as words in lower case. They never include its article, or "the cellar"
 // would be found in "the cellar key".
 data Alias {
   words: List<Text>,
+  // The position in `words` of the one that can be singular or plural.
+  noun_at: Int,
   fit: Fit,
   thing: Id,
+  // If it has any of these, then one or more of them come before `words`, in this order. A long
+  // name can be shortened in too many ways for each to have an alias.
+  modifiers: List<Modifier> = [],
+  is_other_number: Bool = false,
   article: Article? = none,
   is_hidden: Bool = false,
   can_span_a_pause: Bool = false,
 }
 
+// A word before a name's noun, which is kept or left out whole. "Cook’s" and "red-hot" each have
+// two `parts`, and "small," has one of the `pauses`.
+data Modifier { parts: List<Text>, pauses: List<Char> }
+
 // A name that has been found in a note. `end` is the position of the run after it.
 data Mention { thing: Id, namesakes: List<Id>, is_hidden: Bool, end: Int }
+
+// One reading of some words. The lowest rank is the best: the longest, then the number as it was
+// typed, and then the closest fit.
+data Match { thing: Id, is_hidden: Bool, end: Int, rank: (Int, Bool, Int) }
 
 // A name that has no letters or digits, such as "🔑" or "???", or a part of one between spaces.
 data Sign { text: Text, thing: Id }
 
-// Each thing is known by its name and by its noun. The best match comes first.
+// Each thing is known by its name, whole or shortened, with its noun in either number.
 pub type Glossary { aliases: List<Alias>, hidden_signs: List<Sign> }
 
 pub fn Glossary.new(world: World) -> Glossary {
@@ -64,8 +78,6 @@ pub fn Glossary.new(world: World) -> Glossary {
     aliases += aliases_of(thing, name).map(alias => Alias { ..alias, is_hidden, can_span_a_pause })
   }
 
-  // "Cellar door" isn't a mention of the cellar, and "the key" means one that's there, if any is.
-  aliases.sort_by(alias => (-alias.words.size, Int(alias.fit), alias.is_hidden))
   Glossary { aliases, hidden_signs: hidden_signs(world, things) }
 }
 
@@ -85,31 +97,51 @@ fn signs_of(thing: Id, name: Str) -> List<Sign> {
 
 fn aliases_of(thing: Id, name: Str) -> List<Alias> {
   claim if not name_words(name).is_empty() {
-    any alias in result {
-      alias.fit != :own_noun and alias.article is none and alias.words == name_words(name)
-    }
+    any alias in result { alias.is_unconditional() and alias.words == name_words(name) }
   }
 
-  short = words_of(noun(name))
-  var aliases: List<Alias> = [Alias { words: short, fit: :own_noun, thing }]
+  short = words_of(split_at_noun(name).1)
+  modifiers = modifiers_of(name)
+  by_noun = Alias { words: short, noun_at: short.size - 1, fit: :shortened, thing }
+  var aliases: List<Alias> = [Alias { ..by_noun, fit: :own_noun }]
+  if not modifiers.is_empty() { aliases.push(Alias { ..by_noun, modifiers }) }
 
   // Any place is "this room", so that says nothing of the living room.
-  if short != ["room"] { aliases.push(Alias { words: short, fit: :noun, thing }) }
+  if short != ["room"] and short != ["rooms"] { aliases.push(by_noun) }
 
   // A capital changes how a name reads, but "The Brass Key" is still given away by "a brass key".
   folded = unicode.lower(name)
   (article, bare) = split_article(folded)
-  words = words_of(bare)
+  noun_at = modifiers.sum(it => it.parts.size) + short.size - 1
+  whole = Alias { words: words_of(bare), noun_at, fit: :whole_name, thing }
   if article is some(typed) {
     // In the old diary's note, "the diary" is that one, but "your diary" is another.
     fit: Fit = if typed == :your { :with_your } else { :with_its_article }
-    aliases.push(Alias { words, fit, article: typed, thing })
-    aliases.push(Alias { words, fit: :without_its_article, thing })
+    aliases.push(Alias { ..whole, fit, article: typed })
+    aliases.push(Alias { ..whole, fit: :without_its_article })
   } else {
-    aliases.push(Alias { words, fit: :whole_name, thing })
+    aliases.push(whole)
   }
 
-  aliases.filter(alias => not alias.words.is_empty())
+  as_typed = aliases.filter(alias => not alias.words.is_empty())
+  as_typed + as_typed.flat_map(alias => alias.in_other_number())
+}
+
+fn modifiers_of(name: Str) -> List<Modifier> {
+  front = split_at_noun(name).0
+  has_capital_article =
+    split_article(name).0 is none and split_article(unicode.lower(name)).0 is not none
+  front[if has_capital_article { min(1, front.size) } else { 0 }..]
+    .map(word => Modifier { parts: words_of(word), pauses: pauses_in(word) })
+    .filter(it => not it.parts.is_empty())
+}
+
+fn Alias.in_other_number(self) -> List<Alias> {
+  other_numbers(@words.get(@noun_at) else return []).map(other => {
+    var alias = Alias { ..self, is_other_number: true }
+    alias.words[@noun_at] = other
+    alias
+  })
 }
 
 // `owner` is the thing whose note it is.
@@ -185,16 +217,22 @@ fn Glossary.pieces(self, text: Str, owner: Id) -> Phrase {
 
 // The best match that begins at this run.
 fn Glossary.mention_at(self, runs: [Text], at: Int, owner: Id) -> Mention? {
-  found = @aliases.filter(it => it.is_at(runs, at, owner))
-  best = try found.first()
-  Mention {
-    thing: best.thing,
-    namesakes: found[1..]
-      .filter(it => it.words == best.words and it.fit == best.fit)
-      .map(it => it.thing),
-    is_hidden: best.is_hidden,
-    end: at + 2 * best.words.size - 1,
+  claim every alias in @aliases {
+    if alias.is_loose() and has_words_at(runs, at, alias.words) { result is not none }
   }
+
+  var found = List<Match>()
+  for alias in @aliases {
+    end = alias.end_from(runs, at, owner) else continue
+    rank = (-end, alias.is_other_number, Int(alias.fit))
+    found.push(Match { thing: alias.thing, is_hidden: alias.is_hidden, end, rank })
+  }
+
+  // "Cellar door" isn't a mention of the cellar, and "the key" means one that's there, if any is.
+  best = try found.min_by(it => (it.rank, it.is_hidden))
+  namesakes =
+    found.filter(it => it.rank == best.rank and it.thing != best.thing).map(it => it.thing)
+  Mention { thing: best.thing, namesakes, is_hidden: best.is_hidden, end: best.end }
 }
 
 // A hidden name that begins within these runs and goes on past them. "The red box of matches" gives
@@ -206,6 +244,36 @@ fn Glossary.hidden_overlap(self, runs: [Text], start: Int, end: Int, owner: Id) 
   }
 
   none
+}
+
+// The end of the longest match for this alias that begins at a run.
+fn Alias.end_from(self, runs: [Text], at: Int, owner: Id) -> Int? {
+  length = 2 * @words.size - 1
+  if @modifiers.is_empty() {
+    return if @is_at(runs, at, owner) { at + length } else { none }
+  }
+
+  // Each position that some of the modifiers so far lead up to.
+  var reached: List<Int> = [at]
+  for modifier in @modifiers {
+    for start in copy reached {
+      next = start + 2 * modifier.parts.size
+      if modifier.is_at(runs, start, @is_hidden) and not reached.has(next) { reached.push(next) }
+    }
+  }
+
+  (try reached[1..].filter(start => @is_at(runs, start, owner)).max()) + length
+}
+
+// Unless its thing is hidden, a word is only followed by a pause that it has in the name.
+fn Modifier.is_at(self, runs: [Text], at: Int, is_hidden: Bool) -> Bool {
+  for i, part in @parts {
+    if runs.get(at + 2 * i) != part { return false }
+    gap = runs.get(at + 2 * i + 1) else return false
+    if not is_hidden and not pauses_in(gap).all(pause => @pauses.has(pause)) { return false }
+  }
+
+  true
 }
 
 // Words and gaps take turns, so a name's words are at every second position.
@@ -232,7 +300,9 @@ fn fold(text: Str) -> Text {
   unicode.nfc(unicode.fold_full(unicode.nfd(shown)))
 }
 
-fn has_pause(text: Str) -> Bool { text.chars.any(c => ".,;:!?…–—()\n".chars.has(c)) }
+fn has_pause(text: Str) -> Bool { not pauses_in(text).is_empty() }
+
+fn pauses_in(text: Str) -> List<Char> { text.chars.filter(c => ".,;:!?…–—()\n".chars.has(c)) }
 
 // Splits text into words and the gaps between them.
 fn runs_of(text: Str) -> List<Str> {

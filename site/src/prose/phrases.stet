@@ -69,12 +69,36 @@ pub fn is_or_are(world: World, ids: [Id]) -> Phrase {
 }
 
 // The word that says what a thing is. It's "key" in "brass key", "key to the cellar" and "key 2".
-pub fn noun(name: Str) -> Str {
+pub fn noun(name: Str) -> Str { split_at_noun(name).1 }
+
+// The words between a name's article and its noun, and then the noun.
+pub fn split_at_noun(name: Str) -> (List<Str>, Str) {
   (_, bare) = split_article(name)
   said = unicode.words(if bare.ends_with(")") { bare.cut_last('(').0 } else { bare })
   var size = min(1, said.size)
   while size < said.size and not begins_a_qualifier(said[size..]) { size += 1 }
-  said[..size].last_where(word => word.chars.any(c => unicode.is_letter(c))) else bare
+  at = said[..size].find_last_where(word => word.chars.any(c => unicode.is_letter(c)))
+    else return ([], bare)
+  (said[..at], said[at])
+}
+
+// A lower-case noun's regular plural, and each word whose regular plural it is. Its ending can't
+// tell which it needs: "atlas" is one thing, and "bananas" are several.
+pub fn other_numbers(word: Str) -> List<Text> {
+  singulars = [("s", ""), ("es", ""), ("ies", "y")].filter_map(
+    ((many, one)) => word.strip_suffix(many).map(stem => stem + one)
+  )
+  [plural(word)] + singulars.filter(it => not it.is_empty() and plural(it) == word)
+}
+
+fn plural(word: Str) -> Text {
+  if ["s", "x", "z", "ch", "sh"].any(ending => word.ends_with(ending)) { return word + "es" }
+  if word.strip_suffix("y") is some(stem) and ends_with_consonant(stem) { return stem + "ies" }
+  word + "s"
+}
+
+fn ends_with_consonant(text: Str) -> Bool {
+  text.bytes.last() is some(last) and "bcdfghjklmnpqrstvwxyz".has(last)
 }
 
 // "In" and "on" need an article after them, or a "walk in wardrobe" would be a walk.

@@ -32,8 +32,10 @@ pub spec fn is_unmarked_at(phrase: [Piece], start: Int, name: [Text]) -> Bool {
 }
 
 // Whether an alias is found wherever its words are, in anyone's note.
-spec fn Alias.is_loose(self) -> Bool {
-  @fit != :own_noun and @article is none and @can_span_a_pause
+spec fn Alias.is_loose(self) -> Bool { @is_unconditional() and @can_span_a_pause }
+
+spec fn Alias.is_unconditional(self) -> Bool {
+  @fit != :own_noun and @article is none and @modifiers.is_empty()
 }
 
 spec fn has_words_at(runs: [Text], at: Int, name: [Text]) -> Bool {
