@@ -20,7 +20,11 @@ pub live is_unreadable = @saved.is_unreadable
 pub live story = @saved.value
 pub live played = replay(@story.start, @story.moves)
 pub live world = @played.now
-pub live explored = explore(@world)
+
+// Routes and problems are slow to work out, so they follow from the story without its words, which
+// typing leaves as it was. What's said of them has to take its names from `world`.
+pub live plot = @story.without_words()
+pub live explored = explore(@plot.now())
 pub live problems = find_problems(@explored)
 
 var history = undo.History<Story>.new(max_steps: 200)

@@ -1,10 +1,10 @@
 // Typing changes no route and no problem, so it mustn't wait for them. A page test's clock is
-// simulated, so it's the time limits here that catch a stall.
+// simulated, so it's the time limits here that catch a stall. `type` presses each key in turn.
 import json
 import random
 import test_tabs { BrowserTab, css, open_blank_tab }
 import ./helpers { checks, description, steps, tile }
-import ./prose/explanations { commands, explain_dead_end, explain_problem }
+import ./prose/explanations { commands, explain_problem, word_dead_end }
 import ./prose/pieces { plain }
 import ./rules/exploring { explore }
 import ./rules/locked_worlds { ring_of_boxes, row_of_knots, zigzag }
@@ -24,16 +24,12 @@ fn open_world(world: World) -> BrowserTab {
   tab
 }
 
-fn type_slowly(tab: BrowserTab, field: Str, text: Str) {
-  for size in 1..=text.size { tab.type(field, text[..size]) }
-}
-
 test "a note is typed without a stall among 78 keys that are locked behind themselves" {
   set_time_limit(2m)
   tab = open_world(row_of_knots(40))
   expect checks(tab).count(it => it == "A key is locked behind itself") == 78
   tab.click(css(".room-name", showing: "Room 0"))
-  type_slowly(tab, "Note", "Dust lies thick on every ledge.")
+  tab.type("Note", "Dust lies thick on every ledge.")
   expect description(tab)[1] == "You are in the room 0. Dust lies thick on every ledge."
 
   ring = "Getting the ruby key means unlocking the red door 1, which takes that very key."
@@ -51,7 +47,7 @@ test "no field stalls, whether it's the problems or the route that takes long" {
   tab = open_world(each(row_of_knots(40), ring_of_boxes(97), zigzag(66)))
   for field in ["Note", "Name", "Story title"] {
     text = "word ".repeat(12)
-    type_slowly(tab, field, text)
+    tab.type(field, text)
     expect tab.value(field) == text
   }
 }
@@ -82,7 +78,7 @@ fn check_is_up_to_date(tab: BrowserTab, selected: Id) {
 
   said = match route(world, explored, selected) {
     some(found) => commands(found)
-    none => explain_dead_end(explored, selected)
+    none => word_dead_end(explored, selected).map(it => it.with_names(world))
   }
 
   expect tab.texts(css(".route li, .dead-end p")) == said.map(it => plain(it))

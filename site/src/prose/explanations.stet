@@ -10,33 +10,49 @@ import ../rules/playthrough { Playthrough }
 import ../rules/problems { Problem }
 import ../rules/world { Refusal, World, max_things, player }
 
+// A sentence with an underscore for each of some things. It outlasts a change to their names.
+pub type Wording { pattern: Literal, things: List<Id> }
+
+fn Wording.new(pattern: Literal, things: [Id]) -> Wording { Wording { pattern, things } }
+
+pub fn Wording.with_names(self, world: World) -> Phrase {
+  sentence(@pattern, @things.map(id => the(world, id)))
+}
+
 // An action as the player would type it, in the world where it's taken.
 pub fn command(world: World, action: Action) -> Phrase {
-  it = the(world, action.subject())
-  match action {
-    :open(_) => fill("Open _", [it])
-    :close(_) => fill("Close _", [it])
-    :unlock(_, key) => fill("Unlock _ with _", [it, the(world, key)])
-    :lock(_, key) => fill("Lock _ with _", [it, the(world, key)])
-    :lift(id) => fill(lifting(world, id), [it])
-    :pick_up(_) => fill("Take _", [it])
-    :drop(_) => fill("Drop _", [it])
-    :climb_out(_) => fill(climbing(world), [it])
-    :go_through(door) => {
-      beyond = other_side(world, door, world.room_of(player)) else panic("the action is possible")
-      fill("Go through _ to _", [it, the(world, beyond)])
-    }
-  }
+  word_step(world, action).with_names(world)
 }
 
 pub fn commands(played: Playthrough) -> List<Phrase> {
-  var again = Playthrough(played.start), said = List<Phrase>()
+  word_steps(played).map(step => step.with_names(played.start))
+}
+
+pub fn word_steps(played: Playthrough) -> List<Wording> {
+  var again = Playthrough(played.start), said = List<Wording>()
   for step in played.steps {
-    said.push(command(again.now, step))
+    said.push(word_step(again.now, step))
     _ = again.attempt(step)
   }
 
   said
+}
+
+fn word_step(world: World, action: Action) -> Wording {
+  match action {
+    :open(id) => Wording("Open _", [id])
+    :close(id) => Wording("Close _", [id])
+    :unlock(id, key) => Wording("Unlock _ with _", [id, key])
+    :lock(id, key) => Wording("Lock _ with _", [id, key])
+    :lift(id) => Wording(lifting(world, id), [id])
+    :pick_up(id) => Wording("Take _", [id])
+    :drop(id) => Wording("Drop _", [id])
+    :climb_out(id) => Wording(climbing(world), [id])
+    :go_through(door) => {
+      beyond = other_side(world, door, world.room_of(player)) else panic("the action is possible")
+      Wording("Go through _ to _", [door, beyond])
+    }
+  }
 }
 
 fn lifting(world: World, id: Id) -> Literal {
@@ -82,28 +98,32 @@ fn shut(world: World, place: Place) -> Phrase {
 }
 
 // Follows what keeps a thing out of reach from lock to key, until it comes to the cause.
-pub fn explain_dead_end(explored: Exploration, target: Id) -> List<Phrase> {
+pub fn word_dead_end(explored: Exploration, target: Id) -> List<Wording> {
   world = explored.played.now
-  var said = List<Phrase>(), wanted = target, met = Set.of([target])
+  var said = List<Wording>(), wanted = target, met = Set.of([target])
   loop {
     lock = match obstacle(explored, wanted) {
       some(:lock(lock)) => lock
-      some(:no_way_in(room)) => return said + [explain_problem(world, :no_way_in(room))]
-      some(:no_light(room)) => return said + [explain_problem(world, :no_light(room))]
-      none => return said + [sentence("The player can’t pick up _.", [the(world, wanted)])]
+      some(:no_way_in(room)) => return said + [no_way_in(room)]
+      some(:no_light(room)) => return said + [no_light(room)]
+      none => return said + [Wording("The player can’t pick up _.", [wanted])]
     }
 
-    blocked = [the(world, wanted), the(world, lock)]
     key = world.key_of(lock)
-      else return said + [sentence("The way to _ is barred by _, which no key fits.", blocked)]
-    said.push(sentence("The way to _ is barred by _, which takes _.", blocked + [the(world, key)]))
-    if met.has(key) {
-      return said + [sentence("So _ can never be had.", [the(world, key)])]
-    }
+      else return said
+        + [Wording("The way to _ is barred by _, which no key fits.", [wanted, lock])]
+    said.push(Wording("The way to _ is barred by _, which takes _.", [wanted, lock, key]))
+    if met.has(key) { return said + [Wording("So _ can never be had.", [key])] }
 
     met.add(key)
     wanted = key
   }
+}
+
+fn no_way_in(room: Id) -> Wording { Wording("No doors lead the player to _.", [room]) }
+
+fn no_light(room: Id) -> Wording {
+  Wording("There are things in _ that no light can be brought to.", [room])
 }
 
 pub fn explain_problem(world: World, problem: Problem) -> Phrase {
@@ -113,9 +133,8 @@ pub fn explain_problem(world: World, problem: Problem) -> Phrase {
       sentence("_ _ locked, and no key fits.", [the(world, lock), is_or_are(world, [lock])])
     :fixed_key(key, lock) =>
       sentence("The player can’t pick up _ to unlock _.", [the(world, key), the(world, lock)])
-    :no_way_in(room) => sentence("No doors lead the player to _.", [the(world, room)])
-    :no_light(room) =>
-      sentence("There are things in _ that no light can be brought to.", [the(world, room)])
+    :no_way_in(room) => no_way_in(room).with_names(world)
+    :no_light(room) => no_light(room).with_names(world)
   }
 }
 

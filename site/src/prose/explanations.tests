@@ -25,6 +25,10 @@ fn route_to(world: World, name: Str) -> List<Text> {
   commands(found).map(it => plain(it))
 }
 
+fn explain_dead_end(explored: Exploration, target: Id) -> List<Phrase> {
+  word_dead_end(explored, target).map(it => it.with_names(explored.played.start))
+}
+
 test "the conjuror's escape reads as commands" {
   expect route_to(Example.conjuror.story().start, "roses") == [
     "Open the purse",

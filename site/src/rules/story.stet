@@ -14,6 +14,10 @@ pub Story is Json
 
 pub fn Story.now(self) -> World { replay(@start, @moves).now }
 
+pub fn Story.without_words(self) -> Story {
+  Story { title: "", start: @start.without_words(), moves: @moves }
+}
+
 // Returns false if the player can't do this now.
 pub fn Story.play(edit self, action: Action) -> Bool {
   claim identical(@start, old @start)

@@ -6,8 +6,8 @@ import ./thing { Kind, Thing, can_hold }
 
 pub const player: Id = 0
 
-// Every route and problem is worked out afresh at each change, and at this size a long route
-// can take half a second.
+// Every route and problem is worked out afresh at each change but typing, and at this size that can
+// take a second or more.
 pub const max_things = 200
 
 pub type Refusal = contains_itself | does_not_fit | holds_the_player | too_many
@@ -155,6 +155,18 @@ pub fn World.revise(edit self, id: Id, take thing: Thing) {
   require @has(id) and thing.kind == @at(id).kind
 
   @things[id] = thing
+}
+
+// The same world, with every name and note left blank.
+pub fn World.without_words(self) -> World {
+  claim identical(result.nesting, @nesting) and result.ids == @ids
+  claim every id, thing in @things {
+    result.things.get(id) == Thing { ..thing, name: "", note: "" }
+  }
+
+  var blank = copy self
+  for id, thing in @things { blank.revise(id, Thing { ..thing, name: "", note: "" }) }
+  blank
 }
 
 // Lists a thing just before another, or else last.

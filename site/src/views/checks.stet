@@ -14,7 +14,7 @@ pub view Checks() {
         for i, problem in studio.problems key i {
           <li>
             <h3><Icon name={icons.triangle_alert}/>{heading(problem)}</h3>
-            <p><Prose phrase={explain_problem(studio.explored.played.now, problem)}/></p>
+            <p><Prose phrase={explain_problem(studio.world, problem)}/></p>
           </li>
         }
       </ul>

@@ -2,12 +2,11 @@
 import icons { Icon }
 import ./prose { Prose }
 import ../journey
-import ../prose/explanations { command, commands, explain_dead_end, explain_hindrance }
+import ../prose/explanations { command, explain_hindrance }
 import ../prose/pieces { Phrase, plain, words }
 import ../rules/actions { options }
 import ../rules/nesting { Id }
 import ../rules/obstacles { hindrance }
-import ../rules/playthrough { Playthrough }
 import ../rules/senses { Sense, can_carry }
 import ../rules/world { World, player }
 import ../studio
@@ -31,10 +30,7 @@ pub view Reach(id: Id) {
   }
 
   <Options id={id}/>
-  match journey.current {
-    some(found) => if not found.route.steps.is_empty() { <Route route={found.route}/> }
-    none => <DeadEnd id={id}/>
-  }
+  if journey.current is none { <DeadEnd/> } else if not journey.steps.is_empty() { <Route/> }
 }
 
 fn why_not_sensed(world: World, id: Id, sense: Sense) -> Phrase? {
@@ -58,17 +54,17 @@ view Verdict(name: Literal, verb: Str, why_not: Phrase?, children: view()) {
   </li>
 }
 
-view Route(route: Playthrough) {
-  live said = commands(route)
+view Route() {
+  live said = journey.steps.map(step => step.with_names(studio.world))
   live is_over = journey.next_step is none
 
   <section class="route" aria-label="Route">
     <header>
       <h3 class="eyebrow">
         if @is_over {
-          "Reached in {count(route.steps.size)}"
+          "Reached in {count(@said.size)}"
         } else {
-          "{count(route.steps.size - journey.steps_taken)} away"
+          "{count(@said.size - journey.steps_taken)} away"
         }
       </h3>
       if journey.follow.running {
@@ -97,10 +93,10 @@ view Route(route: Playthrough) {
 
 fn count(steps: Int) -> Text { steps.with_noun("step", "steps") }
 
-view DeadEnd(id: Id) {
+view DeadEnd() {
   <section class="dead-end" aria-label="Dead end">
     <h3 class="eyebrow">"Can never be reached"</h3>
-    for i, said in explain_dead_end(studio.explored, id) key i { <p><Prose phrase={said}/></p> }
+    for i, said in journey.dead_end key i { <p><Prose phrase={said.with_names(studio.world)}/></p> }
   </section>
 }
 
