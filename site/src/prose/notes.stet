@@ -182,6 +182,10 @@ fn Glossary.pieces(self, text: Str, owner: Id) -> Phrase {
 
   runs = runs_of(text)
   folded = runs.map(run => fold(run))
+
+  // Most names can't be anywhere in a note, and aren't worth trying at each of its words.
+  used = Set.of(folded)
+  candidates = @aliases.filter(alias => alias.words.all(word => used.has(word)))
   var pieces = Phrase(), at = 0
 
   // Where the pieces since the last mention begin. Each of them is one run.
@@ -195,11 +199,11 @@ fn Glossary.pieces(self, text: Str, owner: Id) -> Phrase {
 
     invariant every start in 0..plain_from { @misses_nothing_at(pieces, start) }
 
-    if @mention_at(folded, at, owner) is some(first) {
+    if mention_at(candidates, folded, at, owner) is some(first) {
       found = if first.is_hidden {
         first
       } else {
-        @hidden_overlap(folded, at, first.end, owner) else first
+        hidden_overlap(candidates, folded, at, first.end, owner) else first
       }
 
       name = runs[at..found.end].join("")
@@ -216,13 +220,13 @@ fn Glossary.pieces(self, text: Str, owner: Id) -> Phrase {
 }
 
 // The best match that begins at this run.
-fn Glossary.mention_at(self, runs: [Text], at: Int, owner: Id) -> Mention? {
-  claim every alias in @aliases {
+fn mention_at(aliases: [Alias], runs: [Text], at: Int, owner: Id) -> Mention? {
+  claim every alias in aliases {
     if alias.is_loose() and has_words_at(runs, at, alias.words) { result is not none }
   }
 
   var found = List<Match>()
-  for alias in @aliases {
+  for alias in aliases {
     end = alias.end_from(runs, at, owner) else continue
     rank = (-end, alias.is_other_number, Int(alias.fit))
     found.push(Match { thing: alias.thing, is_hidden: alias.is_hidden, end, rank })
@@ -237,9 +241,9 @@ fn Glossary.mention_at(self, runs: [Text], at: Int, owner: Id) -> Mention? {
 
 // A hidden name that begins within these runs and goes on past them. "The red box of matches" gives
 // away a box of matches, even with a red box in view.
-fn Glossary.hidden_overlap(self, runs: [Text], start: Int, end: Int, owner: Id) -> Mention? {
+fn hidden_overlap(aliases: [Alias], runs: [Text], start: Int, end: Int, owner: Id) -> Mention? {
   for at in start + 2..end by 2 {
-    found = @mention_at(runs, at, owner) else continue
+    found = mention_at(aliases, runs, at, owner) else continue
     if found.is_hidden and found.end > end { return found }
   }
 
