@@ -24,12 +24,14 @@ pub type Exploration {
 
 pub fn Exploration.has_reached(self, id: Id) -> Bool { @finds.has(id) }
 
-pub fn explore(world: World) -> Exploration {
+// With `until`, it goes no further once it has reached all of those things.
+pub fn explore(world: World, until: [Id]? = none) -> Exploration {
   var explorer = Exploration { played: Playthrough(world) }
   var finished_rooms = Set<Id>(), exhausted_rooms = Set<Id>()
   loop {
     // A new key or light may be of use in a room that still has a lock, or was dark.
     if explorer.search_here() { finished_rooms = copy exhausted_rooms }
+    if until is some(wanted) and wanted.all(id => explorer.has_reached(id)) { break }
     if explorer.climb_out() { continue }
 
     finished_rooms.add(explorer.room())
@@ -84,8 +86,12 @@ fn Exploration.open_all(edit self, ids: [Id], kind: Kind) -> Bool {
 // A light is only carried off in its case if it can't be picked up by itself.
 fn Exploration.pick_up_something(edit self, ids: [Id]) -> Bool {
   world = @played.now
-  lights = world.ids.filter(id => world.at(id).is_glowing)
-  keys = world.ids.filter(id => world.is_locked(id)).filter_map(id => world.key_of(id))
+  var lights = List<Id>(), keys = List<Id>()
+  for id, thing in world.things {
+    if thing.is_glowing and thing.kind != :room { lights.push(id) }
+    if thing.lid == :locked and thing.key is some(key) { keys.push(key) }
+  }
+
   loose = ids.filter(id => keys.has(id) or lights.has(id))
   cases = ids.filter(id => lights.any(light => world.contains(id, light)))
   for id in loose + cases {

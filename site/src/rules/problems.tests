@@ -1,5 +1,6 @@
 import ./exploring { explore }
 import ./helpers { add_door, dark_hall, hall, top_of }
+import ./locked_worlds { row_of_knots }
 import ./model { Model }
 import ./obstacles { Obstacle }
 import ./random_worlds { random_puzzle, random_world }
@@ -137,6 +138,13 @@ test "every key is caught when there's a choice of doors at each step, and all a
   }
 
   expect problems_in(world).map(problem => problem.subject()) == keys
+}
+
+test "in a row of 39 knots, each key is named with just its own door" {
+  set_time_limit(2m)
+  world = row_of_knots(40)
+  expect problems_in(world)
+    == world.all_of(:door).map(door => Problem.key_behind_itself(door - 1, [door]))
 }
 
 test "a key isn't blamed for its own door when there's a way round, though neither is in reach" {

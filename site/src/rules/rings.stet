@@ -1,4 +1,5 @@
 // Finds the keys that are locked behind themselves.
+import ./actions { Action }
 import ./exploring { Exploration, explore }
 import ./nesting { Id }
 import ./obstacles { locks_before }
@@ -78,8 +79,20 @@ fn ring_by_picking_locks(explored: Exploration, key: Id) -> List<Id>? {
 
   // It has to be from the start, since a lock that the player began on may be lost in the dark.
   picked = with_locks_picked(explored.played.start, own_locks)
-  way = try route(picked, explore(picked), key)
-  way.steps.filter_map(step => if step is :open(id) and world.is_locked(id) { id } else { none })
+  toured = explore(picked, until: [key])
+  errands = toured.errands[..(try toured.finds.get(key)).errands_run]
+  opened = locks_opened(world, errands.map(errand => errand.action))
+
+  // A route is slow to find, and can only leave some of these out. It needs at least one.
+  if opened.size == 1 {
+    opened
+  } else {
+    locks_opened(world, (try route(picked, toured, key)).steps)
+  }
+}
+
+fn locks_opened(world: World, steps: [Action]) -> List<Id> {
+  steps.filter_map(step => if step is :open(id) and world.is_locked(id) { id } else { none })
 }
 
 // A *knot* is some keys that keep one another out of reach even if every other lock is picked, and
@@ -96,8 +109,14 @@ fn add_knots(edit rings: Rings, world: World, keys: [Id]) -> Bool {
     if not still_out_of_reach(world, [key]).is_empty() { add_knot(edit rings, world, [key]) }
   }
 
-  while smallest_knot(world, locked_away.filter(key => not rings.has(key))) is some(knot) {
+  // Keys are tried one more at a time, and a knot is taken out as soon as it's complete. So there
+  // are few to search among.
+  var loose = List<Id>()
+  for key in reverse still_out_of_reach(world, locked_away.filter(it => not rings.has(it))) {
+    loose.insert(0, key)
+    knot = smallest_knot(world, loose) else continue
     add_knot(edit rings, world, knot)
+    loose.retain(it => not knot.has(it))
   }
 
   locked_away.size < stuck.size
@@ -105,10 +124,11 @@ fn add_knots(edit rings: Rings, world: World, keys: [Id]) -> Bool {
 
 fn add_knot(edit rings: Rings, world: World, knot: [Id]) {
   rest = with_other_locks_picked(world, knot)
+  locks = locks_in(rest)
+  explored = if locks.size > 1 { explore(rest) } else { none }
   for key in knot {
-    locks = locks_in(rest).sorted_by(lock => world.key_of(lock) != key)
-    on_the_way = if locks.size > 1 { ring_by_picking_locks(explore(rest), key) } else { none }
-    rings[key] = on_the_way else locks
+    on_the_way = if explored is some(it) { ring_by_picking_locks(it, key) } else { none }
+    rings[key] = on_the_way else locks.sorted_by(lock => world.key_of(lock) != key)
   }
 }
 
@@ -126,7 +146,7 @@ fn smallest_knot(world: World, keys: [Id]) -> List<Id>? {
 // As many of the keys as can't be reached, even if every lock but theirs is picked.
 fn still_out_of_reach(world: World, keys: [Id]) -> List<Id> {
   if keys.is_empty() { return [] }
-  explored = explore(with_other_locks_picked(world, keys))
+  explored = explore(with_other_locks_picked(world, keys), until: keys)
   left = keys.filter(key => not explored.has_reached(key))
 
   // Having a key is less than having its lock picked, if that lock has been lost in the dark.
