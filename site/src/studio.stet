@@ -3,8 +3,7 @@ import storage
 import extra/undo
 import widgets/toasts
 import ./examples { Example }
-import ./prose/explanations { explain_refusal }
-import ./prose/phrases { the }
+import ./prose/explanations { explain_deletion, explain_refusal }
 import ./prose/pieces { plain }
 import ./rules/actions { Action }
 import ./rules/exploring { explore }
@@ -75,12 +74,11 @@ pub fn start_here() { change(it => it.start_here()) }
 pub fn move(id: Id, to: Place) { revise(it => it.move(id, to)) }
 
 pub fn remove(id: Id) {
-  name = plain(the(@world, id))
-  contents = if @world.at(id).kind == :room { ", and all that was in it" } else { "" }
+  said = plain(explain_deletion(@story, id))
   holder = @world.place_of(id)?.holder else player
   if revise(it => it.remove(id)) {
     select(holder)
-    toasts.show("Deleted {name}{contents}.")
+    toasts.show(said)
   }
 }
 

@@ -193,3 +193,46 @@ test "a small brass key isn't given away as the brass key or the small key" {
   expect description(tab)[2]
     == "You can see a rug and an iron key. {note} Under the rug is a small brass key."
 }
+
+// The player is in the hall, and a study with a desk and a bag of one coin is through an arch.
+fn open_study() -> BrowserTab {
+  var world = World("hall")
+  study = world.add(Thing { name: "study", kind: :room, is_glowing: true }, none)
+  _ = world.add(Thing { name: "arch", kind: :door, leads_to: study }, inside(hall))
+  _ = world.add(Thing { name: "desk", is_fixed: true }, inside(study))
+  _ = world.add(Thing { name: "coin" }, inside(world.add(Thing { name: "bag" }, inside(study))))
+  open_world(world)
+}
+
+fn play(tab: BrowserTab, name: Str, step: Str) {
+  tab.click(entry(name))
+  tab.click(role(:button, step))
+}
+
+test "deleting a room names what had been carried out of it, and Undo restores it all" {
+  tab = open_study()
+  play(tab, "arch", "Go through the arch to the study")
+  play(tab, "bag", "Take the bag")
+  play(tab, "arch", "Go through the arch to the hall")
+  before = (description(tab), tab.texts(css(".entry .name")), last_move(tab))
+  tab.click(entry("study"))
+  tab.click("Delete")
+  expect tab.is_visible(
+    "Deleted the study, and all that was in it. That includes the bag and the coin, which had been carried out."
+  )
+  expect tab.count(tile("bag")) == 0
+  tab.click("Undo")
+  expect (description(tab), tab.texts(css(".entry .name")), last_move(tab)) == before
+}
+
+test "deleting a room names nothing that's still in it, even in the player's hands" {
+  tab = open_study()
+  if each(false, true) {
+    play(tab, "arch", "Go through the arch to the study")
+    play(tab, "bag", "Take the bag")
+  }
+
+  tab.click(entry("study"))
+  tab.click("Delete")
+  expect tab.is_visible("Deleted the study, and all that was in it.")
+}

@@ -8,6 +8,7 @@ import ../rules/nesting { Id, Place }
 import ../rules/obstacles { Hindrance, obstacle }
 import ../rules/playthrough { Playthrough }
 import ../rules/problems { Problem }
+import ../rules/story { Story }
 import ../rules/world { Refusal, World, max_things, player }
 
 // A sentence with an underscore for each of some things. It outlasts a change to their names.
@@ -154,6 +155,16 @@ pub fn explain_held_back(world: World, said: Phrase) -> Phrase {
   names = Map.of(awaited(world, said).map(id => the(world, id)), name => (plain(name), name))
   parts: List<Phrase> = [[quote(plain(said).trim())], listed(names.values())]
   fill("“_” is held back, as the player can’t perceive _.", parts)
+}
+
+// `story` is as it was before the deletion.
+pub fn explain_deletion(story: Story, id: Id) -> Phrase {
+  it = the(story.start, id)
+  if story.start.at(id).kind != :room { return fill("Deleted _.", [it]) }
+  said = fill("Deleted _, and all that was in it.", [it])
+  carried = story.carried_out_of(id).map(object => the(story.start, object))
+  if carried.is_empty() { return said }
+  said + fill(" That includes _, which had been carried out.", [listed(carried)])
 }
 
 pub fn explain_refusal(refusal: Refusal) -> Text {

@@ -70,6 +70,15 @@ pub fn Story.remove(edit self, id: Id) {
   @take_back_until(_ => true)
 }
 
+// The objects that start in a room and have been played out of it, in the order that they were
+// added.
+pub fn Story.carried_out_of(self, room: Id) -> List<Id> {
+  now = @now()
+  @start.all_of(:object)
+    .filter(id => @start.room_of(id) == room and now.room_of(id) != room)
+    .sorted()
+}
+
 fn Story.take_back_until(edit self, shows_edit: fn(World) -> Bool) {
   @moves = replay(@start, @moves).steps
   while not @moves.is_empty() and not shows_edit(@now()) { _ = @moves.pop() }

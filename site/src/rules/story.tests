@@ -1,4 +1,7 @@
+import random
 import ./helpers { add_door, hall, top_of }
+import ./model { Model }
+import ./random_worlds { random_puzzle }
 import ./world { inside, player }
 
 const key = 2
@@ -61,4 +64,26 @@ test "a door that's moved to the room it leads to then leads back" {
   door = add_door(edit story.start, "door", hall, yard)
   story.move(door, inside(yard))
   expect story.now().far_side(door) == hall
+}
+
+test "all that a room's deletion takes from elsewhere is listed, in the order it was added" (
+  seed: u64,
+) {
+  var rng = random.new(seed), story = Story { title: "", start: random_puzzle(seed) }
+  for id in rng.sample(story.start.ids, 6) { story.start.reorder(id, none) }
+  for id in story.start.all_of(:door) { story.revise(id, it => it.lid = :lidless) }
+
+  var model = Model(story.start)
+  for _ in 0..30 {
+    step = rng.choice(model.actions()) else break
+    expect story.play(step)
+    model = model.after(step)
+  }
+
+  for room in story.start.all_of(:room).filter(it => it != story.start.room_of(player)) {
+    var after = copy story
+    after.remove(room)
+    expect story.carried_out_of(room) == model.ids()
+      .filter(id => not after.start.has(id) and id != room and not model.holds(room, id))
+  }
 }
