@@ -280,6 +280,15 @@ test "a hidden name is found if it has no letters, or a note only types them ano
   expect told(world)[2].contains(gossip)
 }
 
+test "a hidden name is found though a byte order mark was pasted into it" {
+  (name, note) = each(
+    ("a\u{feff}x\0", "Beware: a\u{feff}x\0"),
+    ("old lan\u{feff}tern", "The lanterns are under it."),
+    ("a\u{feff}key", "The key is under it."),
+  )
+  expect told_of_rug(note, [], [name]) == "You can see a rug."
+}
+
 test "a hidden name is held back, whatever it's made of" (before: Text, letter: Char, after: Text) {
   var world = World("hall")
   name = "{before}x{letter}{after}"
