@@ -75,7 +75,11 @@ pub fn Glossary.new(world: World) -> Glossary {
     // "The cellar. Door…" gives the cellar away, even with a cellar door in view. A hidden name is
     // found in spite of a pause, since that can only hold a sentence back.
     can_span_a_pause = is_hidden or has_pause(name)
-    aliases += aliases_of(thing, name).map(alias => Alias { ..alias, is_hidden, can_span_a_pause })
+    var own = aliases_of(thing, name)
+
+    // A byte order mark parts a name's words, but in a note it's as if it weren't there.
+    if name.contains("\u{feff}") { own += aliases_of(thing, name.replace("\u{feff}", "")) }
+    aliases += own.map(alias => Alias { ..alias, is_hidden, can_span_a_pause })
   }
 
   Glossary { aliases, hidden_signs: hidden_signs(world, things) }
