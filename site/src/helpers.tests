@@ -1,5 +1,15 @@
-// Ways to read the page back.
-import test_tabs { BrowserTab, css }
+// Ways to work the page, and to read it back.
+import json
+import test_tabs { BrowserTab, css, open_blank_tab, role }
+import ./rules/story { Story }
+import ./rules/world { World }
+
+pub fn open_world(world: World) -> BrowserTab {
+  tab = open_blank_tab()
+  tab.store(:local, "story", json.encode(Story { title: "", start: world }))
+  tab.visit("/")
+  tab
+}
 
 pub fn description(tab: BrowserTab) -> List<Text> {
   tab.texts(css(".description h2, .description p"))
@@ -35,4 +45,14 @@ pub fn checks(tab: BrowserTab) -> List<Text> { tab.texts(css(".checks h3, .check
 pub fn open_example(tab: BrowserTab, title: Str) {
   tab.click("Stories")
   tab.click(title)
+}
+
+pub fn buttons_for(tab: BrowserTab, name: Str) -> List<Text> {
+  tab.click(tile(name))
+  tab.texts(css(".options button"))
+}
+
+pub fn play(tab: BrowserTab, name: Str, step: Str) {
+  tab.click(entry(name))
+  tab.click(role(:button, step))
 }

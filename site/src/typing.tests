@@ -2,8 +2,8 @@
 // simulated, so it's the time limits here that catch a stall. `type` presses each key in turn.
 import json
 import random
-import test_tabs { BrowserTab, css, open_blank_tab }
-import ./helpers { checks, description, steps, tile }
+import test_tabs { BrowserTab, css }
+import ./helpers { checks, description, open_world, steps, tile }
 import ./prose/explanations { commands, explain_problem, word_dead_end }
 import ./prose/pieces { plain }
 import ./rules/exploring { explore }
@@ -16,13 +16,6 @@ import ./rules/story { Story }
 import ./rules/world { World }
 
 with test_tabs
-
-fn open_world(world: World) -> BrowserTab {
-  tab = open_blank_tab()
-  tab.store(:local, "story", json.encode(Story { title: "", start: world }))
-  tab.visit("/")
-  tab
-}
 
 test "a note is typed without a stall among 78 keys that are locked behind themselves" {
   set_time_limit(2m)

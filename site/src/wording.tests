@@ -1,27 +1,15 @@
 // How a writer's own names and notes come out on the page.
-import json
-import test_tabs { BrowserTab, css, open_blank_tab, role }
+import test_tabs { BrowserTab, css, role }
 import unicode
 import ./examples { Example }
-import ./helpers { description, entry, last_move, sensed, steps, tile }
+import ./helpers {
+  buttons_for, description, entry, last_move, open_world, play, sensed, steps, tile,
+}
 import ./rules/helpers as builders { hall, top_of, under }
-import ./rules/story { Story }
 import ./rules/thing { Thing }
 import ./rules/world { World, inside, player }
 
 with test_tabs
-
-fn open_world(world: World) -> BrowserTab {
-  tab = open_blank_tab()
-  tab.store(:local, "story", json.encode(Story { title: "Words", start: world }))
-  tab.visit("/")
-  tab
-}
-
-fn buttons_for(tab: BrowserTab, name: Str) -> List<Text> {
-  tab.click(tile(name))
-  tab.texts(css(".options button"))
-}
 
 test "a brass key is introduced with one article, once the rug is lifted" {
   var world = World("hall")
@@ -202,11 +190,6 @@ fn open_study() -> BrowserTab {
   _ = world.add(Thing { name: "desk", is_fixed: true }, inside(study))
   _ = world.add(Thing { name: "coin" }, inside(world.add(Thing { name: "bag" }, inside(study))))
   open_world(world)
-}
-
-fn play(tab: BrowserTab, name: Str, step: Str) {
-  tab.click(entry(name))
-  tab.click(role(:button, step))
 }
 
 test "deleting a room names what had been carried out of it, and Undo restores it all" {
