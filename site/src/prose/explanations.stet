@@ -4,7 +4,7 @@ import ./phrases { is_or_are, listed, the }
 import ./pieces { Phrase, fill, plain, quote, sentence, words }
 import ../rules/actions { Action, other_side }
 import ../rules/exploring { Exploration }
-import ../rules/nesting { Id, Place }
+import ../rules/nesting { Id, Place, Relation }
 import ../rules/obstacles { Hindrance, obstacle }
 import ../rules/playthrough { Playthrough }
 import ../rules/problems { Problem }
@@ -48,12 +48,19 @@ fn word_step(world: World, action: Action) -> Wording {
     :lift(id) => Wording(lifting(world, id), [id])
     :pick_up(id) => Wording("Take _", [id])
     :drop(id) => Wording("Drop _", [id])
+    :put_away(id, to) => Wording(putting(to.relation), [id, to.holder])
     :climb_out(id) => Wording(climbing(world), [id])
     :go_through(door) => {
       beyond = other_side(world, door, world.room_of(player)) else panic("the action is possible")
       Wording("Go through _ to _", [door, beyond])
     }
   }
+}
+
+table putting(relation: Relation) -> Literal {
+  :inside => "Put _ in _"
+  :on     => "Put _ on _"
+  :under  => "Put _ under _"
 }
 
 fn lifting(world: World, id: Id) -> Literal {

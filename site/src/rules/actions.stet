@@ -1,6 +1,6 @@
 // What the player can do, when they can do it, and what it changes.
 import json { Json }
-import ./nesting { Id, Place }
+import ./nesting { Id, Place, Relation }
 import ./senses {
   can_carry, can_touch, enclosure, is_barrier, is_cut_off, is_within,
   its_lid_is_the_nearest_barrier, shut_containers_block_touch,
@@ -18,6 +18,7 @@ pub type Action =
   | drop(Id)
   | climb_out(Id)
   | go_through(Id)
+  | put_away(Id, to: Place)
 
 pub Action is Json
 
@@ -25,7 +26,7 @@ pub Action is Json
 pub fn Action.subject(self) -> Id {
   match self {
     :open(id) | :close(id) | :unlock(id, _) | :lock(id, _) | :lift(id) => id
-    :pick_up(id) | :drop(id) | :climb_out(id) | :go_through(id) => id
+    :pick_up(id) | :drop(id) | :climb_out(id) | :go_through(id) | :put_away(id, _) => id
   }
 }
 
@@ -38,7 +39,8 @@ pub fn is_possible(world: World, action: Action) -> Bool {
     :lock(id, key) => thing.lid == :closed and has_key(world, id, key)
     :lift(id) => not thing.is_lifted and can_get_under(world, id)
     :pick_up(id) => not world.is_in_hand(id) and can_carry(world, id)
-    :drop(id) => world.is_in_hand(id) and thing.is_portable()
+    :drop(id) => can_let_go(world, id)
+    :put_away(id, to) => can_let_go(world, id) and can_put(world, id, to)
     :climb_out(id) => can_climb_out(world, id)
     :go_through(id) => not thing.is_shut() and destination(world, id) is not none
   }
@@ -74,11 +76,41 @@ pub fn options(world: World, id: Id) -> List<Action> {
   var actions: List<Action> = [:go_through(id), :open(id), :close(id)]
   if world.key_of(id) is some(key) { actions.append([:unlock(id, key), :lock(id, key)]) }
   actions.append([:lift(id), :pick_up(id), :drop(id), :climb_out(id)])
+  if can_let_go(world, id) {
+    for holder in world.ids {
+      actions.append(Relation.all.map(relation => Action.put_away(id, Place { holder, relation })))
+    }
+  }
+
   actions.filter(action => is_possible(world, action))
 }
 
 fn has_key(world: World, lock: Id, key: Id) -> Bool {
   world.key_of(lock) == key and world.is_in_hand(key)
+}
+
+fn can_let_go(world: World, id: Id) -> Bool { world.is_in_hand(id) and world.at(id).is_portable() }
+
+fn can_put(world: World, id: Id, to: Place) -> Bool {
+  is_on_offer(world, to)
+    and to.holder != id
+    and not world.contains(id, to.holder)
+    and not (to.relation == :under and world.contains(player, to.holder))
+}
+
+// Whether the player can get at a place that takes things, other than the one where they are.
+fn is_on_offer(world: World, place: Place) -> Bool {
+  holder = world.things.get(place.holder) else return false
+  holder.takes(place.relation)
+    and not (place.relation == :inside and holder.is_shut())
+    and world.place_of(player) != place
+    and can_touch(world, place.holder)
+    and not confines_the_player(world, place.holder)
+}
+
+// Whether the player, who can touch a thing, is shut in it or covered by it.
+fn confines_the_player(world: World, id: Id) -> Bool {
+  enclosure(world, player, :touch)?.holder == id
 }
 
 fn can_get_under(world: World, id: Id) -> Bool {
@@ -119,17 +151,25 @@ pub fn perform(edit world: World, action: Action) {
     :open(id) => set_lid(edit world, id, :open)
     :close(id) | :unlock(id, _) => set_lid(edit world, id, :closed)
     :lock(id, _) => set_lid(edit world, id, :locked)
-    :lift(id) => world.revise(id, Thing { ..world.at(id), is_lifted: true })
+    :lift(id) => set_lifted(edit world, id, true)
     :pick_up(id) => pick_up(edit world, id)
     :drop(id) => put(edit world, id, place_of(world, player))
     :climb_out(id) => put(edit world, player, place_of(world, id))
     :go_through(id) =>
       put(edit world, player, inside(destination(world, id) else panic("it's possible")))
+    :put_away(id, to) => {
+      put(edit world, id, to)
+      if to.relation == :under { set_lifted(edit world, to.holder, false) }
+    }
   }
 }
 
 pub spec fn is_in_hand_after(action: Action, id: Id, was_in_hand: Bool) -> Bool {
-  action == :pick_up(id) or (was_in_hand and action != :drop(id))
+  match action {
+    :pick_up(taken) if taken == id => true
+    :drop(left) | :put_away(left, _) if left == id => false
+    else => was_in_hand
+  }
 }
 
 pub spec fn is_locked_after(action: Action, id: Id, was_locked: Bool) -> Bool {
@@ -141,6 +181,10 @@ pub spec fn is_locked_after(action: Action, id: Id, was_locked: Bool) -> Bool {
 }
 
 fn set_lid(edit world: World, id: Id, lid: Lid) { world.revise(id, Thing { ..world.at(id), lid }) }
+
+fn set_lifted(edit world: World, id: Id, is_lifted: Bool) {
+  world.revise(id, Thing { ..world.at(id), is_lifted })
+}
 
 // What was under a thing is left behind, in plain view.
 fn pick_up(edit world: World, id: Id) {

@@ -7,6 +7,10 @@ fn every_attempt(world: World, id: Id) -> List<Action> {
   var attempts: List<Action> = [:open(id), :close(id), :lift(id), :pick_up(id), :drop(id)]
   attempts.append([:climb_out(id), :go_through(id)])
   for key in world.ids { attempts.append([:unlock(id, key), :lock(id, key)]) }
+  for holder in world.ids + [world.next_id] {
+    for relation in Relation.all { attempts.push(:put_away(id, Place { holder, relation })) }
+  }
+
   attempts
 }
 

@@ -1,7 +1,7 @@
 // A plain model of what the player can sense and do, written from README.md. It copies a world's
 // data and calls none of the rules, so a slip in them isn't repeated here.
 import ./actions { Action }
-import ./nesting { Id, Place }
+import ./nesting { Id, Place, Relation }
 import ./thing { Kind, Lid }
 import ./world { World, player }
 
@@ -15,6 +15,8 @@ pub data Item {
   is_glowing: Bool,
   is_fixed: Bool,
   is_lifted: Bool,
+  // The ways that it's marked as taking things.
+  ways: List<Relation>,
 }
 
 // An item's position is its id.
@@ -27,6 +29,11 @@ pub fn Model.new(world: World) -> Model {
   var items = List<Item>()
   for id in 0..world.next_id {
     thing = world.things[id]
+    marks = [
+      (Relation.inside, thing.takes_in),
+      (Relation.on, thing.takes_on),
+      (Relation.under, thing.takes_under),
+    ]
     items.push(Item {
       kind: thing.kind,
       place: world.nesting.spots[id].place,
@@ -37,6 +44,7 @@ pub fn Model.new(world: World) -> Model {
       is_glowing: thing.is_glowing,
       is_fixed: thing.is_fixed,
       is_lifted: thing.is_lifted,
+      ways: marks.filter(mark => mark.1).map(mark => mark.0),
     })
   }
 
@@ -93,10 +101,38 @@ pub fn Model.in_reach(self) -> List<Id> {
 }
 
 // All that the player can do now.
-pub fn Model.actions(self) -> List<Action> { @in_reach().flat_map(id => @actions_on(id)) }
+pub fn Model.actions(self) -> List<Action> { @actions_among(@in_reach()) }
 
-// What the player can do with something that they can touch.
-pub fn Model.actions_on(self, id: Id) -> List<Action> {
+fn Model.actions_among(self, in_reach: [Id]) -> List<Action> {
+  var found = in_reach.flat_map(id => @actions_on(id))
+  loose = found.filter_map(action => if action is :drop(id) { id } else { none })
+  for to in in_reach.flat_map(id => @open_sides(id)) {
+    if to.relation == :under and @holds(player, to.holder) { continue }
+    for id in loose {
+      if id != to.holder and not @holds(id, to.holder) { found.push(:put_away(id, to)) }
+    }
+  }
+
+  found
+}
+
+// The places at a thing that could take something now, but for the one where the player is.
+fn Model.open_sides(self, id: Id) -> List<Place> {
+  item = @items[id]
+  if item.kind != :object or @traps_the_player(id) { return [] }
+  has_way_in = if item.lid == :lidless { item.ways.has(:inside) } else { item.lid == :open }
+  Relation.all
+    .filter(relation => if relation == :inside { has_way_in } else { item.ways.has(relation) })
+    .map(relation => Place { holder: id, relation })
+    .filter(place => place != @whereabouts())
+}
+
+fn Model.traps_the_player(self, id: Id) -> Bool {
+  @places_around(player).any(place => place.holder == id and not @lets_by(place, false))
+}
+
+// What the player can do with something that they can touch, and that needs no other place.
+fn Model.actions_on(self, id: Id) -> List<Action> {
   item = @items[id]
   var found = List<Action>()
   if item.lid == :closed { found.push(:open(id)) }
@@ -137,6 +173,10 @@ pub fn Model.after(self, action: Action) -> Model {
     :lock(id, _) => items[id].lid = :locked
     :lift(id) => items[id].is_lifted = true
     :drop(id) => items[id].place = @whereabouts()
+    :put_away(id, to) => {
+      items[id].place = to
+      if to.relation == :under { items[to.holder].is_lifted = false }
+    }
     :climb_out(id) => items[player].place = @items[id].place
     :go_through(id) =>
       items[player].place = @room_beyond(id).map(room => Place { holder: room, relation: :inside })
@@ -157,8 +197,14 @@ pub data Outcome { touched: Set<Id> = Set(), held: Set<Id> = Set() }
 // Tries every action in every state that the player can get to, including the unhelpful ones.
 pub fn Model.search_everything(self) -> Outcome { @search(actions => copy actions) }
 
-// For worlds with too many states for that. It opens whatever it can at once, and never shuts or
-// drops anything, but still tries every order of taking things, climbing out and going about.
+// The same, but it leaves things on the floor or in hand, which makes far fewer states.
+pub fn Model.search_without_stowing(self) -> Outcome {
+  @search(actions => actions.filter(it => it is not :put_away(_, _)))
+}
+
+// For worlds with too many states for either. It opens whatever it can at once, and never shuts,
+// drops or puts away anything, but still tries every order of taking things, climbing out and going
+// about.
 pub fn Model.search_forward(self) -> Outcome {
   @search(actions => match actions.first_where(it => it is :open(_) | :unlock(_, _) | :lift(_)) {
     some(opening) => [opening]
@@ -175,7 +221,7 @@ fn Model.search(self, worth_trying: fn([Action]) -> List<Action>) -> Outcome {
       if model.is_in_hand(id) { outcome.held.add(id) }
     }
 
-    for action in worth_trying(in_reach.flat_map(id => model.actions_on(id))) {
+    for action in worth_trying(model.actions_among(in_reach)) {
       next = model.after(action)
       if seen.has(next) { continue }
       seen.add(next)

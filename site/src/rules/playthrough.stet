@@ -27,7 +27,7 @@ pub spec fn respects_locks(start: World, steps: [Action]) -> Bool {
   }
 }
 
-// The player began with it or has picked it up, and hasn't dropped it since.
+// The player began with it or has picked it up, and hasn't dropped it or put it away since.
 pub spec fn is_holding(start: World, steps: [Action], id: Id) -> Bool {
   last = steps.last() else return start.is_in_hand(id)
   is_in_hand_after(last, id, is_holding(start, steps[..steps.size - 1], id))

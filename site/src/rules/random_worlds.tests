@@ -26,7 +26,20 @@ pub fn random_world(seed: u64, size: Int = 7) -> World {
   }
 
   if rng.below(3) == 0 { scatter(edit world, edit rng, player) }
+  add_marks(edit world, edit rng)
   world
+}
+
+// Only an object's marks count, but a story's file can have them on anything.
+fn add_marks(edit world: World, edit rng: random.Rng) {
+  for id in copy world.ids {
+    world.revise(id, Thing {
+      ..world.at(id),
+      takes_in: rng.below(3) == 0,
+      takes_on: rng.below(3) == 0,
+      takes_under: rng.below(3) == 0,
+    })
+  }
 }
 
 fn random_thing(edit rng: random.Rng, id: Id, first_key: Id, last_key: Id) -> Thing {
@@ -96,6 +109,7 @@ pub fn random_puzzle(seed: u64) -> World {
     }
   }
 
+  add_marks(edit world, edit rng)
   world
 }
 

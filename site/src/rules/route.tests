@@ -78,12 +78,17 @@ fn check_routes(world: World, searched: Outcome) {
 
 test "there's a route to just those things that some series of actions reaches" (seed: u64) {
   set_time_limit(2m)
-  world = random_world(seed, size: 5)
-  searched = Model(world).search_everything()
-  check_routes(world, searched)
+  (tiny, small) = (random_world(seed, size: 4), random_world(seed, size: 5))
+  searches = [
+    (tiny, Model(tiny).search_everything()),
+    (small, Model(small).search_without_stowing()),
+  ]
+  for (world, searched) in searches {
+    check_routes(world, searched)
 
-  // The larger worlds below rely on this.
-  expect Model(world).search_forward() == searched
+    // The larger worlds below rely on this.
+    expect Model(world).search_forward() == searched
+  }
 }
 
 test "in larger worlds, there's a route to just what a search reaches" (seed: u64) {

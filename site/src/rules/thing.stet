@@ -24,6 +24,10 @@ pub data Thing {
   is_fixed: Bool = false,
   // What's under a thing stays covered until it has been lifted or looked under.
   is_lifted: Bool = false,
+  // These say what the player can do with an object. The writer can still nest anything anywhere.
+  takes_in: Bool = false,
+  takes_on: Bool = false,
+  takes_under: Bool = false,
 }
 
 pub Thing is Json
@@ -31,6 +35,15 @@ pub Thing is Json
 pub fn Thing.is_shut(self) -> Bool { @lid is :closed | :locked }
 
 pub fn Thing.is_portable(self) -> Bool { @kind == :object and not @is_fixed }
+
+// Whether it's a kind of thing that the player can put things in, on or under.
+pub fn Thing.takes(self, relation: Relation) -> Bool {
+  @kind == :object and match relation {
+    :inside => @takes_in or @lid != :lidless
+    :on => @takes_on
+    :under => @takes_under
+  }
+}
 
 // Whether one kind of thing can be put in, on or under another. What's inside the player is what
 // they carry.

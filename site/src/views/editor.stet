@@ -135,6 +135,19 @@ view Traits(id: Id, thing: Thing) {
       <Trait is_on={thing.is_fixed} on.toggle={mark(id, it => it.is_fixed = value)}>
         <Icon name={icons.anchor}/>"Fixed"
       </Trait>
+      <Trait
+        is_on={thing.takes(:inside)}
+        disabled={thing.lid != :lidless}
+        on.toggle={mark(id, it => it.takes_in = value)}
+      >
+        "Takes things in"
+      </Trait>
+      <Trait is_on={thing.takes_on} on.toggle={mark(id, it => it.takes_on = value)}>
+        "Takes things on"
+      </Trait>
+      <Trait is_on={thing.takes_under} on.toggle={mark(id, it => it.takes_under = value)}>
+        "Takes things under"
+      </Trait>
       if covers_something {
         <Trait is_on={thing.is_lifted} on.toggle={mark(id, it => it.is_lifted = value)}>
           <Icon name={icons.arrow_up_from_line}/>"What’s under it shows"
@@ -144,8 +157,8 @@ view Traits(id: Id, thing: Thing) {
   </div>
 }
 
-view Trait(is_on: Bool, children: view(), on.toggle: Bool) {
-  <button type="button" class="small" aria-pressed={is_on} on.click={on.toggle(not is_on)}>
+view Trait(is_on: Bool, children: view(), on.toggle: Bool, ...button) {
+  <button type="button" class="small" aria-pressed={is_on} on.click={on.toggle(not is_on)} ...>
     children()
   </button>
 }

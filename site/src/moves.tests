@@ -1,0 +1,103 @@
+// Putting things away, climbing in and switching lights, as a writer plays them.
+import test_tabs { BrowserTab, css }
+import ./helpers {
+  buttons_for, checks, description, drawn, entry, last_move, open_world, play, steps, tile,
+}
+import ./rules/helpers as builders { dark_hall, hall, under }
+import ./rules/thing { Thing }
+import ./rules/world { World, inside, player }
+
+with test_tabs
+
+fn route_to(tab: BrowserTab, name: Str) -> List<Text> {
+  tab.click(entry(name))
+  steps(tab)
+}
+
+// The player has shut the only lamp in a case.
+fn shut_the_lamp_away(is_transparent: Bool) -> BrowserTab {
+  var world = dark_hall()
+  _ = world.add(Thing { name: "lamp", is_glowing: true }, inside(player))
+  _ = world.add(Thing { name: "case", lid: :closed, is_fixed: true, is_transparent }, inside(hall))
+  tab = open_world(world)
+  expect buttons_for(tab, "lamp") == ["Drop the lamp"]
+  play(tab, "case", "Open the case")
+  play(tab, "lamp", "Put the lamp in the case")
+  play(tab, "case", "Close the case")
+  tab
+}
+
+test "a lamp that's put in a glass case still shines, and is back in hand on Restart" {
+  tab = shut_the_lamp_away(true)
+  expect description(tab)[2] == "You can see a closed case. In the case, out of reach, is a lamp."
+  expect route_to(tab, "lamp") == ["Open the case"]
+  tab.click("Restart")
+  expect drawn(tab, "inside", "player") == ["lamp"]
+}
+
+test "a lamp that's put in an opaque case leaves it too dark, until that's taken back" {
+  tab = shut_the_lamp_away(false)
+  expect description(tab)[0] == "Darkness" and checks(tab)[0] == "It’s too dark"
+  tab.click(each("Back", "Undo"))
+  expect checks(tab) == ["The player can reach everything."]
+  expect last_move(tab) == "Move 2 › Put the lamp in the case"
+}
+
+test "a key that's put under a mat covers the coin too, and needs the mat's mark" {
+  var world = World("hall")
+  _ = world.add(Thing { name: "key" }, inside(player))
+  mat = world.add(Thing { name: "mat", takes_under: true }, inside(hall))
+  _ = world.add(Thing { name: "coin" }, under(mat))
+  _ = world.add(Thing { name: "rock" }, inside(hall))
+  tab = open_world(world)
+  expect buttons_for(tab, "key") == ["Drop the key", "Put the key under the mat"]
+  play(tab, "mat", "Lift the mat")
+  play(tab, "key", "Put the key under the mat")
+  expect description(tab)[2] == "You can see a mat and a rock."
+  expect route_to(tab, "key") == ["Lift the mat"] and route_to(tab, "coin") == ["Lift the mat"]
+
+  tab.reload()
+  expect last_move(tab) == "Move 2 › Put the key under the mat"
+  tab.click(tile("mat"))
+  tab.click("Takes things under")
+  expect last_move(tab) == "Move 1 › Lift the mat"
+  expect tab.is_visible("Took back 1 move to make that change.")
+
+  tab.click("Undo")
+  tab.click("Restart")
+  play(tab, "mat", "Take the mat")
+  expect buttons_for(tab, "key") == ["Drop the key"]
+}
+
+test "a key goes in a carried bag or its box, and has to be taken out again to be used" {
+  var world = World("hall")
+  key = world.add(Thing { name: "key" }, inside(player))
+  bag = world.add(Thing { name: "bag", lid: :open }, inside(player))
+  _ = world.add(Thing { name: "box", lid: :open }, inside(bag))
+  chest = world.add(Thing { name: "chest", lid: :locked, key, is_fixed: true }, inside(hall))
+  _ = world.add(Thing { name: "coin" }, inside(chest))
+  tab = open_world(world)
+  expect buttons_for(tab, "key")
+    == ["Drop the key", "Put the key in the bag", "Put the key in the box"]
+  expect buttons_for(tab, "bag") == ["Close the bag", "Drop the bag"]
+  expect buttons_for(tab, "box") == ["Close the box", "Take the box"]
+  play(tab, "key", "Put the key in the bag")
+  expect route_to(tab, "coin")
+    == ["Take the key", "Unlock the chest with the key", "Open the chest"]
+}
+
+test "each mark offers its own put, and a lid always takes things in" {
+  var world = World("hall")
+  _ = world.add(Thing { name: "cup" }, inside(player))
+  _ = world.add(Thing { name: "crate" }, inside(hall))
+  tab = open_world(world)
+  way = each("in", "on", "under")
+  tab.click("Takes things {way}")
+  expect tab.texts(css(".traits [aria-pressed=true]")) == ["Takes things {way}"]
+  expect buttons_for(tab, "cup") == ["Drop the cup", "Put the cup {way} the crate"]
+
+  tab.click(tile("crate"))
+  tab.click("Closed")
+  expect tab.is_disabled("Takes things in")
+  expect tab.attribute("Takes things in", "aria-pressed") == "true"
+}
