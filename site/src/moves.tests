@@ -73,7 +73,7 @@ test "a key goes in a carried bag or its box, and has to be taken out again to b
   var world = World("hall")
   key = world.add(Thing { name: "key" }, inside(player))
   bag = world.add(Thing { name: "bag", lid: :open }, inside(player))
-  _ = world.add(Thing { name: "box", lid: :open }, inside(bag))
+  _ = world.add(Thing { name: "box", lid: :open, is_climbable: true }, inside(bag))
   chest = world.add(Thing { name: "chest", lid: :locked, key, is_fixed: true }, inside(hall))
   _ = world.add(Thing { name: "coin" }, inside(chest))
   tab = open_world(world)
@@ -100,4 +100,42 @@ test "each mark offers its own put, and a lid always takes things in" {
   tab.click("Closed")
   expect tab.is_disabled("Takes things in")
   expect tab.attribute("Takes things in", "aria-pressed") == "true"
+}
+
+test "a bed is climbed onto and crawled under, which uncovers the slipper" {
+  var world = World("hall")
+  bed = world.add(
+    Thing { name: "bed", is_fixed: true, takes_on: true, takes_under: true },
+    inside(hall),
+  )
+  _ = world.add(Thing { name: "slipper" }, under(bed))
+  tab = open_world(world)
+  expect buttons_for(tab, "bed") == ["Look under the bed"]
+  tab.click("Climbable")
+  if each(false, true) {
+    play(tab, "bed", "Climb onto the bed")
+    expect route_to(tab, "slipper") == ["Look under the bed"]
+  }
+
+  play(tab, "bed", "Crawl under the bed")
+  expect description(tab)[1..]
+    == ["You are under a bed, in the hall.", "Under the bed is a slipper."]
+  expect buttons_for(tab, "bed") == ["Crawl out from under the bed", "Climb onto the bed"]
+}
+
+test "a put under a bed covers a player who's in a crate there, who can then only lift it" {
+  var world = World("hall")
+  _ = world.add(Thing { name: "candle", is_glowing: true }, inside(player))
+  bed = world.add(
+    Thing { name: "bed", takes_on: true, takes_under: true, is_climbable: true },
+    inside(hall),
+  )
+  _ = world.add(Thing { name: "crate", takes_in: true, is_climbable: true }, under(bed))
+  tab = open_world(world)
+  play(tab, "bed", "Lift the bed")
+  play(tab, "crate", "Climb into the crate")
+  play(tab, "candle", "Put the candle under the bed")
+  expect buttons_for(tab, "bed") == ["Lift the bed"]
+  play(tab, "candle", "Take the candle")
+  expect buttons_for(tab, "candle") == ["Drop the candle"]
 }

@@ -49,7 +49,8 @@ fn word_step(world: World, action: Action) -> Wording {
     :pick_up(id) => Wording("Take _", [id])
     :drop(id) => Wording("Drop _", [id])
     :put_away(id, to) => Wording(putting(to.relation), [id, to.holder])
-    :climb_out(id) => Wording(climbing(world), [id])
+    :climb_in(place) => Wording(climbing_in(place.relation), [place.holder])
+    :climb_out(id) => Wording(climbing_out(world), [id])
     :go_through(door) => {
       beyond = other_side(world, door, world.room_of(player)) else panic("the action is possible")
       Wording("Go through _ to _", [door, beyond])
@@ -82,7 +83,13 @@ fn is_in_or_on(world: World, id: Id, outer: Id) -> Bool {
   }
 }
 
-fn climbing(world: World) -> Literal {
+table climbing_in(relation: Relation) -> Literal {
+  :inside => "Climb into _"
+  :on     => "Climb onto _"
+  :under  => "Crawl under _"
+}
+
+fn climbing_out(world: World) -> Literal {
   match world.place_of(player)?.relation {
     some(:on) => "Get off _"
     some(:under) => "Crawl out from under _"

@@ -19,6 +19,7 @@ pub type Action =
   | climb_out(Id)
   | go_through(Id)
   | put_away(Id, to: Place)
+  | climb_in(Place)
 
 pub Action is Json
 
@@ -27,6 +28,7 @@ pub fn Action.subject(self) -> Id {
   match self {
     :open(id) | :close(id) | :unlock(id, _) | :lock(id, _) | :lift(id) => id
     :pick_up(id) | :drop(id) | :climb_out(id) | :go_through(id) | :put_away(id, _) => id
+    :climb_in(place) => place.holder
   }
 }
 
@@ -41,6 +43,8 @@ pub fn is_possible(world: World, action: Action) -> Bool {
     :pick_up(id) => not world.is_in_hand(id) and can_carry(world, id)
     :drop(id) => can_let_go(world, id)
     :put_away(id, to) => can_let_go(world, id) and can_put(world, id, to)
+    :climb_in(place) =>
+      thing.is_climbable and not world.contains(player, place.holder) and is_on_offer(world, place)
     :climb_out(id) => can_climb_out(world, id)
     :go_through(id) => not thing.is_shut() and destination(world, id) is not none
   }
@@ -76,14 +80,15 @@ pub fn options(world: World, id: Id) -> List<Action> {
   var actions: List<Action> = [:go_through(id), :open(id), :close(id)]
   if world.key_of(id) is some(key) { actions.append([:unlock(id, key), :lock(id, key)]) }
   actions.append([:lift(id), :pick_up(id), :drop(id), :climb_out(id)])
+  actions.append(sides(id).map(place => Action.climb_in(place)))
   if can_let_go(world, id) {
-    for holder in world.ids {
-      actions.append(Relation.all.map(relation => Action.put_away(id, Place { holder, relation })))
-    }
+    actions.append(world.ids.flat_map(holder => sides(holder)).map(to => Action.put_away(id, to)))
   }
 
   actions.filter(action => is_possible(world, action))
 }
+
+fn sides(holder: Id) -> List<Place> { Relation.all.map(relation => Place { holder, relation }) }
 
 fn has_key(world: World, lock: Id, key: Id) -> Bool {
   world.key_of(lock) == key and world.is_in_hand(key)
@@ -160,6 +165,10 @@ pub fn perform(edit world: World, action: Action) {
     :put_away(id, to) => {
       put(edit world, id, to)
       if to.relation == :under { set_lifted(edit world, to.holder, false) }
+    }
+    :climb_in(place) => {
+      put(edit world, player, place)
+      if place.relation == :under { set_lifted(edit world, place.holder, true) }
     }
   }
 }

@@ -11,6 +11,7 @@ fn every_attempt(world: World, id: Id) -> List<Action> {
     for relation in Relation.all { attempts.push(:put_away(id, Place { holder, relation })) }
   }
 
+  for relation in Relation.all { attempts.push(:climb_in(Place { holder: id, relation })) }
   attempts
 }
 

@@ -17,6 +17,7 @@ pub data Item {
   is_lifted: Bool,
   // The ways that it's marked as taking things.
   ways: List<Relation>,
+  is_climbable: Bool,
 }
 
 // An item's position is its id.
@@ -45,6 +46,7 @@ pub fn Model.new(world: World) -> Model {
       is_fixed: thing.is_fixed,
       is_lifted: thing.is_lifted,
       ways: marks.filter(mark => mark.1).map(mark => mark.0),
+      is_climbable: thing.is_climbable,
     })
   }
 
@@ -107,7 +109,9 @@ fn Model.actions_among(self, in_reach: [Id]) -> List<Action> {
   var found = in_reach.flat_map(id => @actions_on(id))
   loose = found.filter_map(action => if action is :drop(id) { id } else { none })
   for to in in_reach.flat_map(id => @open_sides(id)) {
-    if to.relation == :under and @holds(player, to.holder) { continue }
+    is_carried = @holds(player, to.holder)
+    if @items[to.holder].is_climbable and not is_carried { found.push(:climb_in(to)) }
+    if to.relation == :under and is_carried { continue }
     for id in loose {
       if id != to.holder and not @holds(id, to.holder) { found.push(:put_away(id, to)) }
     }
@@ -177,6 +181,10 @@ pub fn Model.after(self, action: Action) -> Model {
       items[id].place = to
       if to.relation == :under { items[to.holder].is_lifted = false }
     }
+    :climb_in(place) => {
+      items[player].place = place
+      if place.relation == :under { items[place.holder].is_lifted = true }
+    }
     :climb_out(id) => items[player].place = @items[id].place
     :go_through(id) =>
       items[player].place = @room_beyond(id).map(room => Place { holder: room, relation: :inside })
@@ -197,9 +205,9 @@ pub data Outcome { touched: Set<Id> = Set(), held: Set<Id> = Set() }
 // Tries every action in every state that the player can get to, including the unhelpful ones.
 pub fn Model.search_everything(self) -> Outcome { @search(actions => copy actions) }
 
-// The same, but it leaves things on the floor or in hand, which makes far fewer states.
+// The same, but it never puts anything away or climbs in, which makes far fewer states.
 pub fn Model.search_without_stowing(self) -> Outcome {
-  @search(actions => actions.filter(it => it is not :put_away(_, _)))
+  @search(actions => actions.filter(it => not (it is :put_away(_, _) | :climb_in(_))))
 }
 
 // For worlds with too many states for either. It opens whatever it can at once, and never shuts,

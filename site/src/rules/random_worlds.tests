@@ -38,6 +38,7 @@ fn add_marks(edit world: World, edit rng: random.Rng) {
       takes_in: rng.below(3) == 0,
       takes_on: rng.below(3) == 0,
       takes_under: rng.below(3) == 0,
+      is_climbable: rng.below(2) == 0,
     })
   }
 }

@@ -28,6 +28,7 @@ pub data Thing {
   takes_in: Bool = false,
   takes_on: Bool = false,
   takes_under: Bool = false,
+  is_climbable: Bool = false,
 }
 
 pub Thing is Json
