@@ -9,6 +9,8 @@ import ./rules/world { World, inside, player }
 
 with test_tabs
 
+const all_clear: List<Text> = ["The player can reach everything."]
+
 fn route_to(tab: BrowserTab, name: Str) -> List<Text> {
   tab.click(entry(name))
   steps(tab)
@@ -39,7 +41,7 @@ test "a lamp that's put in an opaque case leaves it too dark, until that's taken
   tab = shut_the_lamp_away(false)
   expect description(tab)[0] == "Darkness" and checks(tab)[0] == "It’s too dark"
   tab.click(each("Back", "Undo"))
-  expect checks(tab) == ["The player can reach everything."]
+  expect checks(tab) == all_clear
   expect last_move(tab) == "Move 2 › Put the lamp in the case"
 }
 
@@ -138,4 +140,80 @@ test "a put under a bed covers a player who's in a crate there, who can then onl
   expect buttons_for(tab, "bed") == ["Lift the bed"]
   play(tab, "candle", "Take the candle")
   expect buttons_for(tab, "candle") == ["Drop the candle"]
+}
+
+const too_dark = "There are things in the cellar that no light can be brought to."
+const lantern = Thing { name: "lantern", has_switch: true }
+const cellar = 2
+
+fn hall_and_cellar() -> World {
+  var world = World("hall")
+  _ = world.add(Thing { name: "cellar", kind: :room }, none)
+  _ = world.add(Thing { name: "arch", kind: :door, leads_to: cellar }, inside(hall))
+  world
+}
+
+test "a route switches a lantern on to find a coin, but not just to enter the cellar" {
+  var world = hall_and_cellar()
+  _ = world.add(Thing { name: "coin" }, inside(cellar))
+  _ = world.add(lantern, inside(hall))
+  tab = open_world(world)
+  expect checks(tab) == all_clear
+  expect route_to(tab, "cellar") == ["Go through the arch to the cellar"]
+  expect route_to(tab, "coin")
+    == ["Take the lantern", "Switch on the lantern", "Go through the arch to the cellar"]
+
+  play(tab, "lantern", "Switch on the lantern")
+  expect route_to(tab, "coin") == ["Take the lantern", "Go through the arch to the cellar"]
+  play(tab, "lantern", "Take the lantern")
+  play(tab, "arch", "Go through the arch to the cellar")
+  play(tab, "lantern", "Switch off the lantern")
+  expect route_to(tab, "coin") == ["Switch on the lantern"] and checks(tab) == all_clear
+  play(tab, "lantern", "Drop the lantern")
+  expect buttons_for(tab, "lantern").is_empty() and checks(tab) == ["It’s too dark", too_dark]
+}
+
+test "an unlit lantern in the cellar can't be found, and isn't needed by a player with a torch" {
+  var world = hall_and_cellar()
+  _ = world.add(Thing { name: "coin" }, inside(cellar))
+  has_torch = each(false, true)
+  _ = world.add(Thing { ..lantern, is_fixed: has_torch }, inside(cellar))
+  if has_torch {
+    _ = world.add(Thing { name: "torch", has_switch: true }, inside(player))
+  }
+
+  tab = open_world(world)
+  if has_torch {
+    expect route_to(tab, "coin") == ["Switch on the torch", "Go through the arch to the cellar"]
+  } else {
+    expect checks(tab) == ["It’s too dark", too_dark]
+  }
+}
+
+test "a key is locked behind itself by way of the only lantern, whether that's on or off" {
+  var world = hall_and_cellar()
+  key = world.add(Thing { name: "key" }, inside(cellar))
+  case = world.add(
+    Thing { name: "case", lid: :locked, key, is_fixed: true, is_transparent: true },
+    inside(hall),
+  )
+  _ = world.add(Thing { ..lantern, is_glowing: each(false, true) }, inside(case))
+  tab = open_world(world)
+  expect buttons_for(tab, "lantern").is_empty()
+  expect tab.texts(css(".checks li p"))
+    == ["Getting the key means unlocking the case, which takes that very key.", too_dark]
+}
+
+test "a fixed lamp is switched, and an edit to its glow takes the switching back" {
+  var world = World("hall")
+  _ = world.add(Thing { name: "lamp", is_fixed: true, is_glowing: true }, inside(hall))
+  tab = open_world(world)
+  expect buttons_for(tab, "lamp").is_empty()
+  tab.click("Has a switch")
+  play(tab, "lamp", "Switch off the lamp")
+  expect tab.attribute("Glowing", "aria-pressed") == "false"
+  expect buttons_for(tab, "lamp") == ["Switch on the lamp"]
+  tab.click("Glowing")
+  expect tab.is_visible("Took back 1 move to make that change.")
+  expect buttons_for(tab, "lamp") == ["Switch off the lamp"]
 }

@@ -51,6 +51,8 @@ fn word_step(world: World, action: Action) -> Wording {
     :put_away(id, to) => Wording(putting(to.relation), [id, to.holder])
     :climb_in(place) => Wording(climbing_in(place.relation), [place.holder])
     :climb_out(id) => Wording(climbing_out(world), [id])
+    :switch_on(id) => Wording("Switch on _", [id])
+    :switch_off(id) => Wording("Switch off _", [id])
     :go_through(door) => {
       beyond = other_side(world, door, world.room_of(player)) else panic("the action is possible")
       Wording("Go through _ to _", [door, beyond])

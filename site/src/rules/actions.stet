@@ -20,6 +20,8 @@ pub type Action =
   | go_through(Id)
   | put_away(Id, to: Place)
   | climb_in(Place)
+  | switch_on(Id)
+  | switch_off(Id)
 
 pub Action is Json
 
@@ -28,6 +30,7 @@ pub fn Action.subject(self) -> Id {
   match self {
     :open(id) | :close(id) | :unlock(id, _) | :lock(id, _) | :lift(id) => id
     :pick_up(id) | :drop(id) | :climb_out(id) | :go_through(id) | :put_away(id, _) => id
+    :switch_on(id) | :switch_off(id) => id
     :climb_in(place) => place.holder
   }
 }
@@ -45,6 +48,9 @@ pub fn is_possible(world: World, action: Action) -> Bool {
     :put_away(id, to) => can_let_go(world, id) and can_put(world, id, to)
     :climb_in(place) =>
       thing.is_climbable and not world.contains(player, place.holder) and is_on_offer(world, place)
+    :switch_on(id) => thing.is_unlit() and not confines_the_player(world, id)
+    :switch_off(id) =>
+      thing.is_switchable() and thing.is_glowing and not confines_the_player(world, id)
     :climb_out(id) => can_climb_out(world, id)
     :go_through(id) => not thing.is_shut() and destination(world, id) is not none
   }
@@ -81,6 +87,7 @@ pub fn options(world: World, id: Id) -> List<Action> {
   if world.key_of(id) is some(key) { actions.append([:unlock(id, key), :lock(id, key)]) }
   actions.append([:lift(id), :pick_up(id), :drop(id), :climb_out(id)])
   actions.append(sides(id).map(place => Action.climb_in(place)))
+  actions.append([:switch_on(id), :switch_off(id)])
   if can_let_go(world, id) {
     actions.append(world.ids.flat_map(holder => sides(holder)).map(to => Action.put_away(id, to)))
   }
@@ -170,6 +177,8 @@ pub fn perform(edit world: World, action: Action) {
       put(edit world, player, place)
       if place.relation == :under { set_lifted(edit world, place.holder, true) }
     }
+    :switch_on(id) => world.revise(id, Thing { ..world.at(id), is_glowing: true })
+    :switch_off(id) => world.revise(id, Thing { ..world.at(id), is_glowing: false })
   }
 }
 

@@ -5,7 +5,7 @@ import ./random_worlds { random_world }
 // Everything that a player could try, including with the wrong key.
 fn every_attempt(world: World, id: Id) -> List<Action> {
   var attempts: List<Action> = [:open(id), :close(id), :lift(id), :pick_up(id), :drop(id)]
-  attempts.append([:climb_out(id), :go_through(id)])
+  attempts.append([:climb_out(id), :go_through(id), :switch_on(id), :switch_off(id)])
   for key in world.ids { attempts.append([:unlock(id, key), :lock(id, key)]) }
   for holder in world.ids + [world.next_id] {
     for relation in Relation.all { attempts.push(:put_away(id, Place { holder, relation })) }

@@ -1,6 +1,7 @@
 // Sends a thorough player round the world, to find out all that can ever be reached.
 //
-// Opening something, or picking up a key or a light, never puts anything out of reach. So the
+// Opening something, switching it on, or picking up a key or a light, never puts anything out of
+// reach. Putting things away and climbing in bring nothing within reach that those wouldn't. So the
 // explorer needs no search. It does whatever helps, room by room, until nothing more does.
 import ./actions { Action }
 import ./nesting { Id }
@@ -65,7 +66,7 @@ fn Exploration.search_here(edit self) -> Bool {
     if @open_all(in_reach, :object) { continue }
     if @pick_up_something(in_reach) {
       has_gained = true
-    } else if not @open_all(in_reach, :door) {
+    } else if not @switch_on_all(in_reach) and not @open_all(in_reach, :door) {
       return has_gained
     }
   }
@@ -83,12 +84,18 @@ fn Exploration.open_all(edit self, ids: [Id], kind: Kind) -> Bool {
   @errands.size > run_before
 }
 
+fn Exploration.switch_on_all(edit self, ids: [Id]) -> Bool {
+  run_before = @errands.size
+  for id in ids { _ = @run(:switch_on(id)) }
+  @errands.size > run_before
+}
+
 // A light is only carried off in its case if it can't be picked up by itself.
 fn Exploration.pick_up_something(edit self, ids: [Id]) -> Bool {
   world = @played.now
   var lights = List<Id>(), keys = List<Id>()
   for id, thing in world.things {
-    if thing.is_glowing and thing.kind != :room { lights.push(id) }
+    if (thing.is_glowing and thing.kind != :room) or thing.is_unlit() { lights.push(id) }
     if thing.lid == :locked and thing.key is some(key) { keys.push(key) }
   }
 

@@ -18,6 +18,7 @@ pub data Item {
   // The ways that it's marked as taking things.
   ways: List<Relation>,
   is_climbable: Bool,
+  has_switch: Bool,
 }
 
 // An item's position is its id.
@@ -47,6 +48,7 @@ pub fn Model.new(world: World) -> Model {
       is_lifted: thing.is_lifted,
       ways: marks.filter(mark => mark.1).map(mark => mark.0),
       is_climbable: thing.is_climbable,
+      has_switch: thing.has_switch,
     })
   }
 
@@ -154,6 +156,10 @@ fn Model.actions_on(self, id: Id) -> List<Action> {
     found.push(if item.place == hands { :drop(id) } else { :pick_up(id) })
   }
 
+  if item.kind == :object and item.has_switch and not @traps_the_player(id) {
+    found.push(if item.is_glowing { :switch_off(id) } else { :switch_on(id) })
+  }
+
   here = @whereabouts()
   if here.holder == id and @lets_by(here, false) { found.push(:climb_out(id)) }
   if item.lid is :lidless | :open and @room_beyond(id) is not none { found.push(:go_through(id)) }
@@ -176,6 +182,7 @@ pub fn Model.after(self, action: Action) -> Model {
     :close(id) | :unlock(id, _) => items[id].lid = :closed
     :lock(id, _) => items[id].lid = :locked
     :lift(id) => items[id].is_lifted = true
+    :switch_on(id) | :switch_off(id) => items[id].is_glowing = not items[id].is_glowing
     :drop(id) => items[id].place = @whereabouts()
     :put_away(id, to) => {
       items[id].place = to
@@ -210,14 +217,17 @@ pub fn Model.search_without_stowing(self) -> Outcome {
   @search(actions => actions.filter(it => not (it is :put_away(_, _) | :climb_in(_))))
 }
 
-// For worlds with too many states for either. It opens whatever it can at once, and never shuts,
-// drops or puts away anything, but still tries every order of taking things, climbing out and going
-// about.
+// For worlds with too many states for either. It opens and switches on whatever it can at once,
+// and of the rest only tries taking things, climbing out and going about, in every order.
 pub fn Model.search_forward(self) -> Outcome {
-  @search(actions => match actions.first_where(it => it is :open(_) | :unlock(_, _) | :lift(_)) {
-    some(opening) => [opening]
-    none => actions.filter(it => it is :pick_up(_) | :climb_out(_) | :go_through(_))
-  })
+  @search(
+    actions => match actions.first_where(
+      it => it is :open(_) | :unlock(_, _) | :lift(_) | :switch_on(_)
+    ) {
+      some(opening) => [opening]
+      none => actions.filter(it => it is :pick_up(_) | :climb_out(_) | :go_through(_))
+    }
+  )
 }
 
 fn Model.search(self, worth_trying: fn([Action]) -> List<Action>) -> Outcome {

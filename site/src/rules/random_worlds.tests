@@ -33,12 +33,16 @@ pub fn random_world(seed: u64, size: Int = 7) -> World {
 // Only an object's marks count, but a story's file can have them on anything.
 fn add_marks(edit world: World, edit rng: random.Rng) {
   for id in copy world.ids {
+    thing = copy world.at(id)
+    has_switch = rng.below(if thing.is_glowing and thing.kind == :object { 2 } else { 8 }) == 0
     world.revise(id, Thing {
-      ..world.at(id),
+      ..thing,
       takes_in: rng.below(3) == 0,
       takes_on: rng.below(3) == 0,
       takes_under: rng.below(3) == 0,
       is_climbable: rng.below(2) == 0,
+      has_switch,
+      is_glowing: thing.is_glowing and not (has_switch and rng.below(2) == 0),
     })
   }
 }

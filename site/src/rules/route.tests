@@ -69,6 +69,7 @@ fn check_routes(world: World, searched: Outcome) {
     var model = Model(world)
     for step in (found else continue).steps {
       expect model.actions().has(step)
+      expect not (step is :put_away(_, _) | :climb_in(_) | :switch_off(_))
       model = model.after(step)
     }
 

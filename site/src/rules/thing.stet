@@ -29,6 +29,8 @@ pub data Thing {
   takes_on: Bool = false,
   takes_under: Bool = false,
   is_climbable: Bool = false,
+  // With a switch, `is_glowing` says whether it's on.
+  has_switch: Bool = false,
 }
 
 pub Thing is Json
@@ -36,6 +38,10 @@ pub Thing is Json
 pub fn Thing.is_shut(self) -> Bool { @lid is :closed | :locked }
 
 pub fn Thing.is_portable(self) -> Bool { @kind == :object and not @is_fixed }
+
+pub fn Thing.is_switchable(self) -> Bool { @kind == :object and @has_switch }
+
+pub fn Thing.is_unlit(self) -> Bool { @is_switchable() and not @is_glowing }
 
 // Whether it's a kind of thing that the player can put things in, on or under.
 pub fn Thing.takes(self, relation: Relation) -> Bool {

@@ -151,6 +151,9 @@ view Traits(id: Id, thing: Thing) {
       <Trait is_on={thing.is_climbable} on.toggle={mark(id, it => it.is_climbable = value)}>
         <Icon name={icons.footprints}/>"Climbable"
       </Trait>
+      <Trait is_on={thing.has_switch} on.toggle={mark(id, it => it.has_switch = value)}>
+        <Icon name={icons.power}/>"Has a switch"
+      </Trait>
       if covers_something {
         <Trait is_on={thing.is_lifted} on.toggle={mark(id, it => it.is_lifted = value)}>
           <Icon name={icons.arrow_up_from_line}/>"What’s under it shows"
