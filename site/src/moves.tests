@@ -158,7 +158,7 @@ test "a route switches a lantern on to find a coin, but not just to enter the ce
   _ = world.add(Thing { name: "coin" }, inside(cellar))
   _ = world.add(lantern, inside(hall))
   tab = open_world(world)
-  expect checks(tab) == all_clear
+  expect description(tab)[2] == "You can see an unlit lantern." and checks(tab) == all_clear
   expect route_to(tab, "cellar") == ["Go through the arch to the cellar"]
   expect route_to(tab, "coin")
     == ["Take the lantern", "Switch on the lantern", "Go through the arch to the cellar"]
@@ -216,4 +216,40 @@ test "a fixed lamp is switched, and an edit to its glow takes the switching back
   tab.click("Glowing")
   expect tab.is_visible("Took back 1 move to make that change.")
   expect buttons_for(tab, "lamp") == ["Switch off the lamp"]
+}
+
+test "a player hides in a wardrobe, and switches a lantern on in the dark" {
+  var world = World("hall")
+  _ = world.add(lantern, inside(player))
+  _ = world.add(
+    Thing { name: "wardrobe", lid: :open, is_fixed: true, is_climbable: true, takes_on: true },
+    inside(hall),
+  )
+  tab = open_world(world)
+  expect buttons_for(tab, "wardrobe")
+    == ["Close the wardrobe", "Climb into the wardrobe", "Climb onto the wardrobe"]
+  play(tab, "wardrobe", "Climb into the wardrobe")
+  expect buttons_for(tab, "lantern")
+    == ["Drop the lantern", "Switch on the lantern", "Put the lantern on the wardrobe"]
+
+  play(tab, "wardrobe", "Close the wardrobe")
+  expect description(tab)[0] == "Darkness"
+  expect description(tab).last() == "You are carrying an unlit lantern."
+  expect buttons_for(tab, "wardrobe") == ["Open the wardrobe"]
+  expect buttons_for(tab, "lantern") == ["Drop the lantern", "Switch on the lantern"]
+  play(tab, "lantern", "Switch on the lantern")
+  expect description(tab)[1]
+    == "You are in a closed wardrobe. The only light comes from the lantern."
+}
+
+test "the outline and the cutaway tell an unlit lantern from a lit one, and from a rock" {
+  var world = World("hall")
+  _ = world.add(lantern, inside(hall))
+  _ = world.add(Thing { name: "rock" }, inside(hall))
+  tab = open_world(world)
+  expect tab.texts(css(".entry:has([aria-label=unlit])")) == ["lantern"]
+  expect tab.texts(css(".tile:has([aria-label=unlit])")) == ["lantern"]
+  play(tab, "lantern", "Switch on the lantern")
+  expect tab.count(css("[aria-label=unlit]")) == 0
+    and tab.texts(css(".tile.glowing")) == ["lantern"]
 }

@@ -299,11 +299,12 @@ fn introduce_all(world: World, ids: [Id]) -> Phrase {
 fn introduce(world: World, id: Id) -> Phrase {
   claim is_about(result, [id])
 
-  adjective: Literal = match world.at(id).lid {
-    :lidless => ""
-    :open => "open"
-    :closed | :locked => "closed"
+  var adjectives: List<Literal> = match world.at(id).lid {
+    :lidless => []
+    :open => ["open"]
+    :closed | :locked => ["closed"]
   }
 
-  a(world, id, adjective: adjective)
+  if world.at(id).is_unlit() { adjectives.push("unlit") }
+  a(world, id, adjectives: adjectives)
 }

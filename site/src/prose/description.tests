@@ -59,6 +59,24 @@ test "from inside a wardrobe, the room is only described while it's open" {
     == ["hall", "You are in an open wardrobe, in the hall.", "In the wardrobe is a candle."]
 }
 
+test "a thing that's switched off is introduced as unlit, after its lid" {
+  var world = World("hall")
+  for thing in [
+    Thing { name: "lantern" },
+    Thing { name: "a lamp", lid: :locked },
+    Thing { name: "torch", is_glowing: true },
+    Thing { name: "candles", lid: :open },
+    Thing { name: "your pipe" },
+    Thing { name: "Sting", lid: :closed },
+    Thing { name: "Glamdring" },
+  ] {
+    _ = world.add(Thing { ..thing, has_switch: true }, inside(hall))
+  }
+
+  expect told(world)[2]
+    == "You can see an unlit lantern, a closed unlit lamp, a torch, some open unlit candles, your unlit pipe, Sting (closed, unlit) and Glamdring (unlit)."
+}
+
 test "a writer's sentence is held back until the player can perceive what it names" {
   var world = World("hall")
   rug = world.add(

@@ -201,7 +201,10 @@ test "a typed article takes the place of the page's own, and changes nothing els
     world.revise(id, Thing { ..world.at(id), name: "{typed} {name}" })
     for (was, now) in [("the", definite), ("a", typed), ("an open", open), ("a closed", closed)] {
       expected = expected.replace(" {was} {name}", " {now} {name}")
+      expected = expected.replace(" {was} unlit {name}", " {now} unlit {name}")
     }
+
+    expected = expected.replace(" an unlit {name}", " {open.replace("open", "unlit")} {name}")
   }
 
   expect all_that_is_said(world) == expected

@@ -37,19 +37,36 @@ pub fn the(world: World, id: Id) -> Phrase {
   words(if split_article(name).0 == Article.your { "your " } else { "the " }) + named
 }
 
-// As in "a lamp", "an open chest", "some matches", "your closed diary" or "Excalibur".
-pub fn a(world: World, id: Id, adjective: Literal = "") -> Phrase {
+// As in "a lamp", "an open chest", "some matches", "your closed diary", "Excalibur" or
+// "Sting (closed, unlit)".
+pub fn a(world: World, id: Id, adjectives: [Literal] = []) -> Phrase {
   claim is_about(result, [id])
 
   name = world.name_of(id)
   named = bare_name(world, id)
   if is_proper(name) {
-    return if adjective.is_empty() { named } else { fill("_ (_)", [named, words(adjective)]) }
+    return if adjectives.is_empty() {
+      named
+    } else {
+      fill("_ (_)", [named, joined(adjectives, ", ")])
+    }
   }
 
-  article = words(indefinite_article(name, adjective).word)
-  if adjective.is_empty() { return fill("_ _", [article, named]) }
-  fill("_ _ _", [article, words(adjective), named])
+  article = words(indefinite_article(name, adjectives.first() else "").word)
+  if adjectives.is_empty() { return fill("_ _", [article, named]) }
+  fill("_ _ _", [article, joined(adjectives, " "), named])
+}
+
+fn joined(adjectives: [Literal], separator: Literal) -> Phrase {
+  claim is_about(result, [])
+
+  var phrase = Phrase()
+  for i, adjective in adjectives {
+    if i > 0 { phrase.extend(words(separator)) }
+    phrase.extend(words(adjective))
+  }
+
+  phrase
 }
 
 fn indefinite_article(name: Str, adjective: Str) -> Article {

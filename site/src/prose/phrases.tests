@@ -5,26 +5,26 @@ import ./random_names { any_article }
 import ../rules/thing { Thing }
 import ../rules/world { inside }
 
-fn introduced(name: Str, adjective: Literal = "") -> Text {
+fn introduced(name: Str, adjectives: [Literal] = []) -> Text {
   var world = World("hall")
   id = world.add(Thing { name }, inside(1))
-  plain(sentence("_ _ here.", [a(world, id, adjective: adjective), is_or_are(world, [id])]))
+  plain(sentence("_ _ here.", [a(world, id, adjectives: adjectives), is_or_are(world, [id])]))
 }
 
 expect introduced("lamp") == "A lamp is here."
 expect introduced("iron key") == "An iron key is here."
 expect introduced("hourglass") == "An hourglass is here."
-expect introduced("chest", adjective: "open") == "An open chest is here."
+expect introduced("chest", adjectives: ["open"]) == "An open chest is here."
 expect introduced("matches") == "Some matches are here."
 expect introduced("box of matches") == "A box of matches is here."
 expect introduced("Mr Jones") == "Mr Jones is here."
 expect introduced("an herb") == "An herb is here."
-expect introduced("a box", adjective: "open") == "An open box is here."
+expect introduced("a box", adjectives: ["open"]) == "An open box is here."
 expect introduced("some Roman coins") == "Some Roman coins are here."
-expect introduced("some luggage", adjective: "closed") == "Some closed luggage is here."
-expect introduced("the Ark", adjective: "open") == "The open Ark is here."
+expect introduced("some luggage", adjectives: ["closed"]) == "Some closed luggage is here."
+expect introduced("the Ark", adjectives: ["open"]) == "The open Ark is here."
 expect introduced(" your \u{a0}hat ") == "Your hat is here."
-expect introduced("The Ark", adjective: "open") == "The Ark (open) is here."
+expect introduced("The Ark", adjectives: ["open"]) == "The Ark (open) is here."
 expect introduced("a-frame") == "An a-frame is here."
 expect introduced("the") == "A the is here."
 expect noun("the Sword of Dawn") == "Sword" and noun("a") == "a"

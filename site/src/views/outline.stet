@@ -75,6 +75,9 @@ view Entry(id: Id) {
     if thing.is_glowing {
       <span class="flag" role="img" aria-label="glowing"><Icon name={icons.sun}/></span>
     }
+    if thing.is_unlit() {
+      <span class="flag" role="img" aria-label="unlit"><Icon name={icons.lightbulb_off}/></span>
+    }
     if thing.lid == :locked {
       <span class="flag" role="img" aria-label="locked"><Icon name={icons.lock}/></span>
     }

@@ -53,7 +53,7 @@
 [data-kind="player"] { --fill: #b93a2b; --edge: #ff9a85; --edge-style: solid; --ink: #fff }
 [data-kind="player"]:not(.label) { min-height: 4.25rem; border-radius: 1.8rem 1.8rem 0.4rem 0.4rem }
 
-.padlock {
+.padlock, .unlit {
   position: absolute;
   inset: -0.55rem -0.45rem auto auto;
   display: grid;
@@ -64,8 +64,9 @@
   color: #f4e6c8;
 }
 
+.unlit { inset: -0.55rem auto auto -0.45rem }
 [data-kind="door"] .padlock { inset: 0.1rem -0.1rem auto auto }
-.padlock :global(svg) { width: 0.7rem; height: 0.7rem }
+.padlock :global(svg), .unlit :global(svg) { width: 0.7rem; height: 0.7rem }
 
 .held .tile { opacity: 0.4 }
 

@@ -41,6 +41,9 @@ pub view Tile(id: Id, is_label: Bool = false, seen_from: Id? = none) {
       if seen_from is some(room) and other_side(world, id, room) is some(beyond) {
         <small>"to {world.name_of(beyond)}"</small>
       }
+      if thing.is_unlit() {
+        <span class="unlit" role="img" aria-label="unlit"><Icon name={icons.lightbulb_off}/></span>
+      }
       if thing.lid == :locked {
         <span class="padlock" role="img" aria-label="locked"><Icon name={icons.lock}/></span>
       }
