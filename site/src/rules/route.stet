@@ -1,9 +1,10 @@
 // The steps that bring one thing within reach. They're the explorer's errands, with every one that
 // isn't needed left out.
-import ./exploring { Errand, Exploration }
+import ./exploring { Errand, Exploration, explore }
 import ./nesting { Id }
 import ./playthrough { Playthrough }
 import ./senses { can_touch }
+import ./thing { Thing }
 import ./walking { walk_to }
 import ./world { World }
 
@@ -11,6 +12,35 @@ data Goal { target: Id, room: Id }
 
 // `explored` says which errands to try. Returns none if they never reached the target.
 pub fn route(world: World, explored: Exploration, target: Id) -> Playthrough? {
+  claim if result is some(found) {
+    identical(found.start, world) and can_touch(found.now, target)
+  }
+
+  found = try from_errands(world, explored, target)
+
+  // A light is only switched on if the target can't be reached without it.
+  lights = found.steps.filter_map(step => if step is :switch_on(id) { id } else { none })
+  for spared in lights {
+    rest = with_just_these_switches(world, lights.filter(id => id != spared))
+    without_it = explore(rest, until: [target])
+    if without_it.has_reached(target) { return route(world, without_it, target) }
+  }
+
+  found
+}
+
+fn with_just_these_switches(world: World, kept: [Id]) -> World {
+  var fewer = copy world
+  for id, thing in world.things {
+    if thing.has_switch and not kept.has(id) {
+      fewer.revise(id, Thing { ..thing, has_switch: false })
+    }
+  }
+
+  fewer
+}
+
+fn from_errands(world: World, explored: Exploration, target: Id) -> Playthrough? {
   claim if result is some(found) {
     identical(found.start, world) and can_touch(found.now, target)
   }

@@ -1,6 +1,6 @@
 import ./actions { Action }
 import ./exploring { explore }
-import ./helpers { add_door, hall, under }
+import ./helpers { add_door, dark_hall, hall, under }
 import ./model { Model, Outcome }
 import ./playthrough { replay }
 import ./random_worlds { random_puzzle, random_world }
@@ -57,6 +57,62 @@ test "a candle on the way is taken in place of a lamp that was found first" {
 
   expect steps_to(world, wine)
     == some([:open(door), :go_through(door), :pick_up(candle), :open(hatch), :go_through(hatch)])
+}
+
+test "a lantern in hand is only switched on if no lit lamp can be had" {
+  var world = World("hall")
+  cellar = world.add(Thing { name: "cellar", kind: :room }, none)
+  lantern = world.add(Thing { name: "lantern", has_switch: true }, inside(player))
+  box = world.add(Thing { name: "box", lid: :closed, is_fixed: true }, inside(hall))
+  lamp = world.add(Thing { name: "lamp", is_glowing: true }, inside(box))
+  door = add_door(edit world, "door", hall, cellar)
+  wine = world.add(Thing { name: "wine" }, inside(cellar))
+  expect steps_to(world, wine) == some([:open(box), :pick_up(lamp), :open(door), :go_through(door)])
+
+  world.revise(box, Thing { ..world.at(box), lid: :locked })
+  expect steps_to(world, wine) == some([:switch_on(lantern), :open(door), :go_through(door)])
+}
+
+test "a player who's shut in a lamp in the dark opens it, and switches it on before leaving it" {
+  var world = dark_hall()
+  beacon = world.add(
+    Thing { name: "beacon", lid: :closed, has_switch: true, is_fixed: true },
+    inside(hall),
+  )
+  cellar = world.add(Thing { name: "cellar", kind: :room }, none)
+  torch = world.add(Thing { name: "torch", has_switch: true }, inside(hall))
+  door = add_door(edit world, "door", hall, cellar)
+  wine = world.add(Thing { name: "wine" }, inside(cellar))
+  world.move(player, inside(beacon))
+  expect steps_to(world, wine) == some([
+    :open(beacon),
+    :switch_on(beacon),
+    :climb_out(beacon),
+    :pick_up(torch),
+    :switch_on(torch),
+    :open(door),
+    :go_through(door),
+  ])
+}
+
+test "no search reaches a route's target with only some of the lights that it switches on" (
+  seed: u64,
+) {
+  set_time_limit(2m)
+  for world in [random_world(seed), random_puzzle(seed)] {
+    explored = explore(world)
+    for target in world.ids {
+      steps = (route(world, explored, target) else continue).steps
+      for spared in steps.filter(step => step is :switch_on(_)) {
+        var model = Model(world)
+        for id in model.ids() {
+          model.items[id].has_switch = steps.has(:switch_on(id)) and id != spared.subject()
+        }
+
+        expect not model.reached().has(target)
+      }
+    }
+  }
 }
 
 // There's a route to just the things that the model's search touched, and the model can follow it.
