@@ -49,7 +49,7 @@ pub fn open_example(tab: BrowserTab, title: Str) {
 
 pub fn buttons_for(tab: BrowserTab, name: Str) -> List<Text> {
   tab.click(tile(name))
-  tab.texts(css(".options button"))
+  tab.texts(css(".options > button"))
 }
 
 pub fn play(tab: BrowserTab, name: Str, step: Str) {

@@ -5,7 +5,7 @@ import ./helpers {
 }
 import ./rules/helpers as builders { dark_hall, hall, under }
 import ./rules/thing { Thing }
-import ./rules/world { World, inside, player }
+import ./rules/world { World, inside, max_things, player }
 
 with test_tabs
 
@@ -252,4 +252,63 @@ test "the outline and the cutaway tell an unlit lantern from a lit one, and from
   play(tab, "lantern", "Switch on the lantern")
   expect tab.count(css("[aria-label=unlit]")) == 0
     and tab.texts(css(".tile.glowing")) == ["lantern"]
+}
+
+// The player holds a cup among shelves that each take things in three ways.
+fn among_shelves(count: Int) -> World {
+  var world = World("hall")
+  shelf = Thing { name: "", takes_in: true, takes_on: true, takes_under: true }
+  for number in 1..=count {
+    _ = world.add(Thing { ..shelf, name: "shelf {number}" }, inside(hall))
+  }
+
+  _ = world.add(Thing { name: "cup" }, inside(player))
+  world
+}
+
+fn listed_puts(tab: BrowserTab) -> List<Text> { tab.texts(css(".puts [role=option]")) }
+
+test "six puts are buttons, and more are a list that can be searched" {
+  tab = open_world(among_shelves(2))
+  expect buttons_for(tab, "cup").size == 7 and listed_puts(tab).is_empty()
+  tab.click("Add object")
+  tab.type("Name", "Iron Horse")
+  tab.click("Takes things on")
+  expect buttons_for(tab, "cup") == ["Drop the cup"] and listed_puts(tab).size == 7
+
+  tab.type("Find a place to put it", "on")
+  expect listed_puts(tab)
+    == ["Put the cup on the shelf 1", "Put the cup on the shelf 2", "Put the cup on Iron Horse"]
+  tab.type("Find a place to put it", "cup")
+  expect listed_puts(tab).is_empty() and tab.is_visible("No matches")
+  tab.type("Find a place to put it", "hor")
+  tab.press("enter")
+  expect last_move(tab) == "Move 1 › Put the cup on Iron Horse"
+  expect tab.texts(css(".options > button")) == ["Take the cup"] and tab.is_focused("Play a move")
+}
+
+test "on a phone, any of the most puts that a story can offer is found and tapped" {
+  set_time_limit(2m)
+  tab = open_world(among_shelves(max_things - 3))
+  tab.resize(390, 800)
+  tab.tap(tile("cup"))
+  expect listed_puts(tab).size == 591
+  expect tab.bounding_box(css(".options")).height < 320
+  expect not tab.overflows_horizontally(css("html"))
+  tab.type("Find a place to put it", "197 und")
+  tab.tap(css(".puts [role=option]"))
+  expect last_move(tab) == "Move 1 › Put the cup under the shelf 197"
+}
+
+test "the list of puts keeps up when a place or the thing itself is deleted" {
+  tab = open_world(among_shelves(4))
+  tab.click(tile("shelf 1"))
+  tab.click("Delete")
+  tab.click("Undo")
+  tab.click(tile("cup"))
+  expect listed_puts(tab).size == 12
+  tab.click("Redo")
+  expect listed_puts(tab).size == 9 and listed_puts(tab)[0] == "Put the cup in the shelf 2"
+  tab.click("Delete")
+  expect listed_puts(tab).is_empty()
 }

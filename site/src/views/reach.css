@@ -53,7 +53,3 @@
 .dead-end { border-color: color-mix(in srgb, var(--trouble) 45%, transparent) }
 .dead-end h3 { color: var(--trouble) }
 .dead-end p { margin: 0.35rem 0 0; font: 0.975rem/1.35 var(--font-heading) }
-
-.options { display: flex; flex-wrap: wrap; gap: 0.3rem; outline: 0 }
-.options:not(:has(button)) { display: none }
-.options button { height: auto; white-space: normal; overflow-wrap: anywhere }

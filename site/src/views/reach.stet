@@ -1,10 +1,10 @@
 // Whether the player can see, touch and carry the selected thing, and how they could get to it.
 import icons { Icon }
+import ./options { Options }
 import ./prose { Prose }
 import ../journey
-import ../prose/explanations { command, explain_hindrance }
-import ../prose/pieces { Phrase, plain, words }
-import ../rules/actions { options }
+import ../prose/explanations { explain_hindrance }
+import ../prose/pieces { Phrase, words }
 import ../rules/nesting { Id }
 import ../rules/obstacles { hindrance }
 import ../rules/senses { Sense, can_carry }
@@ -98,14 +98,4 @@ view DeadEnd() {
     <h3 class="eyebrow">"Can never be reached"</h3>
     for i, said in journey.dead_end key i { <p><Prose phrase={said.with_names(studio.world)}/></p> }
   </section>
-}
-
-view Options(id: Id) {
-  <div class="options" role="group" aria-label="Play a move" tabindex="-1">
-    for i, action in options(studio.world, id) key i {
-      <button type="button" class="small" on.click={studio.play(action)}>
-        {plain(command(studio.world, action))}
-      </button>
-    }
-  </div>
 }
