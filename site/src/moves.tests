@@ -1,7 +1,8 @@
 // Putting things away, climbing in and switching lights, as a writer plays them.
-import test_tabs { BrowserTab, css }
+import test_tabs { BrowserTab, css, open_tab }
 import ./helpers {
-  buttons_for, checks, description, drawn, entry, last_move, open_world, play, steps, tile,
+  buttons_for, checks, description, drawn, entry, last_move, open_example, open_world, play, steps,
+  tile,
 }
 import ./rules/helpers as builders { dark_hall, hall, under }
 import ./rules/thing { Thing }
@@ -311,4 +312,22 @@ test "the list of puts keeps up when a place or the thing itself is deleted" {
   expect listed_puts(tab).size == 9 and listed_puts(tab)[0] == "Put the cup in the shelf 2"
   tab.click("Delete")
   expect listed_puts(tab).is_empty()
+}
+
+test "the examples have things to put away, climb and switch" {
+  tab = open_tab("/")
+  play(tab, "letter", "Take the letter")
+  expect buttons_for(tab, "letter") == [
+    "Drop the letter",
+    "Put the letter on the desk",
+    "Put the letter under the desk",
+    "Put the letter on the rug",
+    "Put the letter under the rug",
+  ]
+  expect buttons_for(tab, "desk") == ["Climb onto the desk", "Crawl under the desk"]
+
+  open_example(tab, "The Conjuror’s Trunk")
+  expect description(tab).last() == "You are carrying a closed purse and an unlit lantern."
+  play(tab, "lantern", "Switch on the lantern")
+  expect description(tab)[1] == "You are in a closed trunk. The only light comes from the lantern."
 }
