@@ -1,6 +1,6 @@
 import json
 import test_tabs { css, open_blank_tab, open_tab, wait }
-import ./helpers { checks, description, last_move, open_example, steps, tile }
+import ./helpers { buttons_for, checks, description, last_move, open_example, steps, tile }
 import ./rules/helpers as builders { hall, under }
 import ./rules/story { Story }
 import ./rules/thing { Thing }
@@ -31,6 +31,18 @@ test "a saved move that's no longer allowed is left out, and those before it can
   expect last_move(tab) == "Move 1 › Open the purse"
   tab.click(each("Back", "Restart"))
   expect last_move(tab).starts_with("Pick anything")
+}
+
+// As the page saved it before there were marks for putting, climbing and switching.
+const older_story = `{"title":"Old","start":{"things":[[1,{"name":"hall","kind":"room","note":"","lid":"lidless","is_transparent":false,"is_glowing":true,"is_fixed":false,"is_lifted":false}],[0,{"name":"player","kind":"player","note":"","lid":"lidless","is_transparent":false,"is_glowing":false,"is_fixed":false,"is_lifted":false}],[2,{"name":"mat","kind":"object","note":"","lid":"lidless","is_transparent":false,"is_glowing":false,"is_fixed":false,"is_lifted":false}],[3,{"name":"key","kind":"object","note":"","lid":"lidless","is_transparent":false,"is_glowing":false,"is_fixed":false,"is_lifted":false}]],"nesting":{"spots":[[1,{"depth":0}],[0,{"place":{"holder":1,"relation":"inside"},"depth":1}],[2,{"place":{"holder":1,"relation":"inside"},"depth":1}],[3,{"place":{"holder":2,"relation":"under"},"depth":2}]]},"ids":[1,0,2,3],"next_id":4},"moves":[{"lift":2},{"pick_up":3}]}`
+
+test "an older story opens with its moves, and with every newer mark off" {
+  tab = open_blank_tab()
+  tab.store(:local, "story", older_story)
+  tab.visit("/")
+  expect last_move(tab) == "Move 2 › Take the key"
+  expect buttons_for(tab, "key") == ["Drop the key"] and buttons_for(tab, "mat") == ["Take the mat"]
+  expect tab.count(css(".traits [aria-pressed=false]")) == 8
 }
 
 test "a typed name is one step to undo, and so is each other change" {

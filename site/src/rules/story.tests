@@ -66,6 +66,27 @@ test "a door that's moved to the room it leads to then leads back" {
   expect story.now().far_side(door) == hall
 }
 
+test "any moves read back from a file, and can be played again" (seed: u64) {
+  var rng = random.new(seed), story = Story { title: "", start: random_puzzle(seed) }
+  var model = Model(story.start)
+  for _ in 0..20 {
+    step = rng.choice(model.actions()) else break
+    expect story.play(step)
+    model = model.after(step)
+  }
+
+  saved = json.decode<Story>(json.encode(story))
+  expect saved == story and Model(saved.now()) == model
+}
+
+test "deleting what something was put in takes the put back" {
+  var story = played_story()
+  bowl = story.add(Thing { name: "bowl", takes_in: true }, inside(hall))
+  expect story.play(:put_away(coin, inside(bowl)))
+  story.remove(bowl)
+  expect story.moves.size == 4 and story.now().is_in_hand(coin)
+}
+
 test "all that a room's deletion takes from elsewhere is listed, in the order it was added" (
   seed: u64,
 ) {
