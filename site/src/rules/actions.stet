@@ -3,7 +3,7 @@ import json { Json }
 import ./nesting { Id, Place, Relation }
 import ./senses {
   can_carry, can_touch, enclosure, is_barrier, is_cut_off, is_within,
-  its_lid_is_the_nearest_barrier, shut_containers_block_touch,
+  its_own_barrier_is_the_nearest, shut_containers_block_touch, stops, what_is_touched,
 }
 import ./thing { Lid, Thing }
 import ./world { World, inside, player }
@@ -78,7 +78,58 @@ pub proof fn only_the_lid_is_worked_from_inside(world: World, action: Action) {
 
   claim if is_possible(world, action) { action is :open(_) | :unlock(_, _) | :lock(_, _) }
 
-  its_lid_is_the_nearest_barrier(world, container)
+  its_own_barrier_is_the_nearest(world, inside(container))
+}
+
+// What a put or a climb moves, and where to.
+pub spec fn stowing(action: Action) -> (Id, Place)? {
+  match action {
+    :put_away(id, to) => (id, to)
+    :climb_in(to) => (player, to)
+    else => none
+  }
+}
+
+// Nothing is put, and nobody climbs, to the far side of a shut lid, a cover or a wall, even one of
+// glass. The one exception is to slip right under a cover, from outside it.
+pub proof fn nothing_is_stowed_across_a_barrier(
+  world: World,
+  action: Action,
+  moved: Id,
+  to: Place,
+  barrier: Place,
+) {
+  require is_possible(world, action) and stowing(action) == some((moved, to))
+  require stops(world, barrier, :touch)
+
+  spec was_behind = is_within(world, player, barrier)
+  spec ends_behind = to == barrier or is_within(world, to.holder, barrier)
+  claim is_within(world, moved, barrier) == was_behind
+  claim ends_behind == was_behind or (to == barrier and to.relation == :under and not was_behind)
+
+  // A player who's shut in a thing, or covered by it, has none of its places on offer.
+  claim not (was_behind and to.holder == barrier.holder)
+
+  what_is_touched(world, to.holder)
+  if barrier.holder == to.holder and was_behind { its_own_barrier_is_the_nearest(world, barrier) }
+}
+
+pub proof fn nothing_is_switched_across_a_barrier(world: World, id: Id, barrier: Place) {
+  require is_possible(world, :switch_on(id)) or is_possible(world, :switch_off(id))
+  require stops(world, barrier, :touch)
+  claim is_within(world, id, barrier) == is_within(world, player, barrier)
+
+  what_is_touched(world, id)
+  if barrier.holder == id and is_within(world, player, barrier) {
+    its_own_barrier_is_the_nearest(world, barrier)
+  }
+}
+
+// So that `perform` never has to refuse one.
+pub proof fn nothing_is_stowed_in_itself(world: World, action: Action, moved: Id, to: Place) {
+  require is_possible(world, action) and stowing(action) == some((moved, to))
+  claim world.at(to.holder).kind == :object
+  claim to.holder != moved and not world.nesting.encloses(moved, to.holder)
 }
 
 // All that the player could do with one thing now.
@@ -157,6 +208,13 @@ pub fn perform(edit world: World, action: Action) {
 
   claim every id: Id {
     world.is_locked(id) == is_locked_after(action, id, (old world).is_locked(id))
+  }
+
+  // A put or a climb moves one thing. All else keeps its holder, so what that holds goes with it.
+  claim if stowing(action) is some((moved, to)) {
+    every id: Id {
+      world.place_of(id) == if id == moved { to } else { (old world).place_of(id) }
+    }
   }
 
   match action {

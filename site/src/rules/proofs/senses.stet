@@ -121,16 +121,14 @@ pub proof fn shut_containers_block_touch(world: World, container: Id, id: Id) {
   barriers_separate(world, id, inside(container), :touch)
 }
 
-// A player who is shut in something, and can touch it, is stopped by its lid and nothing nearer.
-pub proof fn its_lid_is_the_nearest_barrier(world: World, container: Id) {
-  require world.has(container) and world.at(container).kind == :object
-  require world.at(container).lid is :closed | :locked
-  require is_within(world, player, inside(container))
-  claim if can_touch(world, container) {
-    nearest_barrier(world, player, :touch) == inside(container)
-  }
+// A player who is shut in something or covered by it, and can touch it, is stopped by nothing
+// nearer.
+pub proof fn its_own_barrier_is_the_nearest(world: World, barrier: Place) {
+  require world.has(barrier.holder) and world.at(barrier.holder).kind == :object
+  require stops(world, barrier, :touch) and is_within(world, player, barrier)
+  claim if can_touch(world, barrier.holder) { nearest_barrier(world, player, :touch) == barrier }
 
-  enclosure_gives_side(world, player, inside(container), :touch)
+  enclosure_gives_side(world, player, barrier, :touch)
 }
 
 pub proof fn shut_opaque_containers_block_sight(world: World, container: Id, id: Id) {
