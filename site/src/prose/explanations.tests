@@ -167,10 +167,14 @@ test "a notice names each hidden thing once, and nothing that's perceived" {
 
 // Every description, button, reason, route and check, with a space before each, in lower case.
 fn all_that_is_said(world: World) -> Text {
+  buttons = world.ids.flat_map(id => options(world, id)).map(action => command(world, action))
+  (all_but_the_buttons(world) + buttons).map(it => " {plain(it)}").join("").lower_ascii()
+}
+
+fn all_but_the_buttons(world: World) -> List<Phrase> {
   explored = explore(world)
   var said = describe(world).paragraphs.flat_map(it => it)
   for id in world.ids.filter(id => id != player) {
-    said += options(world, id).map(action => command(world, action))
     said += Sense.all
       .filter_map(sense => hindrance(world, id, sense))
       .map(found => explain_hindrance(world, found))
@@ -180,8 +184,23 @@ fn all_that_is_said(world: World) -> Text {
     }
   }
 
-  said += find_problems(explored).map(problem => explain_problem(world, problem))
-  said.map(it => " {plain(it)}").join("").lower_ascii()
+  said + find_problems(explored).map(problem => explain_problem(world, problem))
+}
+
+test "the marks for putting and climbing change no description, route or problem" (seed: u64) {
+  var world = random_puzzle(seed)
+  marked = all_but_the_buttons(world)
+  for id in copy world.ids {
+    world.revise(id, Thing {
+      ..world.at(id),
+      takes_in: false,
+      takes_on: false,
+      takes_under: false,
+      is_climbable: false,
+    })
+  }
+
+  expect all_but_the_buttons(world) == marked
 }
 
 // What's said in place of "a", "an open", "a closed" and "the", for each article that can be typed.

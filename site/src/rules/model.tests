@@ -209,10 +209,13 @@ pub fn Model.after(self, action: Action) -> Model {
 // All that can be touched, and all that can be in hand, after some series of actions.
 pub data Outcome { touched: Set<Id> = Set(), held: Set<Id> = Set() }
 
-// Tries every action in every state that the player can get to, including the unhelpful ones.
-pub fn Model.search_everything(self) -> Outcome { @search(actions => copy actions) }
+// Tries every action in every state that the player can get to, including the unhelpful ones. A
+// few small worlds have millions of states, so it only tries the first so many.
+pub fn Model.search_everything(self, max_states: Int) -> Outcome {
+  @search(actions => copy actions, max_states: max_states)
+}
 
-// The same, but it never puts anything away or climbs in, which makes far fewer states.
+// Tries every action but putting away and climbing in, which leaves few enough states to try all.
 pub fn Model.search_without_stowing(self) -> Outcome {
   @search(actions => actions.filter(it => not (it is :put_away(_, _) | :climb_in(_))))
 }
@@ -230,7 +233,7 @@ pub fn Model.search_forward(self) -> Outcome {
   )
 }
 
-fn Model.search(self, worth_trying: fn([Action]) -> List<Action>) -> Outcome {
+fn Model.search(self, worth_trying: fn([Action]) -> List<Action>, max_states: Int? = none) -> Outcome {
   var outcome = Outcome {}, seen = Set.of([self]), waiting: List<Model> = [self]
   while waiting.pop() is some(model) {
     in_reach = model.in_reach()
@@ -241,7 +244,7 @@ fn Model.search(self, worth_trying: fn([Action]) -> List<Action>) -> Outcome {
 
     for action in worth_trying(model.actions_among(in_reach)) {
       next = model.after(action)
-      if seen.has(next) { continue }
+      if seen.has(next) or seen.size == max_states { continue }
       seen.add(next)
       waiting.push(next)
     }

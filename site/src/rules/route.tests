@@ -135,17 +135,22 @@ fn check_routes(world: World, searched: Outcome) {
 
 test "there's a route to just those things that some series of actions reaches" (seed: u64) {
   set_time_limit(2m)
-  (tiny, small) = (random_world(seed, size: 4), random_world(seed, size: 5))
-  searches = [
-    (tiny, Model(tiny).search_everything()),
-    (small, Model(small).search_without_stowing()),
-  ]
-  for (world, searched) in searches {
-    check_routes(world, searched)
+  world = random_world(seed, size: 5)
+  searched = Model(world).search_without_stowing()
+  check_routes(world, searched)
 
-    // The larger worlds below rely on this.
-    expect Model(world).search_forward() == searched
-  }
+  // The larger worlds below rely on this.
+  expect Model(world).search_forward() == searched
+}
+
+test "putting away and climbing in reach nothing that has no route" (seed: u64) {
+  set_time_limit(2m)
+  world = random_world(seed, size: 4)
+  searched = Model(world).search_everything(50_000)
+  forward = Model(world).search_forward()
+  check_routes(world, forward)
+  for id in searched.touched { expect forward.touched.has(id) }
+  for id in searched.held { expect forward.held.has(id) }
 }
 
 test "in larger worlds, there's a route to just what a search reaches" (seed: u64) {
