@@ -22,6 +22,8 @@ select { width: 100%; min-height: 2rem; padding-block: 0.1rem; text-overflow: el
   color: #1c1408;
 }
 
+.traits button:disabled { opacity: 0.75 }
+
 /* On a narrow screen the route comes first, or it would be out of sight. */
 @media (max-width: 1020px) {
   .editor { order: 1; padding-top: 0.8rem; border-top: 1px solid var(--border); border-bottom: 0 }
