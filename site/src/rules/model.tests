@@ -233,7 +233,11 @@ pub fn Model.search_forward(self) -> Outcome {
   )
 }
 
-fn Model.search(self, worth_trying: fn([Action]) -> List<Action>, max_states: Int? = none) -> Outcome {
+fn Model.search(
+  self,
+  worth_trying: fn([Action]) -> List<Action>,
+  max_states: Int? = none,
+) -> Outcome {
   var outcome = Outcome {}, seen = Set.of([self]), waiting: List<Model> = [self]
   while waiting.pop() is some(model) {
     in_reach = model.in_reach()
