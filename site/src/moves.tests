@@ -4,7 +4,7 @@ import ./helpers {
   buttons_for, checks, description, drawn, entry, last_move, open_example, open_world, play, steps,
   tile,
 }
-import ./rules/helpers as builders { dark_hall, hall, under }
+import ./rules/helpers as builders { add_door, dark_hall, hall, under }
 import ./rules/thing { Thing }
 import ./rules/world { World, inside, max_things, player }
 
@@ -172,6 +172,18 @@ test "a route switches a lantern on to find a coin, but not just to enter the ce
   expect route_to(tab, "coin") == ["Switch on the lantern"] and checks(tab) == all_clear
   play(tab, "lantern", "Drop the lantern")
   expect buttons_for(tab, "lantern").is_empty() and checks(tab) == ["It’s too dark", too_dark]
+}
+
+test "a route switches on the lantern in hand, and doesn't go round by a candle" {
+  var world = hall_and_cellar()
+  _ = world.add(lantern, inside(player))
+  _ = world.add(Thing { name: "coin" }, inside(cellar))
+  yard = world.add(Thing { name: "yard", kind: :room, is_glowing: true }, none)
+  _ = add_door(edit world, "gate", hall, yard)
+  _ = world.add(Thing { name: "candle", is_glowing: true }, inside(yard))
+  tab = open_world(world)
+  expect route_to(tab, "coin") == ["Switch on the lantern", "Go through the arch to the cellar"]
+  expect route_to(tab, "cellar") == ["Go through the arch to the cellar"]
 }
 
 test "an unlit lantern in the cellar can't be found, and isn't needed by a player with a torch" {

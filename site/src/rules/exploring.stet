@@ -63,6 +63,9 @@ fn Exploration.search_here(edit self) -> Bool {
     // This order makes a route read naturally. In the dark, climbing out has to wait, since the
     // player would lose hold of what they were in.
     if has_light(@played.now) and @climb_out() { continue }
+
+    // A lamp is switched on as soon as it's carried, so that it's found as early as a lit one.
+    if @switch_on_all(in_reach.filter(id => @played.now.contains(player, id))) { continue }
     if @open_all(in_reach, :object) { continue }
     if @pick_up_something(in_reach) {
       has_gained = true

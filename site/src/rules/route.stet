@@ -1,10 +1,10 @@
 // The steps that bring one thing within reach. They're the explorer's errands, with every one that
 // isn't needed left out.
+import ./actions { Action }
 import ./exploring { Errand, Exploration, explore }
 import ./nesting { Id }
 import ./playthrough { Playthrough }
 import ./senses { can_touch }
-import ./thing { Thing }
 import ./walking { walk_to }
 import ./world { World }
 
@@ -16,43 +16,20 @@ pub fn route(world: World, explored: Exploration, target: Id) -> Playthrough? {
     identical(found.start, world) and can_touch(found.now, target)
   }
 
-  found = try from_errands(world, explored, target)
-
-  // A light is only switched on if the target can't be reached without it.
-  lights = found.steps.filter_map(step => if step is :switch_on(id) { id } else { none })
-  for spared in lights {
-    rest = with_just_these_switches(world, lights.filter(id => id != spared))
-    without_it = explore(rest, until: [target])
-    if without_it.has_reached(target) { return route(world, without_it, target) }
-  }
-
-  found
-}
-
-fn with_just_these_switches(world: World, kept: [Id]) -> World {
-  var fewer = copy world
-  for id, thing in world.things {
-    if thing.has_switch and not kept.has(id) {
-      fewer.revise(id, Thing { ..thing, has_switch: false })
-    }
-  }
-
-  fewer
-}
-
-fn from_errands(world: World, explored: Exploration, target: Id) -> Playthrough? {
-  claim if result is some(found) {
-    identical(found.start, world) and can_touch(found.now, target)
-  }
-
   find = try explored.finds.get(target)
   goal = Goal { target, room: find.room }
   errands = explored.errands[..find.errands_run]
 
   // Where there's a choice of doors or lights, the first that was found may not be the handiest.
-  earliest = try finish(Playthrough(world), earliest_needed(world, errands, goal), goal)
-  latest = try finish(Playthrough(world), latest_needed(world, errands, goal), goal)
+  // Switching is taken as free while the choice is made, so that an unlit lamp isn't avoided.
+  earliest = try trim(world, earliest_needed(world, errands, goal), goal)
+  latest = try trim(world, latest_needed(world, errands, goal, it => it is not :switch_on(_)), goal)
   if latest.steps.size < earliest.steps.size { latest } else { earliest }
+}
+
+// Runs the errands, without any switching that isn't needed.
+fn trim(world: World, errands: [Errand], goal: Goal) -> Playthrough? {
+  finish(Playthrough(world), latest_needed(world, errands, goal, it => it is :switch_on(_)), goal)
 }
 
 // Goes backward through the errands, and keeps each one without which the goal would be missed.
@@ -72,11 +49,19 @@ fn earliest_needed(world: World, errands: [Errand], goal: Goal) -> List<Errand> 
   kept
 }
 
-// The same, going forward.
-fn latest_needed(world: World, errands: [Errand], goal: Goal) -> List<Errand> {
+// The same, going forward. It also keeps each one that isn't optional.
+fn latest_needed(
+  world: World,
+  errands: [Errand],
+  goal: Goal,
+  is_optional: fn(Action) -> Bool,
+) -> List<Errand> {
   var played = Playthrough(world), kept = List<Errand>()
   for i, errand in errands {
-    if finish(copy played, errands[i + 1..], goal) is not none { continue }
+    if is_optional(errand.action) and finish(copy played, errands[i + 1..], goal) is not none {
+      continue
+    }
+
     _ = run(edit played, errand)
     kept.push(errand)
   }

@@ -59,18 +59,41 @@ test "a candle on the way is taken in place of a lamp that was found first" {
     == some([:open(door), :go_through(door), :pick_up(candle), :open(hatch), :go_through(hatch)])
 }
 
-test "a lantern in hand is only switched on if no lit lamp can be had" {
+test "a lantern in hand is switched on, and no lit lamp is fetched in its place" {
   var world = World("hall")
+  yard = world.add(Thing { name: "yard", kind: :room, is_glowing: true }, none)
   cellar = world.add(Thing { name: "cellar", kind: :room }, none)
   lantern = world.add(Thing { name: "lantern", has_switch: true }, inside(player))
   box = world.add(Thing { name: "box", lid: :closed, is_fixed: true }, inside(hall))
   lamp = world.add(Thing { name: "lamp", is_glowing: true }, inside(box))
+  _ = add_door(edit world, "gate", hall, yard)
+  _ = world.add(Thing { name: "candle", is_glowing: true }, inside(yard))
   door = add_door(edit world, "door", hall, cellar)
   wine = world.add(Thing { name: "wine" }, inside(cellar))
-  expect steps_to(world, wine) == some([:open(box), :pick_up(lamp), :open(door), :go_through(door)])
-
-  world.revise(box, Thing { ..world.at(box), lid: :locked })
   expect steps_to(world, wine) == some([:switch_on(lantern), :open(door), :go_through(door)])
+
+  world.move(lantern, inside(hall))
+  expect steps_to(world, wine)
+    == some([:pick_up(lantern), :switch_on(lantern), :open(door), :go_through(door)])
+
+  // With a light in hand already, there's nothing to switch on.
+  world.move(lantern, inside(player))
+  world.move(lamp, inside(player))
+  expect steps_to(world, wine) == some([:open(door), :go_through(door)])
+}
+
+test "a lantern in hand is switched on, though the handier door is found after a candle's" {
+  var world = World("hall")
+  yard = world.add(Thing { name: "yard", kind: :room, is_glowing: true }, none)
+  cellar = world.add(Thing { name: "cellar", kind: :room }, none)
+  lantern = world.add(Thing { name: "lantern", has_switch: true }, inside(player))
+  _ = add_door(edit world, "gate", hall, yard)
+  _ = world.add(Thing { name: "candle", is_glowing: true }, inside(yard))
+  key = world.add(Thing { name: "key" }, inside(hall))
+  _ = add_door(edit world, "door", hall, cellar, key: key)
+  hatch = add_door(edit world, "hatch", hall, cellar)
+  wine = world.add(Thing { name: "wine" }, inside(cellar))
+  expect steps_to(world, wine) == some([:switch_on(lantern), :open(hatch), :go_through(hatch)])
 }
 
 test "a player who's shut in a lamp in the dark opens it, and switches it on before leaving it" {
@@ -95,21 +118,15 @@ test "a player who's shut in a lamp in the dark opens it, and switches it on bef
   ])
 }
 
-test "no search reaches a route's target with only some of the lights that it switches on" (
-  seed: u64,
-) {
+test "a lantern in hand costs a route at most one step more if it's off" (seed: u64) {
   set_time_limit(2m)
   for world in [random_world(seed), random_puzzle(seed)] {
-    explored = explore(world)
+    var lit = copy world, unlit = copy world
+    _ = lit.add(Thing { name: "lantern", is_glowing: true }, inside(player))
+    _ = unlit.add(Thing { name: "lantern", has_switch: true }, inside(player))
     for target in world.ids {
-      steps = (route(world, explored, target) else continue).steps
-      for spared in steps.filter(step => step is :switch_on(_)) {
-        var model = Model(world)
-        for id in model.ids() {
-          model.items[id].has_switch = steps.has(:switch_on(id)) and id != spared.subject()
-        }
-
-        expect not model.reached().has(target)
+      if steps_to(lit, target) is some(steps) {
+        expect steps_to(unlit, target) is some(switching) and switching.size <= steps.size + 1
       }
     }
   }
@@ -161,7 +178,12 @@ test "in larger worlds, there's a route to just what a search reaches" (seed: u6
 }
 
 test "a route can be played, ends on reaching its target, and has no step to spare" (seed: u64) {
-  world = random_world(seed)
+  set_time_limit(2m)
+  check_no_step_is_spare(random_world(seed))
+  check_no_step_is_spare(random_puzzle(seed))
+}
+
+fn check_no_step_is_spare(world: World) {
   explored = explore(world)
   for target in world.ids.filter(id => id != player) {
     found = route(world, explored, target)
