@@ -36,6 +36,11 @@ pub fn verdicts(tab: BrowserTab) -> List<Text> { tab.texts(css(".verdicts li")) 
 
 pub fn steps(tab: BrowserTab) -> List<Text> { tab.texts(css(".route li")) }
 
+pub fn route_to(tab: BrowserTab, name: Str) -> List<Text> {
+  tab.click(entry(name))
+  steps(tab)
+}
+
 pub fn last_move(tab: BrowserTab) -> Text { tab.texts(css(".moves p")).join("") }
 
 pub fn entry(name: Str) -> Text { css("[data-entry='{name}']") }

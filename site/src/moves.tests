@@ -1,8 +1,8 @@
 // Putting things away, climbing in and switching lights, as a writer plays them.
 import test_tabs { BrowserTab, css, open_tab }
 import ./helpers {
-  buttons_for, checks, description, drawn, entry, last_move, open_example, open_world, play, steps,
-  tile,
+  buttons_for, checks, description, drawn, entry, last_move, open_example, open_world, play,
+  route_to, tile,
 }
 import ./rules/helpers as builders { add_door, dark_hall, hall, under }
 import ./rules/thing { Thing }
@@ -11,11 +11,6 @@ import ./rules/world { World, inside, max_things, player }
 with test_tabs
 
 const all_clear: List<Text> = ["The player can reach everything."]
-
-fn route_to(tab: BrowserTab, name: Str) -> List<Text> {
-  tab.click(entry(name))
-  steps(tab)
-}
 
 // The player has shut the only lamp in a case.
 fn shut_the_lamp_away(is_transparent: Bool) -> BrowserTab {
@@ -72,7 +67,7 @@ test "a key that's put under a mat covers the coin too, and needs the mat's mark
   expect buttons_for(tab, "key") == ["Drop the key"]
 }
 
-test "a key goes in a carried bag or its box, and has to be taken out again to be used" {
+test "a key goes in a carried bag or its box, and is used from there" {
   var world = World("hall")
   key = world.add(Thing { name: "key" }, inside(player))
   bag = world.add(Thing { name: "bag", lid: :open }, inside(player))
@@ -85,8 +80,7 @@ test "a key goes in a carried bag or its box, and has to be taken out again to b
   expect buttons_for(tab, "bag") == ["Close the bag", "Drop the bag"]
   expect buttons_for(tab, "box") == ["Close the box", "Take the box"]
   play(tab, "key", "Put the key in the bag")
-  expect route_to(tab, "coin")
-    == ["Take the key", "Unlock the chest with the key", "Open the chest"]
+  expect route_to(tab, "coin") == ["Unlock the chest with the key", "Open the chest"]
 }
 
 test "each mark offers its own put, and a lid always takes things in" {

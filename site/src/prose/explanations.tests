@@ -32,7 +32,6 @@ fn explain_dead_end(explored: Exploration, target: Id) -> List<Phrase> {
 test "the conjuror's escape reads as commands" {
   expect route_to(Example.conjuror.story().start, "roses") == [
     "Open the purse",
-    "Take the hairpin",
     "Unlock the trunk with the hairpin",
     "Open the trunk",
     "Climb out of the trunk",
@@ -46,7 +45,7 @@ test "the conjuror's escape reads as commands" {
   ]
 }
 
-test "a route's words take each key before they unlock anything with it" (seed: u64) {
+test "a route's words take each key, or what holds it, before they unlock with it" (seed: u64) {
   world = random_puzzle(seed)
   explored = explore(world)
   for target in world.ids {
@@ -56,7 +55,11 @@ test "a route's words take each key before they unlock anything with it" (seed: 
     for i, step in found.steps {
       :unlock(lock, key) = step else continue
       expect said[i] == "Unlock the {world.name_of(lock)} with the {world.name_of(key)}"
-      expect world.is_in_hand(key) or said[..i].has("Take the {world.name_of(key)}")
+      model = Model(replay(world, found.steps[..i]).now)
+      held =
+        model.ids().first_where(id => model.is_in_hand(id) and (id == key or model.holds(id, key)))
+      expect held is some(it)
+        and (world.is_in_hand(it) or said[..i].has("Take the {world.name_of(it)}"))
     }
   }
 }
@@ -84,7 +87,6 @@ test "the conjuror doesn't lift the trunk while locked inside it" {
   _ = world.add(Thing { name: "coin" }, under(named(world, "trunk")))
   expect route_to(world, "coin") == [
     "Open the purse",
-    "Take the hairpin",
     "Unlock the trunk with the hairpin",
     "Open the trunk",
     "Look under the trunk",

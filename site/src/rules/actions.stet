@@ -148,8 +148,10 @@ pub fn options(world: World, id: Id) -> List<Action> {
 
 fn sides(holder: Id) -> List<Place> { Relation.all.map(relation => Place { holder, relation }) }
 
+// A key that's carried, and could be taken in hand, works from where it is.
 fn has_key(world: World, lock: Id, key: Id) -> Bool {
-  world.key_of(lock) == key and world.is_in_hand(key)
+  world.key_of(lock) == key
+    and (world.is_in_hand(key) or (world.contains(player, key) and can_carry(world, key)))
 }
 
 fn can_let_go(world: World, id: Id) -> Bool { world.is_in_hand(id) and world.at(id).is_portable() }

@@ -1,6 +1,6 @@
 import random
 import ./model { Model }
-import ./random_worlds { random_world }
+import ./random_worlds { random_world, with_keys_stowed }
 
 // Everything that a player could try, including with the wrong key.
 fn every_attempt(world: World, id: Id) -> List<Action> {
@@ -16,8 +16,13 @@ fn every_attempt(world: World, id: Id) -> List<Action> {
 }
 
 test "what can be done, and what it changes, agree with a plain model" (seed: u64) {
-  var world = random_world(seed), rng = random.new(seed)
-  var model = Model(world)
+  set_time_limit(2m)
+  check_moves(random_world(seed), seed)
+  check_moves(with_keys_stowed(random_world(seed), seed), seed)
+}
+
+fn check_moves(take world: World, seed: u64) {
+  var model = Model(world), rng = random.new(seed)
   for _ in 0..20 {
     allowed = model.actions()
     for id in world.ids {

@@ -137,13 +137,19 @@ fn Model.traps_the_player(self, id: Id) -> Bool {
   @places_around(player).any(place => place.holder == id and not @lets_by(place, false))
 }
 
+// A key works from the hand. So does a loose one that's carried, with no lid or cover in the way.
+fn Model.can_turn(self, key: Id) -> Bool {
+  item = @items[key]
+  @is_in_hand(key) or (@holds(player, key) and not item.is_fixed and @is_in_line(key, false))
+}
+
 // What the player can do with something that they can touch, and that needs no other place.
 fn Model.actions_on(self, id: Id) -> List<Action> {
   item = @items[id]
   var found = List<Action>()
   if item.lid == :closed { found.push(:open(id)) }
   if item.lid == :open { found.push(:close(id)) }
-  if item.key is some(key) and @is_in_hand(key) {
+  if item.key is some(key) and @can_turn(key) {
     if item.lid == :locked { found.push(:unlock(id, key)) }
     if item.lid == :closed { found.push(:lock(id, key)) }
   }

@@ -3,7 +3,7 @@ import ./helpers { add_door, dark_hall, hall, top_of }
 import ./locked_worlds { row_of_knots }
 import ./model { Model }
 import ./obstacles { Obstacle }
-import ./random_worlds { random_puzzle, random_world }
+import ./random_worlds { random_puzzle, random_world, with_keys_stowed }
 import ./thing { Thing }
 import ./world { World, inside, player }
 
@@ -192,6 +192,7 @@ test "a key that's lost in the dark on stepping off it is reported" {
 test "whenever something is out of reach for good, a problem says why" (seed: u64) {
   check_problems(random_world(seed))
   check_problems(random_puzzle(seed))
+  check_problems(with_keys_stowed(random_puzzle(seed), seed))
 }
 
 fn check_problems(world: World) {
@@ -208,7 +209,12 @@ fn check_problems(world: World) {
 }
 
 test "each lock that can't be turned, and each room that's cut off, is named" (seed: u64) {
-  for world in [random_world(seed), random_puzzle(seed)] {
+  set_time_limit(2m)
+  for world in [
+    random_world(seed),
+    random_puzzle(seed),
+    with_keys_stowed(random_world(seed), seed),
+  ] {
     model = Model(world)
     found = problems_in(world)
     with_no_locks = model.with_a_halo().reached_by_picking(_ => true)

@@ -118,6 +118,26 @@ pub fn random_puzzle(seed: u64) -> World {
   world
 }
 
+// The same world, with many of its keys moved in, on or under other objects, some of them carried.
+pub fn with_keys_stowed(take world: World, seed: u64) -> World {
+  var rng = random.new(seed)
+  objects = world.all_of(:object)
+  keys = world.ids.filter_map(id => world.key_of(id))
+  for bag in rng.sample(objects, 2) {
+    if rng.below(2) == 0 {
+      world.move(bag, inside(player)) catch _ { continue }
+    }
+
+    for key in keys.filter(_ => rng.below(3) == 0) {
+      world.move(key, Place { holder: bag, relation: Relation.all[rng.below(3)] }) catch _ {
+        continue
+      }
+    }
+  }
+
+  world
+}
+
 fn with_lock(thing: Thing, edit rng: random.Rng, keys: [Id]) -> Thing {
   key = if rng.below(10) > 0 { rng.choice(keys) } else { none }
   Thing { ..thing, lid: if rng.below(3) > 0 { :locked } else { :closed }, key }

@@ -3,7 +3,7 @@ import ./exploring { explore }
 import ./helpers { add_door, dark_hall, hall, under }
 import ./model { Model, Outcome }
 import ./playthrough { replay }
-import ./random_worlds { random_puzzle, random_world }
+import ./random_worlds { random_puzzle, random_world, with_keys_stowed }
 import ./thing { Thing }
 import ./world { inside, player }
 
@@ -177,10 +177,20 @@ test "in larger worlds, there's a route to just what a search reaches" (seed: u6
   }
 }
 
+test "with keys in bags, there's a route to just what a search reaches" (seed: u64) {
+  set_time_limit(2m)
+  small = with_keys_stowed(random_world(seed, size: 5), seed)
+  check_routes(small, Model(small).search_without_stowing())
+  large = with_keys_stowed(random_puzzle(seed), seed)
+  check_routes(large, Model(large).search_forward())
+}
+
 test "a route can be played, ends on reaching its target, and has no step to spare" (seed: u64) {
   set_time_limit(2m)
-  check_no_step_is_spare(random_world(seed))
-  check_no_step_is_spare(random_puzzle(seed))
+  for world in [random_world(seed), random_puzzle(seed)] {
+    check_no_step_is_spare(world)
+    check_no_step_is_spare(with_keys_stowed(world, seed))
+  }
 }
 
 fn check_no_step_is_spare(world: World) {
