@@ -3,6 +3,10 @@
 // Opening something, switching it on, or picking up a key or a light, never puts anything out of
 // reach. Putting things away and climbing in bring nothing within reach that those wouldn't. So the
 // explorer needs no search. It does whatever helps, room by room, until nothing more does.
+//
+// A key that works from a bag could be taken out, so the explorer loses nothing by always taking a
+// key in hand first. That way it has every key that it can use, and a route can take the key
+// itself.
 import ./actions { Action }
 import ./nesting { Id }
 import ./playthrough { Playthrough }
@@ -79,7 +83,10 @@ fn Exploration.open_all(edit self, ids: [Id], kind: Kind) -> Bool {
   run_before = @errands.size
   for id in ids {
     if @played.now.at(id).kind != kind { continue }
-    if @played.now.key_of(id) is some(key) { _ = @run(:unlock(id, key)) }
+    if @played.now.key_of(id) is some(key) and @played.now.is_in_hand(key) {
+      _ = @run(:unlock(id, key))
+    }
+
     _ = @run(:open(id))
     _ = @run(:lift(id))
   }

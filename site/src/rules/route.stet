@@ -1,14 +1,15 @@
 // The steps that bring one thing within reach. They're the explorer's errands, with every one that
 // isn't needed left out.
 import ./actions { Action }
-import ./exploring { Errand, Exploration, explore }
+import ./exploring { Errand, Exploration }
 import ./nesting { Id }
 import ./playthrough { Playthrough }
 import ./senses { can_touch }
 import ./walking { walk_to }
 import ./world { World }
 
-data Goal { target: Id, room: Id }
+// Errands are chosen as if each key had to be in hand, so that no bag is taken in place of its key.
+data Goal { target: Id, room: Id, wants_keys_in_hand: Bool }
 
 // `explored` says which errands to try. Returns none if they never reached the target.
 pub fn route(world: World, explored: Exploration, target: Id) -> Playthrough? {
@@ -17,7 +18,7 @@ pub fn route(world: World, explored: Exploration, target: Id) -> Playthrough? {
   }
 
   find = try explored.finds.get(target)
-  goal = Goal { target, room: find.room }
+  goal = Goal { target, room: find.room, wants_keys_in_hand: true }
   errands = explored.errands[..find.errands_run]
 
   // Where there's a choice of doors or lights, the first that was found may not be the handiest.
@@ -27,9 +28,12 @@ pub fn route(world: World, explored: Exploration, target: Id) -> Playthrough? {
   if latest.steps.size < earliest.steps.size { latest } else { earliest }
 }
 
-// Runs the errands, without any switching that isn't needed.
+// Runs the errands, without any switching that isn't needed, and without taking a key that's
+// carried anyway.
 fn trim(world: World, errands: [Errand], goal: Goal) -> Playthrough? {
-  finish(Playthrough(world), latest_needed(world, errands, goal, it => it is :switch_on(_)), goal)
+  eased = Goal { ..goal, wants_keys_in_hand: false }
+  needed = latest_needed(world, errands, eased, it => it is :switch_on(_) | :pick_up(_))
+  finish(Playthrough(world), needed, eased)
 }
 
 // Goes backward through the errands, and keeps each one without which the goal would be missed.
@@ -37,7 +41,7 @@ fn earliest_needed(world: World, errands: [Errand], goal: Goal) -> List<Errand> 
   var played = Playthrough(world), before = List<Playthrough>()
   for errand in errands {
     before.push(copy played)
-    _ = run(edit played, errand)
+    _ = run(edit played, errand, goal)
   }
 
   var kept = List<Errand>()
@@ -62,7 +66,7 @@ fn latest_needed(
       continue
     }
 
-    _ = run(edit played, errand)
+    _ = run(edit played, errand, goal)
     kept.push(errand)
   }
 
@@ -79,7 +83,7 @@ fn finish(take played: Playthrough, errands: [Errand], goal: Goal) -> Playthroug
   for errand in errands {
     // Nothing has been opened since the last errand found no way there.
     if errand.room == cut_off { continue }
-    cut_off = if run(edit played, errand) { none } else { errand.room }
+    cut_off = if run(edit played, errand, goal) { none } else { errand.room }
   }
 
   _ = walk_to(edit played, goal.room)
@@ -87,10 +91,11 @@ fn finish(take played: Playthrough, errands: [Errand], goal: Goal) -> Playthroug
 }
 
 // Returns false if there's no way to the errand's room.
-fn run(edit played: Playthrough, errand: Errand) -> Bool {
+fn run(edit played: Playthrough, errand: Errand, goal: Goal) -> Bool {
   claim identical(played.start, old played.start)
 
   if not walk_to(edit played, errand.room) { return false }
-  _ = played.attempt(errand.action)
+  lacks_key = errand.action is :unlock(_, key) and not played.now.is_in_hand(key)
+  if not (lacks_key and goal.wants_keys_in_hand) { _ = played.attempt(errand.action) }
   true
 }

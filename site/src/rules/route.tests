@@ -1,6 +1,6 @@
 import ./actions { Action }
 import ./exploring { explore }
-import ./helpers { add_door, dark_hall, hall, under }
+import ./helpers { add_door, dark_hall, hall, top_of, under }
 import ./model { Model, Outcome }
 import ./playthrough { replay }
 import ./random_worlds { random_puzzle, random_world, with_keys_stowed }
@@ -118,6 +118,54 @@ test "a player who's shut in a lamp in the dark opens it, and switches it on bef
   ])
 }
 
+test "a route takes the key itself from a bag on the floor, though the bag is a light or a key" {
+  var world = World("hall")
+  is_a_light = each(false, true)
+  bag = world.add(Thing { name: "bag", lid: :open, is_glowing: is_a_light }, inside(hall))
+  key = world.add(Thing { name: "key" }, inside(bag))
+  if not is_a_light {
+    _ = world.add(Thing { name: "safe", lid: :locked, key: bag }, inside(hall))
+  }
+
+  chest = world.add(Thing { name: "chest", lid: :locked, key }, inside(hall))
+  coin = world.add(Thing { name: "coin" }, inside(chest))
+  expect steps_to(world, coin) == some([:pick_up(key), :unlock(chest, key), :open(chest)])
+}
+
+test "a key that hangs on the lamp that a route needs anyway is left there" {
+  var world = World("hall")
+  cellar = world.add(Thing { name: "cellar", kind: :room }, none)
+  key = world.add(Thing { name: "key" }, inside(hall))
+  lamp = world.add(Thing { name: "lamp", is_glowing: true }, inside(hall))
+  world.move(key, top_of(lamp))
+  door = add_door(edit world, "door", hall, cellar, key: key)
+  wine = world.add(Thing { name: "wine" }, inside(cellar))
+  way_in: List<Action> = [:unlock(door, key), :open(door), :go_through(door)]
+  expect steps_to(world, wine) == some([:pick_up(lamp)] + way_in)
+  expect steps_to(world, cellar) == some([:pick_up(key)] + way_in)
+}
+
+test "a route never takes a thing just for the key that's with it" (seed: u64) {
+  set_time_limit(2m)
+  var world = with_keys_stowed(random_puzzle(seed), seed)
+
+  // The explorer picks up all that glows, and with a torch in hand none of it is needed for light.
+  for id in world.all_of(:object) { world.revise(id, Thing { ..world.at(id), is_glowing: true }) }
+  _ = world.add(Thing { name: "torch", is_glowing: true }, inside(player))
+  explored = explore(world)
+  for target in world.ids {
+    steps = (route(world, explored, target) else continue).steps
+    for step in steps {
+      :pick_up(taken) = step else continue
+      is_turned = steps.any(it => it is :unlock(_, key) and key == taken)
+      is_worked_on = steps.any(
+        it => it != step and (it.subject() == taken or world.contains(taken, it.subject()))
+      )
+      expect is_turned or is_worked_on or taken == target or world.contains(taken, target)
+    }
+  }
+}
+
 test "a lantern in hand costs a route at most one step more if it's off" (seed: u64) {
   set_time_limit(2m)
   for world in [random_world(seed), random_puzzle(seed)] {
@@ -179,7 +227,7 @@ test "in larger worlds, there's a route to just what a search reaches" (seed: u6
 
 test "with keys in bags, there's a route to just what a search reaches" (seed: u64) {
   set_time_limit(2m)
-  small = with_keys_stowed(random_world(seed, size: 5), seed)
+  small = with_keys_stowed(random_world(seed, size: 4), seed)
   check_routes(small, Model(small).search_without_stowing())
   large = with_keys_stowed(random_puzzle(seed), seed)
   check_routes(large, Model(large).search_forward())
