@@ -2,7 +2,7 @@
 import json { Json }
 import ./nesting { Id, Place, Relation }
 import ./senses {
-  can_carry, can_touch, enclosure, is_barrier, is_cut_off, is_within,
+  can_carry, can_touch, enclosure, has_clear_path, is_barrier, is_cut_off, is_within,
   its_own_barrier_is_the_nearest, shut_containers_block_touch, stops, what_is_touched,
 }
 import ./thing { Lid, Thing }
@@ -79,6 +79,46 @@ pub proof fn only_the_lid_is_worked_from_inside(world: World, action: Action) {
   claim if is_possible(world, action) { action is :open(_) | :unlock(_, _) | :lock(_, _) }
 
   its_own_barrier_is_the_nearest(world, inside(container))
+}
+
+// The thing in hand that a key is, or is carried with at any depth.
+pub spec fn carrier(world: World, key: Id) -> Id? {
+  decreases world.nesting.depth_of(key)
+  claim (result is not none) == world.nesting.encloses(player, key)
+  claim if result is some(held) {
+    world.is_in_hand(held) and (held == key or world.nesting.encloses(held, key))
+  }
+
+  place = try world.place_of(key)
+  if place.holder == player { key } else { carrier(world, place.holder) }
+}
+
+// Where a key works from, in README.md's words. Light doesn't come into it.
+pub spec fn is_ready_to_turn(world: World, key: Id) -> Bool {
+  is_loose = world.things.get(key) is some(thing) and not thing.is_fixed
+  world.is_in_hand(key)
+    or (world.nesting.encloses(player, key) and is_loose and has_clear_path(world, key, :touch))
+}
+
+pub proof fn when_a_lock_turns(world: World, lock: Id, key: Id) {
+  require world.has(lock)
+
+  spec can_turn =
+    can_touch(world, lock) and world.key_of(lock) == key and is_ready_to_turn(world, key)
+  claim is_possible(world, :unlock(lock, key)) == (world.at(lock).lid == :locked and can_turn)
+  claim is_possible(world, :lock(lock, key)) == (world.at(lock).lid == :closed and can_turn)
+
+  if world.has(key) { what_is_touched(world, key) }
+}
+
+// So no turn of a key locks it away from the player, or frees one that's locked behind itself.
+pub proof fn no_key_turns_from_behind_a_shut_lid(world: World, container: Id, lock: Id, key: Id) {
+  require world.has(container) and world.at(container).kind == :object
+  require world.at(container).lid is :closed | :locked
+  require is_cut_off(world, key, inside(container))
+  claim not is_possible(world, :unlock(lock, key)) and not is_possible(world, :lock(lock, key))
+
+  shut_containers_block_touch(world, container, key)
 }
 
 // What a put or a climb moves, and where to.
@@ -211,6 +251,9 @@ pub fn perform(edit world: World, action: Action) {
   claim every id: Id {
     world.is_locked(id) == is_locked_after(action, id, (old world).is_locked(id))
   }
+
+  // Turning a lock moves nothing, not even the key.
+  claim if action is :unlock(_, _) | :lock(_, _) { identical(world.nesting, old world.nesting) }
 
   // A put or a climb moves one thing. All else keeps its holder, so what that holds goes with it.
   claim if stowing(action) is some((moved, to)) {

@@ -1,6 +1,6 @@
 // A series of actions that the player really can take. Every route that the page offers is one of
 // these, and so are the moves that the writer has played.
-import ./actions { Action, is_in_hand_after, is_locked_after, is_possible, perform }
+import ./actions { Action, carrier, is_in_hand_after, is_locked_after, is_possible, perform }
 import ./nesting { Id }
 import ./world { World }
 
@@ -11,20 +11,34 @@ pub type Playthrough {
 }
   claim respects_locks(@start, @steps)
   // The world agrees with what the steps say.
+  claim identical(@now, world_after(@start, @steps))
   claim every id: Id { @now.is_in_hand(id) == is_holding(@start, @steps, id) }
   claim every id: Id { @now.is_locked(id) == is_still_locked(@start, @steps, id) }
   claim every id: Id { @now.key_of(id) == @start.key_of(id) }
 
-// A lock is only turned by its own key, which the player has by then, and nothing is opened or gone
-// through while it's locked.
+// A lock is only turned by its own key, which the player by then holds, or carries with something
+// that they hold. Nothing is opened or gone through while it's locked.
 pub spec fn respects_locks(start: World, steps: [Action]) -> Bool {
   last = steps.last() else return true
   before = steps[..steps.size - 1]
   respects_locks(start, before) and match last {
-    :unlock(id, key) | :lock(id, key) => start.key_of(id) == key and is_holding(start, before, key)
+    :unlock(id, key) | :lock(id, key) => start.key_of(id) == key
+      and carrier(world_after(start, before), key) is some(held)
+      and is_holding(start, before, held)
     :open(id) | :go_through(id) => not is_still_locked(start, before, id)
     else => true
   }
+}
+
+pub spec fn world_after(start: World, steps: [Action]) -> World {
+  last = steps.last() else return start
+  after(world_after(start, steps[..steps.size - 1]), last)
+}
+
+fn after(world: World, action: Action) -> World {
+  var next = copy world
+  if is_possible(next, action) { perform(edit next, action) }
+  next
 }
 
 // The player began with it or has picked it up, and hasn't dropped it or put it away since.
@@ -65,13 +79,19 @@ pub fn replay(start: World, steps: [Action]) -> Playthrough {
   played
 }
 
-// The same rule as a reader of the steps would check it.
+// The same rule as a reader of the steps would check it. What was obtained is the key itself, or
+// something that has the key in, on or under it as the lock is turned.
 pub proof fn keys_are_obtained_first(played: Playthrough, position: Size, lock: Id, key: Id) {
   require position < played.steps.size and played.steps[position] == :unlock(lock, key)
-  claim played.start.is_in_hand(key) or played.steps[..position].has(:pick_up(key))
+
+  spec before = played.steps[..position]
+  spec by_then = world_after(played.start, before)
+  claim carrier(by_then, key) is some(held)
+    and (held == key or by_then.nesting.encloses(held, key))
+    and (played.start.is_in_hand(held) or before.has(:pick_up(held)))
 
   every_part_respects_locks(played.start, played.steps, position + 1)
-  what_is_held_was_obtained(played.start, played.steps[..position], key)
+  if carrier(by_then, key) is some(held) { what_is_held_was_obtained(played.start, before, held) }
 }
 
 proof fn every_part_respects_locks(start: World, steps: [Action], size: Size) {
