@@ -1,11 +1,11 @@
 // A story of the largest size that the page takes.
 import json
 import test_tabs { open_blank_tab }
-import ./helpers { checks, tile }
-import ./rules/helpers as builders { add_door, under }
+import ./helpers { checks, open_world, route_to, tile }
+import ./rules/helpers as builders { add_door, top_of, under }
 import ./rules/story { Story }
 import ./rules/thing { Thing }
-import ./rules/world { World, inside, max_things }
+import ./rules/world { World, inside, max_things, player }
 
 const room_count = 33
 
@@ -64,6 +64,22 @@ test "every key in the largest story is caught if the torch is left at the far e
   expect checks(tab).count(it => it == "A key is locked behind itself") == room_count - 2
   expect checks(tab)[1]
     == "Getting the key 3 means unlocking the door 3, which takes that very key."
+}
+
+test "the largest ring of keys opens every door, and no key is taken off it" with test_tabs {
+  set_time_limit(3m)
+  var world = World("room 0"), room = 1
+  ring = world.add(Thing { name: "ring" }, inside(player))
+  for number in 1..=65 {
+    key = world.add(Thing { name: "key {number}" }, top_of(ring))
+    next = world.add(Thing { name: "room {number}", kind: :room, is_glowing: true }, none)
+    _ = add_door(edit world, "door {number}", room, next, key: key)
+    room = next
+  }
+
+  _ = world.add(Thing { name: "coin" }, inside(room))
+  said = route_to(open_world(world), "coin")
+  expect said.size == 3 * 65 and not said.any(step => step.starts_with("Take"))
 }
 
 test "the deepest story is solved, and drawn as deep as can be read" with test_tabs {

@@ -45,6 +45,17 @@ test "an older story opens with its moves, and with every newer mark off" {
   expect tab.count(css(".traits [aria-pressed=false]")) == 8
 }
 
+// As the page saved it while a key had to be taken out of its bag.
+const story_with_a_key_taken_out = `{"title":"Old","start":{"things":[[1,{"name":"hall","kind":"room","note":"","lid":"lidless","is_transparent":false,"is_glowing":true,"is_fixed":false,"is_lifted":false,"takes_in":false,"takes_on":false,"takes_under":false,"is_climbable":false,"has_switch":false}],[0,{"name":"player","kind":"player","note":"","lid":"lidless","is_transparent":false,"is_glowing":false,"is_fixed":false,"is_lifted":false,"takes_in":false,"takes_on":false,"takes_under":false,"is_climbable":false,"has_switch":false}],[2,{"name":"bag","kind":"object","note":"","lid":"open","is_transparent":false,"is_glowing":false,"is_fixed":false,"is_lifted":false,"takes_in":false,"takes_on":false,"takes_under":false,"is_climbable":false,"has_switch":false}],[3,{"name":"key","kind":"object","note":"","lid":"lidless","is_transparent":false,"is_glowing":false,"is_fixed":false,"is_lifted":false,"takes_in":false,"takes_on":false,"takes_under":false,"is_climbable":false,"has_switch":false}],[4,{"name":"chest","kind":"object","note":"","lid":"locked","key":3,"is_transparent":false,"is_glowing":false,"is_fixed":true,"is_lifted":false,"takes_in":false,"takes_on":false,"takes_under":false,"is_climbable":false,"has_switch":false}]],"nesting":{"spots":[[1,{"depth":0}],[0,{"place":{"holder":1,"relation":"inside"},"depth":1}],[2,{"place":{"holder":0,"relation":"inside"},"depth":2}],[3,{"place":{"holder":2,"relation":"inside"},"depth":3}],[4,{"place":{"holder":1,"relation":"inside"},"depth":1}]]},"ids":[1,0,2,3,4],"next_id":5},"moves":[{"pick_up":3},{"unlock":[4,3]},{"lock":[4,3]},{"put_away":[3,{"holder":2,"relation":"inside"}]}]}`
+
+test "a story that took its key out of a bag to use it opens with all of its moves" {
+  tab = open_blank_tab()
+  tab.store(:local, "story", story_with_a_key_taken_out)
+  tab.visit("/")
+  expect last_move(tab) == "Move 4 › Put the key in the bag"
+  expect buttons_for(tab, "chest") == ["Unlock the chest with the key"]
+}
+
 test "a typed name is one step to undo, and so is each other change" {
   tab = open_tab("/")
   expect tab.is_disabled("Undo")
