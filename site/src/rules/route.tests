@@ -145,6 +145,18 @@ test "a key that hangs on the lamp that a route needs anyway is left there" {
   expect steps_to(world, cellar) == some([:pick_up(key)] + way_in)
 }
 
+test "a carried key works once what covered it has been taken" {
+  var world = World("hall")
+  bag = world.add(Thing { name: "bag", lid: :open }, inside(player))
+  lamp = world.add(Thing { name: "lamp", is_glowing: true }, inside(bag))
+  key = world.add(Thing { name: "key" }, under(lamp))
+  chest = world.add(Thing { name: "chest", lid: :locked, key }, inside(hall))
+  coin = world.add(Thing { name: "coin" }, inside(chest))
+  taken = replay(world, [:pick_up(lamp)]).now
+  expect taken.place_of(key) == inside(bag)
+  expect steps_to(taken, coin) == some([:unlock(chest, key), :open(chest)])
+}
+
 test "a route never takes a thing just for the key that's with it" (seed: u64) {
   set_time_limit(2m)
   var world = with_keys_stowed(random_puzzle(seed), seed)
@@ -161,7 +173,10 @@ test "a route never takes a thing just for the key that's with it" (seed: u64) {
       is_worked_on = steps.any(
         it => it != step and (it.subject() == taken or world.contains(taken, it.subject()))
       )
-      expect is_turned or is_worked_on or taken == target or world.contains(taken, target)
+      uncovers_a_key =
+        steps.any(it => it is :unlock(_, key) and Model(world).places_around(key).has(under(taken)))
+      has_the_target = taken == target or world.contains(taken, target)
+      expect is_turned or is_worked_on or uncovers_a_key or has_the_target
     }
   }
 }
