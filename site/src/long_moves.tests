@@ -81,6 +81,10 @@ test "every move is shown whole, as a button, in the list of puts, in a route an
     }
 
     check_shown_whole(tab, ".puts [role=listbox], .puts [role=option]", width)
+    rows = tab.bounding_boxes(css(".puts [role=option]"))
+    words = tab.bounding_boxes(css(".puts [role=option] > span"))
+    for i, row in rows { expect words[i].height <= row.height }
+
     tab.click(css("[data-room=hall] .tile[data-kind=door]"))
     check_shown_whole(tab, ".options > button", width)
     tab.click(tile("{start} coin"))

@@ -10,7 +10,14 @@
   background: var(--panel);
 }
 
-p { flex: 1 1 12rem; margin: 0; color: var(--muted-foreground); font-size: 0.8125rem }
+p {
+  flex: 1 1 12rem;
+  margin: 0;
+  color: var(--muted-foreground);
+  font-size: 0.8125rem;
+  overflow-wrap: anywhere;
+}
+
 b { color: var(--foreground) }
 
 @media (hover: none), (max-width: 620px) { .drag-hint { display: none } }

@@ -42,7 +42,7 @@ view PutPicker(puts: [Action]) {
       on.input={@typed = value}
       on.pick={studio.play(value)}
     >
-      view row(put) { {plain(command(studio.world, put))} }
+      view row(put) { <span>{plain(command(studio.world, put))}</span> }
     </combobox.Combobox>
   </div>
 }
