@@ -3,9 +3,9 @@ import test_tabs { BrowserTab, css, role }
 import unicode
 import ./examples { Example }
 import ./helpers {
-  buttons_for, description, entry, last_move, open_world, play, sensed, steps, tile,
+  buttons_for, checks, description, entry, last_move, open_world, play, sensed, steps, tile,
 }
-import ./rules/helpers as builders { hall, top_of, under }
+import ./rules/helpers as builders { dark_hall, hall, top_of, under }
 import ./rules/thing { Thing }
 import ./rules/world { World, inside, player }
 
@@ -218,4 +218,58 @@ test "deleting a room names nothing that's still in it, even in the player's han
   tab.click(entry("study"))
   tab.click("Delete")
   expect tab.is_visible("Deleted the study, and all that was in it.")
+}
+
+const stairs = Thing { name: "stairs", kind: :door }
+
+fn way_out(take world: World, doors: [Thing]) -> Text? {
+  yard = world.add(Thing { name: "yard", kind: :room }, none)
+  for door in doors {
+    _ = world.add(Thing { ..door, leads_to: yard }, inside(hall))
+  }
+
+  description(open_world(world)).last()
+}
+
+test "one door is the way out, whatever its name" {
+  (doors, said): (List<Thing>, Text) = each(
+    ([stairs], "The way out is some stairs."),
+    (
+      [Thing { name: "double doors", kind: :door, lid: :closed }],
+      "The way out is some closed double doors.",
+    ),
+    (
+      [stairs, Thing { name: "gate", kind: :door, lid: :closed }],
+      "The ways out are some stairs and a closed gate.",
+    ),
+  )
+  expect way_out(World("hall"), doors) == said
+}
+
+test "stairs that are felt in the dark are still plural" {
+  expect way_out(dark_hall(), [stairs]) == "Within reach, along the wall, are some stairs."
+}
+
+test "a name that's typed with a is singular, unless it counts its noun" {
+  (name, verb) = each(
+    ("a thermos", "is"),
+    ("a series of maps", "is"),
+    ("a few coins", "are"),
+    ("a great many coins", "are"),
+    ("a dozen eggs", "are"),
+    ("some coins", "are"),
+    ("some water", "is"),
+  )
+  var world = World("hall")
+  box = world.add(Thing { name: "box", lid: :open }, inside(hall))
+  _ = world.add(Thing { name }, inside(box))
+  expect description(open_world(world))[2] == "You can see an open box. In the box {verb} {name}."
+}
+
+test "a thermos is still singular when it's shown with the" {
+  var world = World("hall")
+  thermos = world.add(Thing { name: "a thermos", lid: :locked }, inside(hall))
+  _ = world.add(Thing { name: "coin" }, inside(thermos))
+  expect checks(open_world(world))
+    == ["A lock has no key", "The thermos is locked, and no key fits."]
 }
