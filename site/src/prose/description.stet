@@ -120,7 +120,7 @@ fn by_sight(world: World, glossary: Glossary, around: Place) -> List<Paragraph> 
   paragraphs: List<Paragraph> = [
     position(world) + note(world, glossary, around.holder) + light_sources(world, around.holder),
     surroundings(world, glossary, nearby),
-    doors(world, glossary, seen, "The way out _ _.", "The ways out _ _."),
+    doors(world, glossary, seen, :sight),
     belongings(world, glossary),
   ]
 
@@ -136,13 +136,7 @@ fn by_feel(world: World, glossary: Glossary) -> List<Paragraph> {
   proof what_is_felt_is_walked(world)
   [
     [sentence("It is pitch dark, and you can’t see a thing.")] + position(world),
-    doors(
-      world,
-      glossary,
-      touchable(world),
-      "Within reach, along the wall, _ _.",
-      "Within reach, along the walls, _ _.",
-    ),
+    doors(world, glossary, touchable(world), :touch),
     belongings(world, glossary),
   ]
 }
@@ -197,13 +191,7 @@ fn surroundings(world: World, glossary: Glossary, nearby: [Id]) -> Paragraph {
   listing(world, "You can see _.", [], others) + details_of_each(world, glossary, nearby)
 }
 
-fn doors(
-  world: World,
-  glossary: Glossary,
-  sensed: [Id],
-  one: Literal,
-  several: Literal,
-) -> Paragraph {
+fn doors(world: World, glossary: Glossary, sensed: [Id], sense: Sense) -> Paragraph {
   proved require every id in sensed { can_perceive(world, id) }
   claim quotes_only_the_seen(world, glossary, result)
   claim every id in sensed {
@@ -211,9 +199,17 @@ fn doors(
   }
 
   found = sensed.filter(id => world.at(id).kind == :door)
-  pattern = if found.size == 1 { one } else { several }
-  listing(world, pattern, [is_or_are(world, found)], found)
+  verb: List<Phrase> = if sense == :touch { [is_or_are(world, found)] } else { [] }
+  listing(world, doors_pattern(sense, found.size), verb, found)
     + found.flat_map(id => note(world, glossary, id))
+}
+
+// The doors' names only choose the verb where they're its subject.
+table doors_pattern(sense: Sense, count: Size) -> Literal {
+  :sight | 1 => "The way out is _."
+  :sight | _ => "The ways out are _."
+  :touch | 1 => "Within reach, along the wall, _ _."
+  :touch | _ => "Within reach, along the walls, _ _."
 }
 
 fn belongings(world: World, glossary: Glossary) -> Paragraph {

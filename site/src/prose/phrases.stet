@@ -133,7 +133,16 @@ fn is_proper(name: Str) -> Bool {
   name.chars.first() is some(first) and unicode.is_upper(first)
 }
 
+const quantities: List<Text> = ["few", "many", "dozen", "hundred", "thousand"]
+
+// "A thermos" is one thing whatever its ending, but "a dozen eggs" are several.
+fn is_typed_as_one(name: Str) -> Bool {
+  said = unicode.split_where(name, c => not unicode.is_letter(c))
+  split_article(name).0 is some(:a | :an) and not said.any(it => quantities.has(it.lower_ascii()))
+}
+
 fn is_plural(name: Str) -> Bool {
+  if is_typed_as_one(name) { return false }
   word = noun(name)
   is_singular = ["ss", "us", "is", "as", "lens"].any(ending => word.ends_with(ending))
   word.ends_with("s") and not is_singular and not is_proper(name)
