@@ -157,6 +157,32 @@ test "a carried key works once what covered it has been taken" {
   expect steps_to(taken, coin) == some([:unlock(chest, key), :open(chest)])
 }
 
+test "a lamp that's taken isn't lifted first, for the keys that are piled under it" {
+  var world = World("hall")
+  brass_key = world.add(Thing { name: "brass key" }, inside(hall))
+  lamp = world.add(Thing { name: "lamp", is_glowing: true }, inside(hall))
+  iron_key = world.add(Thing { name: "iron key" }, under(lamp))
+  world.move(brass_key, top_of(iron_key))
+  cellar = world.add(Thing { name: "cellar", kind: :room }, none)
+  gate = add_door(edit world, "gate", hall, cellar, key: brass_key)
+  chest =
+    world.add(Thing { name: "chest", lid: :locked, key: iron_key, is_fixed: true }, inside(cellar))
+  coin = world.add(Thing { name: "coin" }, inside(chest))
+  expect steps_to(world, coin) == some([
+    :pick_up(lamp),
+    :pick_up(iron_key),
+    :unlock(gate, brass_key),
+    :open(gate),
+    :go_through(gate),
+    :unlock(chest, iron_key),
+    :open(chest),
+  ])
+}
+
+test "the generated world in which a review found a spare step has none" {
+  check_no_step_is_spare(with_keys_stowed(random_puzzle(9970), 9970))
+}
+
 test "a route never takes a thing just for the key that's with it" (seed: u64) {
   set_time_limit(2m)
   var world = with_keys_stowed(random_puzzle(seed), seed)
