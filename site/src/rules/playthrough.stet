@@ -35,7 +35,7 @@ pub spec fn world_after(start: World, steps: [Action]) -> World {
   after(world_after(start, steps[..steps.size - 1]), last)
 }
 
-fn after(world: World, action: Action) -> World {
+pub fn after(world: World, action: Action) -> World {
   var next = copy world
   if is_possible(next, action) { perform(edit next, action) }
   next

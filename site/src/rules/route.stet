@@ -1,9 +1,9 @@
 // The steps that bring one thing within reach. They're the explorer's errands, with every one that
 // isn't needed left out.
-import ./actions { Action }
+import ./actions { Action, is_possible }
 import ./exploring { Errand, Exploration }
 import ./nesting { Id }
-import ./playthrough { Playthrough }
+import ./playthrough { Playthrough, after }
 import ./senses { can_touch }
 import ./walking { walk_to }
 import ./world { World }
@@ -17,6 +17,8 @@ pub fn route(world: World, explored: Exploration, target: Id) -> Playthrough? {
     identical(found.start, world) and can_touch(found.now, target)
   }
 
+  claim if result is some(found) { has_no_step_to_spare(world, found.steps, target) }
+
   find = try explored.finds.get(target)
   goal = Goal { target, room: find.room, wants_keys_in_hand: true }
   errands = explored.errands[..find.errands_run]
@@ -26,6 +28,22 @@ pub fn route(world: World, explored: Exploration, target: Id) -> Playthrough? {
   earliest = try trim(world, earliest_needed(world, errands, goal), goal)
   latest = try trim(world, latest_needed(world, errands, goal, it => it is not :switch_on(_)), goal)
   if latest.steps.size < earliest.steps.size { latest } else { earliest }
+}
+
+// Whichever step is left out, playing the rest never brings the target within reach.
+pub spec fn has_no_step_to_spare(world: World, steps: [Action], target: Id) -> Bool {
+  every spared in 0..steps.size {
+    not reaches(world, steps[..spared] + steps[spared + 1..], target)
+  }
+}
+
+// Whether the target can be touched at any point, as the steps are played until one can't be.
+pub spec fn reaches(world: World, steps: [Action], target: Id) -> Bool {
+  decreases steps.size
+
+  if can_touch(world, target) { return true }
+  step = steps.first() else return false
+  is_possible(world, step) and reaches(after(world, step), steps[1..], target)
 }
 
 // Runs the errands, without any switching that isn't needed, and without taking a key that's
