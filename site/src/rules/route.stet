@@ -27,7 +27,11 @@ pub fn route(world: World, explored: Exploration, target: Id) -> Playthrough? {
   // Switching is taken as free while the choice is made, so that an unlit lamp isn't avoided.
   earliest = try trim(world, earliest_needed(world, errands, goal), goal)
   latest = try trim(world, latest_needed(world, errands, goal, it => it is not :switch_on(_)), goal)
-  if latest.steps.size < earliest.steps.size { latest } else { earliest }
+  var best = if latest.steps.size < earliest.steps.size { latest } else { earliest }
+
+  // A step may only have served an errand that has been trimmed since.
+  while without_a_step(world, best.steps, target) is some(shorter) { best = shorter }
+  best
 }
 
 // Whichever step is left out, playing the rest never brings the target within reach.
@@ -44,6 +48,55 @@ pub spec fn reaches(world: World, steps: [Action], target: Id) -> Bool {
   if can_touch(world, target) { return true }
   step = steps.first() else return false
   is_possible(world, step) and reaches(after(world, step), steps[1..], target)
+}
+
+// Leaves out the first step that can be spared, if there is one.
+fn without_a_step(world: World, steps: [Action], target: Id) -> Playthrough? {
+  claim match result {
+    some(found) => identical(found.start, world) and can_touch(found.now, target)
+    none => has_no_step_to_spare(world, steps, target)
+  }
+
+  var played = Playthrough(world)
+  for i, step in steps {
+    invariant every spared in 0..i {
+      not reaches(world, steps[..spared] + steps[spared + 1..], target)
+    }
+
+    invariant every spared in i..steps.size {
+      if reaches(world, steps[..spared] + steps[spared + 1..], target) {
+        reaches(played.now, steps[i..spared] + steps[spared + 1..], target)
+      }
+    }
+
+    if play_until_reached(played, steps[i + 1..], target) is some(shorter) { return shorter }
+    _ = played.attempt(step)
+  }
+
+  none
+}
+
+fn play_until_reached(so_far: Playthrough, steps: [Action], target: Id) -> Playthrough? {
+  claim (result is not none) == reaches(so_far.now, steps, target)
+  claim if result is some(found) {
+    identical(found.start, so_far.start) and can_touch(found.now, target)
+  }
+
+  if can_touch(so_far.now, target) { return so_far }
+
+  // Most tries end here, which saves copying the world for each step of a long route.
+  if not is_possible(so_far.now, try steps.first()) { return none }
+
+  var played = copy so_far
+  for i, step in steps {
+    invariant reaches(played.now, steps[i..], target) == reaches(so_far.now, steps, target)
+    invariant not can_touch(played.now, target)
+
+    if not played.attempt(step) { return none }
+    if can_touch(played.now, target) { return played }
+  }
+
+  none
 }
 
 // Runs the errands, without any switching that isn't needed, and without taking a key that's
