@@ -138,6 +138,30 @@ pub fn with_keys_stowed(take world: World, seed: u64) -> World {
   world
 }
 
+// The same world, with the player in a box within a box, among other things. Either box may be the
+// key to any lock.
+pub fn with_the_player_boxed_in(take world: World, seed: u64) -> World {
+  var rng = random.new(seed), holder = 1
+  objects = world.all_of(:object)
+  boxes = rng.sample(objects, 2)
+  for box in boxes {
+    world.revise(box, with_lock(world.at(box), edit rng, objects))
+    world.move(box, inside(holder))
+    holder = box
+  }
+
+  world.move(player, inside(holder))
+  for id in objects.filter(it => not boxes.has(it) and rng.below(2) == 0) {
+    world.move(id, inside(boxes[rng.below(2)]))
+  }
+
+  for lock in world.ids.filter(id => world.is_locked(id) and rng.below(3) == 0) {
+    world.revise(lock, Thing { ..world.at(lock), key: rng.choice(boxes) })
+  }
+
+  world
+}
+
 fn with_lock(thing: Thing, edit rng: random.Rng, keys: [Id]) -> Thing {
   key = if rng.below(10) > 0 { rng.choice(keys) } else { none }
   Thing { ..thing, lid: if rng.below(3) > 0 { :locked } else { :closed }, key }

@@ -1,7 +1,7 @@
 // README.md's rule for a key that's locked behind itself, worked out by brute force in the model.
 import ./model { Model }
 import ./problems { find_problems }
-import ./random_worlds { random_puzzle, random_world, with_keys_stowed }
+import ./random_worlds { random_puzzle, random_world, with_keys_stowed, with_the_player_boxed_in }
 
 // Whether these keys' own locks are enough to keep all of them out of reach.
 fn is_deadlock(model: Model, keys: [Id]) -> Bool {
@@ -96,4 +96,10 @@ test "each key that's locked behind itself is named, and no other is" (seed: u64
   check_rings(random_world(seed))
   check_rings(random_puzzle(seed))
   check_rings(with_keys_stowed(random_puzzle(seed), seed))
+}
+
+test "the same keys are named when the player is shut in things that are keys" (seed: u64) {
+  set_time_limit(2m)
+  check_rings(with_the_player_boxed_in(random_world(seed), seed))
+  check_rings(with_the_player_boxed_in(random_puzzle(seed), seed))
 }
