@@ -49,14 +49,15 @@ pub fn obstacle(explored: Exploration, id: Id) -> Obstacle? {
   if is_stuck { :lock(lock) } else { :no_light(world.room_of(lock)) }
 }
 
-// The locked things between the player and a thing, in the order that they'd come to them.
+// The locked things between the player and a thing, in the order that they'd come to them. Its own
+// lock is never one of them, since a thing can be touched from either side of that.
 pub fn locks_before(world: World, id: Id) -> List<Id> {
   around_player = barriers_around(world, player, :touch)
   around_thing = barriers_around(world, id, :touch).reversed()
   way_out = around_player.filter(barrier => not around_thing.has(barrier))
   way_in = around_thing.filter(barrier => not around_player.has(barrier))
   (lids(way_out) + doors_to(world, world.room_of(id)) + lids(way_in)).filter(
-    it => world.is_locked(it)
+    it => it != id and world.is_locked(it)
   )
 }
 
