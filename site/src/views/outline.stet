@@ -6,11 +6,14 @@ import extra/tree_view/movable
 import extra/viewers/trees
 import ./awareness { awareness }
 import ./glyphs { ThingIcon }
+import ./panel_picker
 import ../arranging { add_door, add_object, add_room, rearrange }
 import ../rules/nesting { Id, Relation }
 import ../rules/story { Story }
 import ../rules/world { Refusal, World }
 import ../studio
+
+const current_entry = ".entry[data-current]"
 
 pub view Outline() {
   // Branches are open unless they've been folded, so that nothing new is ever out of sight.
@@ -25,6 +28,31 @@ pub view Outline() {
     on.select: studio.select(id_of(value)),
     on.open: @folded = @branches.filter(id => not value.has(id)),
   )
+
+  live current = @tree.shown.nodes.get(@tree.shown.current).map(it => (it.value.id, it.depth))
+
+  // The tree only goes to a selection that has changed, and a thing may be picked again.
+  task follow_picks {
+    restart on studio.picks
+
+    await next_draw()
+    if trees.find(@tree.shown, "{studio.selected}") is some(position) { @tree.go_to(position) }
+  }
+
+  // The tree doesn't scroll sideways by itself, nor at all while another panel hides it.
+  task follow_current_row {
+    restart on @current, studio.picks, panel_picker.shown
+
+    await next_draw()
+    @tree.go_to(@tree.shown.current)
+    while document.query_selector(current_entry) is none {
+      await Window.wait_for_match(current_entry)
+    }
+
+    if document.query_selector(current_entry) is some(entry) {
+      entry.scroll_into_view(block: :nearest, inline: :nearest)
+    }
+  }
 
   <section class="outline" aria-label="Outline">
     <header>
@@ -54,20 +82,26 @@ pub view Outline() {
       </button>
     </header>
     <movable.Movable tree={@tree} label="Things" into_leaves class="tree" on.move={move(value)}>
-      view text(row) { <Entry id={id_of(row.id)}/> }
+      view text(row) { <Entry row={row}/> }
     </movable.Movable>
   </section>
 }
 
-view Entry(id: Id) {
+view Entry(row: tree_view.Row) {
+  id = id_of(row.id)
   world = studio.world
   thing = world.things.get(id) else return
   state = awareness(world, id)
 
-  <span class="entry" data-kind={thing.kind.name} data-entry={thing.name}>
+  <span
+    class="entry"
+    data-kind={thing.kind.name}
+    data-entry={thing.name}
+    data-current={if row.is_current { "" } else { none }}
+  >
     <ThingIcon thing={thing}/>
     <span class="name">
-      {world.name_of(id)}
+      <span>{world.name_of(id)}</span>
       if world.place_of(id) is some(place) and world.at(place.holder).kind == :object {
         <i>" {side(place.relation)}"</i>
       }
