@@ -1,21 +1,12 @@
 // The outline's rows can be read and worked at any depth.
 import test_tabs { BoundingBox, BrowserTab, css, open_tab, wait }
 import ./helpers { drawn, entry, open_world }
-import ./rules/helpers as builders { hall }
+import ./rules/helpers as builders { dolls, hall }
 import ./rules/nesting { Place, Relation }
 import ./rules/thing { Thing }
 import ./rules/world { World, inside, max_things }
 
 with test_tabs
-
-fn dolls(count: Int) -> World {
-  var world = World("hall"), holder = hall
-  for number in 1..=count {
-    holder = world.add(Thing { name: "doll {number}", lid: :closed }, inside(holder))
-  }
-
-  world
-}
 
 // On a phone, the outline takes turns with the other panels.
 fn show_outline(tab: BrowserTab, width: Int) {

@@ -4,12 +4,17 @@ import test_tabs { BrowserTab, css, open_blank_tab, role }
 import ./rules/story { Story }
 import ./rules/world { World }
 
-pub fn open_world(world: World) -> BrowserTab {
+// Opens the page in a browser that has this text saved as its story.
+pub fn open_saved(saved: Str) -> BrowserTab {
   tab = open_blank_tab()
-  tab.store(:local, "story", json.encode(Story { title: "", start: world }))
+  tab.store(:local, "story", saved)
   tab.visit("/")
   tab
 }
+
+pub fn open_story(story: Story) -> BrowserTab { open_saved(json.encode(story)) }
+
+pub fn open_world(world: World) -> BrowserTab { open_story(Story { title: "", start: world }) }
 
 pub fn description(tab: BrowserTab) -> List<Text> {
   tab.texts(css(".description h2, .description p"))

@@ -1,8 +1,7 @@
 // A story of the largest size that the page takes.
-import json
-import test_tabs { open_blank_tab }
-import ./helpers { checks, open_world, route_to, tile }
-import ./rules/helpers as builders { add_door, top_of, under }
+import test_tabs
+import ./helpers { checks, open_story, open_world, route_to, tile }
+import ./rules/helpers as builders { add_door, dolls, top_of, under }
 import ./rules/story { Story }
 import ./rules/thing { Thing }
 import ./rules/world { World, inside, max_things, player }
@@ -35,9 +34,7 @@ fn long_house() -> Story {
 
 test "the largest story gets its whole route, and takes nothing more" with test_tabs {
   set_time_limit(3m)
-  tab = open_blank_tab()
-  tab.store(:local, "story", json.encode(long_house()))
-  tab.visit("/")
+  tab = open_story(long_house())
   tab.click(tile("coin 199"))
   expect tab.is_visible("{1 + 6 * (room_count - 1)} steps away")
   expect checks(tab) == ["The player can reach everything."]
@@ -56,9 +53,7 @@ test "every key in the largest story is caught if the torch is left at the far e
   var story = long_house()
   torch = 2
   story.move(torch, inside(story.start.all_of(:room)[room_count - 1]))
-  tab = open_blank_tab()
-  tab.store(:local, "story", json.encode(story))
-  tab.visit("/")
+  tab = open_story(story)
 
   // The first room is lit, so its key can be had.
   expect checks(tab).count(it => it == "A key is locked behind itself") == room_count - 2
@@ -84,13 +79,6 @@ test "the largest ring of keys opens every door, and no key is taken off it" wit
 
 test "the deepest story is solved, and drawn as deep as can be read" with test_tabs {
   set_time_limit(3m)
-  var world = World("hall"), holder = 1
-  while world.ids.size < max_things {
-    holder = world.add(Thing { name: "doll {world.ids.size}", lid: :closed }, inside(holder))
-  }
-
-  tab = open_blank_tab()
-  tab.store(:local, "story", json.encode(Story { title: "Dolls", start: world }))
-  tab.visit("/")
+  tab = open_world(dolls(max_things - 2))
   expect tab.is_visible("197 steps away") and tab.is_visible("More in the outline")
 }

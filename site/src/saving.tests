@@ -1,6 +1,7 @@
-import json
-import test_tabs { css, open_blank_tab, open_tab, wait }
-import ./helpers { buttons_for, checks, description, last_move, open_example, steps, tile }
+import test_tabs { css, open_tab, wait }
+import ./helpers {
+  buttons_for, checks, description, last_move, open_example, open_saved, open_story, tile,
+}
 import ./rules/helpers as builders { hall, under }
 import ./rules/story { Story }
 import ./rules/thing { Thing }
@@ -25,9 +26,7 @@ test "a saved move that's no longer allowed is left out, and those before it can
   start.move(player, inside(trunk))
   story = Story { title: "", start, moves: [:open(purse), :lift(trunk), :open(trunk)] }
 
-  tab = open_blank_tab()
-  tab.store(:local, "story", json.encode(story))
-  tab.visit("/")
+  tab = open_story(story)
   expect last_move(tab) == "Move 1 › Open the purse"
   tab.click(each("Back", "Restart"))
   expect last_move(tab).starts_with("Pick anything")
@@ -37,9 +36,7 @@ test "a saved move that's no longer allowed is left out, and those before it can
 const older_story = `{"title":"Old","start":{"things":[[1,{"name":"hall","kind":"room","note":"","lid":"lidless","is_transparent":false,"is_glowing":true,"is_fixed":false,"is_lifted":false}],[0,{"name":"player","kind":"player","note":"","lid":"lidless","is_transparent":false,"is_glowing":false,"is_fixed":false,"is_lifted":false}],[2,{"name":"mat","kind":"object","note":"","lid":"lidless","is_transparent":false,"is_glowing":false,"is_fixed":false,"is_lifted":false}],[3,{"name":"key","kind":"object","note":"","lid":"lidless","is_transparent":false,"is_glowing":false,"is_fixed":false,"is_lifted":false}]],"nesting":{"spots":[[1,{"depth":0}],[0,{"place":{"holder":1,"relation":"inside"},"depth":1}],[2,{"place":{"holder":1,"relation":"inside"},"depth":1}],[3,{"place":{"holder":2,"relation":"under"},"depth":2}]]},"ids":[1,0,2,3],"next_id":4},"moves":[{"lift":2},{"pick_up":3}]}`
 
 test "an older story opens with its moves, and with every newer mark off" {
-  tab = open_blank_tab()
-  tab.store(:local, "story", older_story)
-  tab.visit("/")
+  tab = open_saved(older_story)
   expect last_move(tab) == "Move 2 › Take the key"
   expect buttons_for(tab, "key") == ["Drop the key"] and buttons_for(tab, "mat") == ["Take the mat"]
   expect tab.count(css(".traits [aria-pressed=false]")) == 8
@@ -49,9 +46,7 @@ test "an older story opens with its moves, and with every newer mark off" {
 const story_with_a_key_taken_out = `{"title":"Old","start":{"things":[[1,{"name":"hall","kind":"room","note":"","lid":"lidless","is_transparent":false,"is_glowing":true,"is_fixed":false,"is_lifted":false,"takes_in":false,"takes_on":false,"takes_under":false,"is_climbable":false,"has_switch":false}],[0,{"name":"player","kind":"player","note":"","lid":"lidless","is_transparent":false,"is_glowing":false,"is_fixed":false,"is_lifted":false,"takes_in":false,"takes_on":false,"takes_under":false,"is_climbable":false,"has_switch":false}],[2,{"name":"bag","kind":"object","note":"","lid":"open","is_transparent":false,"is_glowing":false,"is_fixed":false,"is_lifted":false,"takes_in":false,"takes_on":false,"takes_under":false,"is_climbable":false,"has_switch":false}],[3,{"name":"key","kind":"object","note":"","lid":"lidless","is_transparent":false,"is_glowing":false,"is_fixed":false,"is_lifted":false,"takes_in":false,"takes_on":false,"takes_under":false,"is_climbable":false,"has_switch":false}],[4,{"name":"chest","kind":"object","note":"","lid":"locked","key":3,"is_transparent":false,"is_glowing":false,"is_fixed":true,"is_lifted":false,"takes_in":false,"takes_on":false,"takes_under":false,"is_climbable":false,"has_switch":false}]],"nesting":{"spots":[[1,{"depth":0}],[0,{"place":{"holder":1,"relation":"inside"},"depth":1}],[2,{"place":{"holder":0,"relation":"inside"},"depth":2}],[3,{"place":{"holder":2,"relation":"inside"},"depth":3}],[4,{"place":{"holder":1,"relation":"inside"},"depth":1}]]},"ids":[1,0,2,3,4],"next_id":5},"moves":[{"pick_up":3},{"unlock":[4,3]},{"lock":[4,3]},{"put_away":[3,{"holder":2,"relation":"inside"}]}]}`
 
 test "a story that took its key out of a bag to use it opens with all of its moves" {
-  tab = open_blank_tab()
-  tab.store(:local, "story", story_with_a_key_taken_out)
-  tab.visit("/")
+  tab = open_saved(story_with_a_key_taken_out)
   expect last_move(tab) == "Move 4 › Put the key in the bag"
   expect buttons_for(tab, "chest") == ["Unlock the chest with the key"]
 }
@@ -192,9 +187,7 @@ test "a downloaded story opens in another browser, unless it has been made to ho
 }
 
 test "the page says so if what was saved can't be read, and works when nothing can be saved" {
-  tab = open_blank_tab()
-  tab.store(:local, "story", "\{")
-  tab.visit("/")
+  tab = open_saved("\{")
   expect tab.has_text(css(".stage .alert"), "couldn’t be read")
   tab.set_storage_full(true)
   tab.click("One step")

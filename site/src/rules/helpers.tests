@@ -28,3 +28,13 @@ pub fn add_door(edit world: World, name: Str, from: Id, to: Id, key: Id? = none)
 
   world.add(door, inside(from))
 }
+
+// A hall with a closed "doll 1", which has "doll 2" inside it, and so on.
+pub fn dolls(count: Int) -> World {
+  var world = World("hall"), holder = hall
+  for number in 1..=count {
+    holder = world.add(Thing { name: "doll {number}", lid: :closed }, inside(holder))
+  }
+
+  world
+}
