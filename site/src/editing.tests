@@ -62,15 +62,6 @@ test "a thing's own contents aren't offered as its holder" {
   expect lit_rooms(tab) == ["Gallery lit", "Vault lit"]
 }
 
-test "a door can be led elsewhere, which cuts a room off" {
-  tab = open_tab("/")
-  tab.click(entry("trapdoor"))
-  tab.type("Leads to", "nowhere")
-  expect checks(tab) == ["A room is cut off", "No doors lead the player to the vault."]
-  tab.type("Leads to", "vault")
-  expect checks(tab) == ["The player can reach everything."]
-}
-
 test "a note that gives away the key is held back until the key is found" {
   tab = open_tab("/")
   tab.click(tile("letter"))

@@ -66,3 +66,6 @@ pub fn play(tab: BrowserTab, name: Str, step: Str) {
   tab.click(entry(name))
   tab.click(role(:button, step))
 }
+
+// What `checks` gives when there are no problems.
+pub const all_clear: List<Text> = ["The player can reach everything."]

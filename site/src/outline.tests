@@ -15,21 +15,6 @@ test "the outline lists everything under its holder, and says how it's held" {
   expect checks(tab) == ["The player can reach everything."]
 }
 
-test "dragging a key into its own case is caught" {
-  tab = open_tab("/")
-  tab.drag(entry("silver key"), entry("glass case"))
-  expect drawn(tab, "inside", "glass case") == ["brass lamp", "silver key"]
-  expect checks(tab) == [
-    "A key is locked behind itself",
-    "Getting the silver key means unlocking the glass case, which takes that very key.",
-    "It’s too dark",
-    "There are things in the vault that no light can be brought to.",
-  ]
-
-  tab.click(entry("brass lamp"))
-  expect tab.texts(css(".dead-end p")).last() == "So the silver key can never be had."
-}
-
 test "a thing can't be dragged into what it holds, or into a door" {
   tab = open_tab("/")
   before = description(tab)

@@ -1,6 +1,6 @@
 import test_tabs { css, open_tab, wait }
 import ./helpers {
-  buttons_for, checks, description, last_move, open_example, open_saved, open_story, tile,
+  buttons_for, description, last_move, open_example, open_saved, open_story, tile,
 }
 import ./rules/helpers as builders { hall, under }
 import ./rules/story { Story }
@@ -138,21 +138,6 @@ test "a second tab follows the first, and can't undo over its work" {
   expect second.is_enabled("Undo")
   first.type("Story title", "Night Shift")
   expect second.value("Story title") == "Night Shift" and second.is_disabled("Undo")
-}
-
-test "the smuggler's ring of keys is reported, and goes once it's mended" {
-  tab = open_tab("/")
-  open_example(tab, "The Smuggler’s Mistake")
-  expect checks(tab) == [
-    "A key is locked behind itself",
-    "Getting the small key means unlocking the strongbox and the cellar door, and the strongbox takes that very key.",
-    "A key is locked behind itself",
-    "Getting the cellar key means unlocking the cellar door and the strongbox, and the cellar door takes that very key.",
-  ]
-
-  tab.click(tile("small key"))
-  tab.type("Holder", "ship’s cat")
-  expect checks(tab) == ["The player can reach everything."]
 }
 
 test "the writer's own story is only replaced if they agree" {

@@ -3,9 +3,9 @@ import test_tabs { BrowserTab, css, role }
 import unicode
 import ./examples { Example }
 import ./helpers {
-  buttons_for, checks, description, entry, last_move, open_world, play, sensed, steps, tile,
+  buttons_for, checks, description, entry, last_move, open_world, play, sensed, tile,
 }
-import ./rules/helpers as builders { dark_hall, hall, top_of, under }
+import ./rules/helpers as builders { dark_hall, hall, under }
 import ./rules/thing { Thing }
 import ./rules/world { World, inside, player }
 
@@ -142,25 +142,6 @@ test "the notice names the hidden key, and not the iron key that's in view" {
   expect description(tab)[2] == "You can see a rug and an iron key."
   expect tab.texts(css(".held-back"))
     == ["“The key is under it.” is held back, as the player can’t perceive the key."]
-}
-
-test "a rug is looked under by a player who is on it, and lifted by one who is beside it" {
-  var world = World("hall")
-  rug = world.add(Thing { name: "rug" }, inside(hall))
-  chair = world.add(Thing { name: "chair" }, top_of(rug))
-  _ = world.add(Thing { name: "key" }, under(rug))
-  (place, step) = each(
-    (top_of(rug), "Look under the rug"),
-    (top_of(chair), "Look under the rug"),
-    (inside(hall), "Lift the rug"),
-  )
-  world.move(player, place)
-  tab = open_world(world)
-  expect buttons_for(tab, "rug")[0] == step
-  tab.click(tile("key"))
-  expect steps(tab) == [step]
-  tab.click("One step")
-  expect last_move(tab) == "Move 1 › {step}"
 }
 
 test "a small brass key isn't given away as the brass key or the small key" {

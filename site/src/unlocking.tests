@@ -1,4 +1,4 @@
-// Using a key straight from its bag or ring, as a writer plays it.
+// Locking and unlocking, with a key that's in hand, in a bag or on a ring.
 import test_tabs { css, wait }
 import ./helpers {
   buttons_for, checks, description, drawn, entry, last_move, open_world, play, route_to, tile,

@@ -1,3 +1,4 @@
+// The route to what's picked, and following it with One step and Play.
 import test_tabs { css, open_tab, role, wait }
 import ./helpers { description, drawn, last_move, lit_rooms, sensed, steps, tile, verdicts }
 
