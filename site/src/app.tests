@@ -1,3 +1,4 @@
+// The page as a whole: its first screen, a phone's layout, and clicking about at random.
 import test_tabs { css, open_tab, wait }
 import ./helpers { description, drawn, entry, lit_rooms, sensed, tile }
 

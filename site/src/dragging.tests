@@ -1,3 +1,4 @@
+// Dragging things across the cutaway.
 import test_tabs { BrowserTab, css, open_tab }
 import ./helpers { description, drawn, lit_rooms, sensed, tile }
 

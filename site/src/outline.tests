@@ -1,5 +1,6 @@
-import test_tabs { css, open_tab, role }
-import ./helpers { checks, description, drawn, entry, sensed, tile }
+// The outline's rows, and adding and moving things there.
+import test_tabs { css, open_tab }
+import ./helpers { checks, description, drawn, entry, tile }
 
 with test_tabs
 

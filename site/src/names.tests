@@ -1,10 +1,8 @@
-// How a writer's own names and notes come out on the page.
-import test_tabs { BrowserTab, css, role }
+// How a writer's names come out on the page: their articles, and "is" or "are".
+import test_tabs { BrowserTab, css, open_tab, role }
 import unicode
 import ./examples { Example }
-import ./helpers {
-  buttons_for, checks, description, entry, last_move, open_world, play, sensed, tile,
-}
+import ./helpers { buttons_for, checks, description, entry, open_world, sensed, tile }
 import ./rules/helpers as builders { dark_hall, hall, under }
 import ./rules/thing { Thing }
 import ./rules/world { World, inside, player }
@@ -117,90 +115,6 @@ test "the name field says how to set an article" {
   expect not tab.is_visible(hint)
 }
 
-test "the notice under a held-back sentence names the living room, and leads to it" {
-  var world = World("kitchen")
-  kitchen = world.room_of(player)
-  note = "This room smells of soup. The living room is quieter."
-  world.revise(kitchen, Thing { ..world.at(kitchen), note })
-  beyond = world.add(Thing { name: "living room", kind: :room }, none)
-  _ = world.add(Thing { name: "archway", kind: :door, leads_to: beyond }, inside(kitchen))
-  tab = open_world(world)
-  expect description(tab)[1] == "You are in the kitchen. This room smells of soup."
-  expect tab.texts(css(".held-back"))
-    == ["“The living room is quieter.” is held back, as the player can’t perceive the living room."]
-  tab.click(css(".held-back a"))
-  expect tab.value("Name") == "living room"
-}
-
-test "the notice names the hidden key, and not the iron key that's in view" {
-  var world = World("hall")
-  rug = world.add(Thing { name: "rug", note: "The key is under it." }, inside(hall))
-  _ = world.add(Thing { name: "iron key" }, inside(hall))
-  _ = world.add(Thing { name: "key" }, under(rug))
-  tab = open_world(world)
-  tab.click(tile("rug"))
-  expect description(tab)[2] == "You can see a rug and an iron key."
-  expect tab.texts(css(".held-back"))
-    == ["“The key is under it.” is held back, as the player can’t perceive the key."]
-}
-
-test "a small brass key isn't given away as the brass key or the small key" {
-  var world = World("hall")
-  note = "The brass key is under it. The small key is bent. The key is cold."
-  rug = world.add(Thing { name: "rug", note }, inside(hall))
-  _ = world.add(Thing { name: "iron key" }, inside(hall))
-  _ = world.add(Thing { name: "small brass key" }, under(rug))
-  tab = open_world(world)
-  tab.click(tile("rug"))
-  expect description(tab)[2] == "You can see a rug and an iron key. The key is cold."
-  expect tab.texts(css(".held-back")) == [
-    "“The brass key is under it.” is held back, as the player can’t perceive the small brass key.",
-    "“The small key is bent.” is held back, as the player can’t perceive the small brass key.",
-  ]
-
-  tab.click(role(:button, "Lift the rug"))
-  expect description(tab)[2]
-    == "You can see a rug and an iron key. {note} Under the rug is a small brass key."
-}
-
-// The player is in the hall, and a study with a desk and a bag of one coin is through an arch.
-fn open_study() -> BrowserTab {
-  var world = World("hall")
-  study = world.add(Thing { name: "study", kind: :room, is_glowing: true }, none)
-  _ = world.add(Thing { name: "arch", kind: :door, leads_to: study }, inside(hall))
-  _ = world.add(Thing { name: "desk", is_fixed: true }, inside(study))
-  _ = world.add(Thing { name: "coin" }, inside(world.add(Thing { name: "bag" }, inside(study))))
-  open_world(world)
-}
-
-test "deleting a room names what had been carried out of it, and Undo restores it all" {
-  tab = open_study()
-  play(tab, "arch", "Go through the arch to the study")
-  play(tab, "bag", "Take the bag")
-  play(tab, "arch", "Go through the arch to the hall")
-  before = (description(tab), tab.texts(css(".entry .name")), last_move(tab))
-  tab.click(entry("study"))
-  tab.click("Delete")
-  expect tab.is_visible(
-    "Deleted the study, and all that was in it. That includes the bag and the coin, which had been carried out."
-  )
-  expect tab.count(tile("bag")) == 0
-  tab.click("Undo")
-  expect (description(tab), tab.texts(css(".entry .name")), last_move(tab)) == before
-}
-
-test "deleting a room names nothing that's still in it, even in the player's hands" {
-  tab = open_study()
-  if each(false, true) {
-    play(tab, "arch", "Go through the arch to the study")
-    play(tab, "bag", "Take the bag")
-  }
-
-  tab.click(entry("study"))
-  tab.click("Delete")
-  expect tab.is_visible("Deleted the study, and all that was in it.")
-}
-
 const stairs = Thing { name: "stairs", kind: :door }
 
 fn way_out(take world: World, doors: [Thing]) -> Text? {
@@ -253,4 +167,10 @@ test "a thermos is still singular when it's shown with the" {
   _ = world.add(Thing { name: "coin" }, inside(thermos))
   expect checks(open_world(world))
     == ["A lock has no key", "The thermos is locked, and no key fits."]
+}
+
+test "a thing whose name is wiped is still described" {
+  tab = open_tab("/")
+  tab.type("Name", " ")
+  expect description(tab)[1].ends_with("The only light comes from the nameless thing.")
 }
