@@ -3,18 +3,14 @@ import test_tabs { BrowserTab, css, open_tab, role }
 import unicode
 import ./examples { Example }
 import ./helpers { buttons_for, checks, description, entry, open_world, sensed, tile }
-import ./rules/helpers as builders { dark_hall, hall, under }
+import ./rules/helpers as builders { dark_hall, hall, hall_with_rug }
 import ./rules/thing { Thing }
 import ./rules/world { World, inside, player }
 
 with test_tabs
 
 test "a brass key is introduced with one article, once the rug is lifted" {
-  var world = World("hall")
-  rug = world.add(Thing { name: "rug", note: "The brass key is under it." }, inside(hall))
-  _ = world.add(Thing { name: "iron key" }, inside(hall))
-  _ = world.add(Thing { name: "a brass key" }, under(rug))
-  tab = open_world(world)
+  tab = open_world(hall_with_rug("The brass key is under it.", ["iron key"], ["a brass key"]))
   expect description(tab)[2] == "You can see a rug and an iron key."
   tab.click(tile("rug"))
   tab.click(role(:button, "Lift the rug"))

@@ -1,7 +1,7 @@
 // Which sentences of a note are held back, and the notice that says why.
 import test_tabs { css, open_tab, role }
 import ./helpers { description, open_world, tile }
-import ./rules/helpers as builders { hall, under }
+import ./rules/helpers as builders { hall_with_rug }
 import ./rules/thing { Thing }
 import ./rules/world { World, inside, player }
 
@@ -35,11 +35,7 @@ test "the notice under a held-back sentence names the living room, and leads to 
 }
 
 test "the notice names the hidden key, and not the iron key that's in view" {
-  var world = World("hall")
-  rug = world.add(Thing { name: "rug", note: "The key is under it." }, inside(hall))
-  _ = world.add(Thing { name: "iron key" }, inside(hall))
-  _ = world.add(Thing { name: "key" }, under(rug))
-  tab = open_world(world)
+  tab = open_world(hall_with_rug("The key is under it.", ["iron key"], ["key"]))
   tab.click(tile("rug"))
   expect description(tab)[2] == "You can see a rug and an iron key."
   expect tab.texts(css(".held-back"))
@@ -47,12 +43,8 @@ test "the notice names the hidden key, and not the iron key that's in view" {
 }
 
 test "a small brass key isn't given away as the brass key or the small key" {
-  var world = World("hall")
   note = "The brass key is under it. The small key is bent. The key is cold."
-  rug = world.add(Thing { name: "rug", note }, inside(hall))
-  _ = world.add(Thing { name: "iron key" }, inside(hall))
-  _ = world.add(Thing { name: "small brass key" }, under(rug))
-  tab = open_world(world)
+  tab = open_world(hall_with_rug(note, ["iron key"], ["small brass key"]))
   tab.click(tile("rug"))
   expect description(tab)[2] == "You can see a rug and an iron key. The key is cold."
   expect tab.texts(css(".held-back")) == [

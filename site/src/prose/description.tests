@@ -1,8 +1,8 @@
 import random
 import unicode
 import ./pieces { plain }
-import ./random_names { Sample, any_article, rename_all }
-import ../rules/helpers { add_door, dark_hall, hall, top_of, under }
+import ./random_names { Sample, any_article, any_words, one_of, rename_all }
+import ../rules/helpers { add_door, dark_hall, hall, hall_with_rug, rug, top_of, under }
 import ../rules/random_worlds { random_world }
 import ../rules/thing { Thing }
 
@@ -10,6 +10,11 @@ fn told(world: World) -> List<Text> {
   description = describe(world)
   [plain(description.title)]
     + description.paragraphs.map(it => it.map(said => plain(said)).join(" "))
+}
+
+// The paragraph that tells of the rug, in `hall_with_rug`.
+fn told_of_rug(note: Str, in_view: [Text], hidden: [Text]) -> Text {
+  told(hall_with_rug(note, in_view, hidden))[2]
 }
 
 test "a lamp in a glass case is described as the light, and as out of reach" {
@@ -78,12 +83,7 @@ test "a thing that's switched off is introduced as unlit, after its lid" {
 }
 
 test "a writer's sentence is held back until the player can perceive what it names" {
-  var world = World("hall")
-  rug = world.add(
-    Thing { name: "rug", note: "It is faded. The key has left a dent." },
-    inside(hall),
-  )
-  _ = world.add(Thing { name: "brass key" }, under(rug))
+  var world = hall_with_rug("It is faded. The key has left a dent.", [], ["brass key"])
   expect told(world)[2] == "You can see a rug. It is faded."
   expect held_back(world, rug).map(it => plain(it)) == ["The key has left a dent."]
 
@@ -93,17 +93,13 @@ test "a writer's sentence is held back until the player can perceive what it nam
 }
 
 test "a sentence with Mr. or Dr. in it is held back whole" {
-  var world = World("hall")
   note = "Mr. Brown hid the key. It is faded. The key was left by Dr. Pell on Sunday."
-  rug = world.add(Thing { name: "rug", note }, inside(hall))
-  _ = world.add(Thing { name: "key" }, under(rug))
-  expect told(world)[2] == "You can see a rug. It is faded."
+  expect told_of_rug(note, [], ["key"]) == "You can see a rug. It is faded."
 }
 
 test "a sentence keeps the space after a dash or a dot that it begins with" {
-  var world = World("hall")
-  _ = world.add(Thing { name: "rug", note: "Wait . . . no. — It has:\n- moths" }, inside(hall))
-  expect told(world)[2] == "You can see a rug. Wait . . . no. — It has: - moths"
+  expect told_of_rug("Wait . . . no. — It has:\n- moths", [], [])
+    == "You can see a rug. Wait . . . no. — It has: - moths"
 }
 
 test "the words name all that's perceived, and nothing else" (seed: u64) {
@@ -134,11 +130,8 @@ test "a harmless note is told once if its thing is seen, and otherwise not at al
 }
 
 test "a hidden thing isn't given away by a note that uses another article" {
-  var world = World("hall")
-  rug = world.add(Thing { name: "rug", note: "The brass key is under it." }, inside(hall))
-  _ = world.add(Thing { name: "iron key" }, inside(hall))
-  _ = world.add(Thing { name: "a brass key" }, under(rug))
-  expect told(world)[2] == "You can see a rug and an iron key."
+  expect told_of_rug("The brass key is under it.", ["iron key"], ["a brass key"])
+    == "You can see a rug and an iron key."
 }
 
 test "a note names a thing just when it's perceived, whatever either one's article" (seed: u64) {
@@ -154,23 +147,13 @@ test "a note names a thing just when it's perceived, whatever either one's artic
 
 test "the key to the cellar is a key, and not a cellar" {
   name = each("key to the cellar", "Key Of Dawn", "key (brass)", "key 2", "brass key 🔑")
-  var world = World("hall")
-  rug = world.add(Thing { name: "rug", note: "The key is under it." }, inside(hall))
+  var world = hall_with_rug("The key is under it.", [], [])
   key = world.add(Thing { name, note: "It smells of the cellar." }, under(rug))
   _ = world.add(Thing { name: "cellar", kind: :room }, none)
   expect told(world)[2] == "You can see a rug."
 
   world.move(key, inside(hall))
   expect not told(world)[2].contains("smells")
-}
-
-// The second paragraph, in a hall whose rug has a note and hides some things.
-fn told_of_rug(note: Str, in_view: [Text], hidden: [Text]) -> Text {
-  var world = World("hall")
-  rug = world.add(Thing { name: "rug", note }, inside(hall))
-  for name in in_view { _ = world.add(Thing { name }, inside(hall)) }
-  for name in hidden { _ = world.add(Thing { name }, under(rug)) }
-  told(world)[2]
 }
 
 test "a shortened name means a thing in view, unless it's a hidden thing's whole name" {
@@ -232,11 +215,9 @@ test "in the front door's note, the door is the front door" {
 }
 
 test "a hidden thing's whole name holds a sentence back, though its noun is in view" {
-  var world = World("hall")
-  rug = world.add(Thing { name: "rug", note: "The key is under it." }, inside(hall))
-  _ = world.add(Thing { name: "iron key" }, inside(hall))
-  _ = world.add(Thing { name: each("key", "a key", "The Key") }, under(rug))
-  expect told(world)[2] == "You can see a rug and an iron key."
+  hidden = each("key", "a key", "The Key")
+  expect told_of_rug("The key is under it.", ["iron key"], [hidden])
+    == "You can see a rug and an iron key."
 }
 
 test "your diary isn't given away by the old diary's note" {
@@ -263,20 +244,13 @@ test "a hidden name isn't given away by sharing its first word with a name that'
     ("red box", "box of matches", "The red box of matches is under it."),
     ("cellar door", "door key", "The cellar door key is under it."),
   )
-  var world = World("hall")
-  rug = world.add(Thing { name: "rug", note }, inside(hall))
-  for name in [seen, "iron key"] { _ = world.add(Thing { name }, inside(hall)) }
-  _ = world.add(Thing { name: hidden }, under(rug))
-  expect told(world)[2] == "You can see a rug, a {seen} and an iron key."
+  expect told_of_rug(note, [seen, "iron key"], [hidden])
+    == "You can see a rug, a {seen} and an iron key."
 }
 
 test "a hidden name is found across a line break, or with its accents typed another way" {
-  var world = World("hall")
   note = each("The café\nkey is here.", "The cafe\u{301} key is here.")
-  rug = world.add(Thing { name: "rug", note }, inside(hall))
-  _ = world.add(Thing { name: "iron key" }, inside(hall))
-  _ = world.add(Thing { name: "café key" }, under(rug))
-  expect told(world)[2] == "You can see a rug and an iron key."
+  expect told_of_rug(note, ["iron key"], ["café key"]) == "You can see a rug and an iron key."
 }
 
 test "a hidden name is found if it has no letters, or a note only types them another way" {
@@ -289,9 +263,7 @@ test "a hidden name is found if it has no letters, or a note only types them ano
     ("flask", "The \u{fb02}ask is under it."),
     ("Straße", "STRASSE is written under it."),
   )
-  var world = World("hall")
-  rug = world.add(Thing { name: "rug", note: "I ❤\u{fe0f} it. {gossip}" }, inside(hall))
-  _ = world.add(Thing { name }, under(rug))
+  var world = hall_with_rug("I ❤\u{fe0f} it. {gossip}", [], [name])
   expect told(world)[2] == "You can see a rug. I ❤\u{fe0f} it."
 
   world.revise(rug, Thing { ..world.at(rug), is_lifted: true })
@@ -308,11 +280,8 @@ test "a hidden name is found though a byte order mark was pasted into it" {
 }
 
 test "a hidden name is held back, whatever it's made of" (before: Text, letter: Char, after: Text) {
-  var world = World("hall")
   name = "{before}x{letter}{after}"
-  rug = world.add(Thing { name: "rug", note: "Beware: {name}" }, inside(hall))
-  _ = world.add(Thing { name }, under(rug))
-  expect not held_back(world, rug).is_empty()
+  expect not held_back(hall_with_rug("Beware: {name}", [], [name]), rug).is_empty()
 }
 
 // Each row has ways to type what a reader would take for the same thing.
@@ -331,8 +300,6 @@ const lookalikes: List<List<Text>> = [
 const spaces: List<Text> = [" ", "  ", "\u{a0}", "\n"]
 const borders: List<Text> = [" ", "\u{200b}", "_", "“", "—", "❤\u{fe0f}", "(", "/"]
 
-fn one_of(edit rng: random.Rng, choices: [Text]) -> Text { choices[rng.below(choices.size)] }
-
 test "a hidden name is held back however it's typed, and whatever sets it off" (seed: u64) {
   var rng = random.new(seed), name = "", said = ""
   for i, ways in rng.sample(lookalikes, rng.between(1, 3)) {
@@ -342,9 +309,8 @@ test "a hidden name is held back however it's typed, and whatever sets it off" (
   }
 
   (before, after) = (one_of(edit rng, borders), one_of(edit rng, borders))
-  var world = World("hall")
   note = "It is{before}dusty{after}here. Beware of{before}{said}{after}"
-  rug = world.add(Thing { name: "rug", note }, inside(hall))
+  var world = hall_with_rug(note, [], [])
   hidden = world.add(Thing { name }, under(rug))
   expect told(world)[2].starts_with("You can see a rug. It is{before}dusty{after}here.")
   expect held_back(world, rug).any(it => awaited(world, it).has(hidden))
@@ -356,10 +322,7 @@ test "a hidden name is held back however it's typed, and whatever sets it off" (
 test "any one character that shows is held back, if it's a hidden name" (sign: Char) {
   if not unicode.is_printable(sign) or unicode.is_default_ignorable(sign) { return }
   if sign.is_space() { return }
-  var world = World("hall")
-  rug = world.add(Thing { name: "rug", note: "Beware: {sign}" }, inside(hall))
-  _ = world.add(Thing { name: "{sign}" }, under(rug))
-  expect not held_back(world, rug).is_empty()
+  expect not held_back(hall_with_rug("Beware: {sign}", [], ["{sign}"]), rug).is_empty()
 }
 
 // The things that a sample's name or noun could mean in the owner's note, by README.md's rules.
@@ -397,12 +360,6 @@ test "a sentence is held back just when all that its words could mean is hidden"
 // So few words that names made of them often overlap, or lie within one another.
 const overlapping: List<Text> = ["box", "key", "door", "case"]
 
-fn any_words(edit rng: random.Rng, most: Int) -> List<Text> {
-  var said = List<Text>()
-  for _ in 0..rng.between(1, most) { said.push(one_of(edit rng, overlapping)) }
-  said
-}
-
 // Each stretch of a sentence's words that's one of the names, as its start and its end.
 fn stretches(said: [Text], names: [List<Text>]) -> List<(Int, Int)> {
   var found = List<(Int, Int)>()
@@ -417,17 +374,14 @@ fn stretches(said: [Text], names: [List<Text>]) -> List<(Int, Int)> {
 
 test "a hidden name is only printed as part of a name that's perceived" (seed: u64) {
   var rng = random.new(seed), seen = List<List<Text>>(), hidden = List<List<Text>>()
-  var world = World("hall")
-  rug = world.add(Thing { name: "rug" }, inside(hall))
   for _ in 0..3 {
-    seen.push(any_words(edit rng, 3))
-    hidden.push(any_words(edit rng, 3))
+    seen.push(any_words(edit rng, overlapping, 1, 3))
+    hidden.push(any_words(edit rng, overlapping, 1, 3))
   }
 
-  for name in seen { _ = world.add(Thing { name: name.join(" ") }, inside(hall)) }
-  for name in hidden { _ = world.add(Thing { name: name.join(" ") }, under(rug)) }
+  var world = hall_with_rug("", seen.map(it => it.join(" ")), hidden.map(it => it.join(" ")))
   for _ in 0..20 {
-    said = any_words(edit rng, 6)
+    said = any_words(edit rng, overlapping, 1, 6)
     gossip = "Beware of {said.join(" ")}!"
     world.revise(rug, Thing { name: "rug", note: gossip })
     fair = stretches(said, seen)

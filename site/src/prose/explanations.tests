@@ -4,7 +4,7 @@ import ./pieces { plain }
 import ../examples { Example }
 import ../rules/actions { options }
 import ../rules/exploring { explore }
-import ../rules/helpers { hall, top_of, under }
+import ../rules/helpers { hall, hall_with_rug, rug, top_of, under }
 import ../rules/model { Model }
 import ../rules/nesting { Relation }
 import ../rules/obstacles { hindrance }
@@ -155,13 +155,9 @@ test "every dead end and problem can be put into words" (seed: u64) {
 }
 
 test "a notice names each hidden thing once, and nothing that's perceived" {
-  var world = World("hall")
   note = "Dust. The key, the coin and your diary lie under the rug, with the iron key on top."
-  rug = world.add(Thing { name: "rug", note }, inside(hall))
-  for name in ["a brass key", "iron key", "coin", "coin", "gold coin", "your diary"] {
-    _ = world.add(Thing { name }, under(rug))
-  }
-
+  hidden: List<Text> = ["a brass key", "iron key", "coin", "coin", "gold coin", "your diary"]
+  world = hall_with_rug(note, [], hidden)
   [said] = held_back(world, rug) else panic("one sentence is held back")
   expect plain(explain_held_back(world, said))
     .ends_with("can’t perceive the brass key, the iron key, the coin and your diary.")

@@ -50,4 +50,12 @@ pub fn rename_all(edit world: World, edit rng: random.Rng) -> Map<Id, Sample> {
   given
 }
 
-pub fn any_article(edit rng: random.Rng) -> Text { articles[rng.below(articles.size)] }
+pub fn any_article(edit rng: random.Rng) -> Text { one_of(edit rng, articles) }
+
+pub fn one_of<T: Copy>(edit rng: random.Rng, choices: [T]) -> T { choices[rng.below(choices.size)] }
+
+pub fn any_words(edit rng: random.Rng, choices: [Text], fewest: Int, most: Int) -> List<Text> {
+  var said = List<Text>()
+  for _ in 0..rng.between(fewest, most) { said.push(one_of(edit rng, choices)) }
+  said
+}

@@ -3,7 +3,8 @@
 import random
 import ./description { awaited, describe, held_back }
 import ./pieces { plain }
-import ../rules/helpers { hall, under }
+import ./random_names { any_words, one_of }
+import ../rules/helpers { hall, hall_with_rug, rug, under }
 import ../rules/nesting { Id }
 import ../rules/thing { Thing }
 import ../rules/world { World, inside }
@@ -33,21 +34,13 @@ data Named { id: Id, front: List<Text>, noun: Noun, is_plural: Bool, tail: Text,
 
 fn phrase(front: [Text], noun: Str, tail: Str) -> Text { (front + [Text(noun)]).join(" ") + tail }
 
-fn one_of<T: Copy>(edit rng: random.Rng, choices: [T]) -> T { choices[rng.below(choices.size)] }
-
-fn any_words(edit rng: random.Rng, choices: [Text], most: Int) -> List<Text> {
-  var said = List<Text>()
-  for _ in 0..rng.between(0, most) { said.push(one_of(edit rng, choices)) }
-  said
-}
-
 // Five things that share two nouns, some in view and some under the rug.
-fn furnish(edit world: World, edit rng: random.Rng, rug: Id) -> List<Named> {
+fn furnish(edit world: World, edit rng: random.Rng) -> List<Named> {
   shared = rng.sample(nouns, 2)
   article = one_of(edit rng, ["", "some ", "The "])
   var things = List<Named>()
   for _ in 0..5 {
-    front = any_words(edit rng, adjectives + [shared[0].one], 3)
+    front = any_words(edit rng, adjectives + [shared[0].one], 0, 3)
     noun = one_of(edit rng, shared)
     tail = Text(one_of(edit rng, ["", "", " of dawn", " 2"]))
     (is_plural, is_hidden) = (rng.below(2) == 0, rng.below(2) == 0)
@@ -98,9 +91,8 @@ fn is_printed(edit world: World, owner: Id, text: Str) -> Bool {
 }
 
 test "each spelling of a name is held back just when all that it fits best is hidden" (seed: u64) {
-  var world = World("hall"), rng = random.new(seed)
-  rug = world.add(Thing { name: "rug" }, inside(hall))
-  things = furnish(edit world, edit rng, rug)
+  var world = hall_with_rug("", [], []), rng = random.new(seed)
+  things = furnish(edit world, edit rng)
   owner = one_of(edit rng, [rug] + things.filter(it => not it.is_hidden).map(it => it.id))
   all = spellings(things, owner)
   for text in Set.of(all.map(it => it.text)) {
@@ -115,13 +107,12 @@ test "each spelling of a name is held back just when all that it fits best is hi
 test "in any run of words, a hidden spelling is only printed within one that's in view" (
   seed: u64,
 ) {
-  var world = World("hall"), rng = random.new(seed)
-  rug = world.add(Thing { name: "rug" }, inside(hall))
-  things = furnish(edit world, edit rng, rug)
+  var world = hall_with_rug("", [], []), rng = random.new(seed)
+  things = furnish(edit world, edit rng)
   all = spellings(things, rug)
   words = adjectives + things.flat_map(it => [it.noun.one, it.noun.many]) + ["of dawn", "2"]
   for _ in 0..20 {
-    said = any_words(edit rng, words, 6)
+    said = any_words(edit rng, words, 0, 6)
     var fair = List<(Int, Int)>(), unfair = List<(Int, Int)>()
     for start in 0..said.size {
       for end in start + 1..=said.size {

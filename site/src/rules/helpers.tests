@@ -38,3 +38,14 @@ pub fn dolls(count: Int) -> World {
 
   world
 }
+
+pub const rug: Id = 2
+
+// A hall whose rug has a note, with some things beside it and others under it.
+pub fn hall_with_rug(note: Str, in_view: [Text], hidden: [Text]) -> World {
+  var world = World("hall")
+  _ = world.add(Thing { name: "rug", note }, inside(hall))
+  for name in in_view { _ = world.add(Thing { name }, inside(hall)) }
+  for name in hidden { _ = world.add(Thing { name }, under(rug)) }
+  world
+}
