@@ -1,13 +1,54 @@
-// README.md's rules for shortened names and the other number, against a model that lists every way
-// to spell each name. Its plurals are written out, so it shares no rule with the code.
+// Shortened names, and a noun's plural or singular.
 import random
 import ./description { awaited, describe, held_back }
+import ./helpers { told_of_rug }
 import ./pieces { plain }
 import ./random_names { any_words, one_of }
-import ../rules/helpers { hall, hall_with_rug, rug, under }
+import ../rules/helpers as builders { hall, hall_with_rug, rug, under }
 import ../rules/nesting { Id }
 import ../rules/thing { Thing }
 import ../rules/world { World, inside }
+
+test "a shortened name means a thing in view, unless it's a hidden thing's whole name" {
+  note = "The brass key is cold. The small key is under it."
+  expect told_of_rug(note, ["large brass key"], ["small brass key"])
+    == "You can see a rug and a large brass key. The brass key is cold."
+  expect told_of_rug(note, ["large brass key"], ["brass key"])
+    == "You can see a rug and a large brass key. The small key is under it."
+}
+
+test "a hidden thing isn't given away in the other number" {
+  note = "Two keys lie under it. So does a coin. Rubies glint. Boxes rattle. It hides no keyhole."
+  expect told_of_rug(note, [], ["key", "some coins", "ruby", "box of matches"])
+    == "You can see a rug. It hides no keyhole."
+}
+
+test "the number as typed beats the other number, and a longer match beats both" {
+  note =
+    "The key is cold. It is not flat. A note is under it. Coins are scarce. Gold coins are scarcer."
+  expect told_of_rug(note, ["iron key", "silver coin"], ["some keys", "some notes", "gold coin"])
+    == "You can see a rug, an iron key and a silver coin. The key is cold. It is not flat. Coins are scarce."
+}
+
+test "a shortened name that's in view is only read across a pause that it has" {
+  in_view = each("small, bent brass key", "small brass key (bent)")
+  expect told_of_rug("It is small. Key below.", [in_view], ["key"]).ends_with(" It is small.")
+  expect told_of_rug("Mr. Key waves.", ["Mr. John Key"], ["key"]).ends_with(" Mr. Key waves.")
+}
+
+test "a word with an apostrophe is kept or left out whole" {
+  expect told_of_rug("The maid’s key is under it.", ["cook’s key"], ["key"])
+    == "You can see a rug and a cook’s key."
+}
+
+test "a name of many words is found by any of them, without trying every choice" {
+  front = List.filled_by(100, i => "w{i}").join(" ")
+  expect told_of_rug("The w7 w50 w99 keys. The w50 key.", ["w50 key"], ["{front} key"])
+    == "You can see a rug and a w50 key. The w50 key."
+}
+
+// The rest go by a model that lists every way to spell each name. Its plurals are written out, so
+// it shares no rule with the code.
 
 // `near_miss` only looks like one of the two.
 data Noun { one: Text, many: Text, near_miss: Text }

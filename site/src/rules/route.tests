@@ -179,7 +179,7 @@ test "a lamp that's taken isn't lifted first, for the keys that are piled under 
   ])
 }
 
-test "the generated world in which a review found a spare step has none" {
+test "no route has a step to spare where a lamp that's needed covers a key" {
   check_no_step_is_spare(with_keys_stowed(random_puzzle(9970), 9970))
 }
 
