@@ -22,6 +22,20 @@ test "deleting an object leaves its contents, and the player's room can't be del
   expect tab.count(tile("jade crown")) == 0 and tab.texts(tile("trapdoor")) == ["trapdoor"]
 }
 
+test "a deletion that takes back a move takes back the later ones too" {
+  var world = World("hall")
+  _ = world.add(Thing { name: "cup" }, inside(hall))
+  _ = world.add(Thing { name: "box", lid: :closed, is_fixed: true }, inside(hall))
+  tab = open_world(world)
+  play(tab, "cup", "Take the cup")
+  play(tab, "box", "Open the box")
+  tab.click(entry("cup"))
+  tab.click("Delete")
+  expect tab.is_visible("Deleted the cup.")
+  expect tab.is_visible("Took back 2 moves to make that change.")
+  expect last_move(tab).starts_with("Pick anything")
+}
+
 test "a double click deletes one thing" {
   tab = open_tab("/")
   tab.double_click("Delete")

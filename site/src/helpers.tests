@@ -46,6 +46,11 @@ pub fn route_to(tab: BrowserTab, name: Str) -> List<Text> {
   steps(tab)
 }
 
+pub fn dead_end_of(tab: BrowserTab, name: Str) -> List<Text> {
+  tab.click(entry(name))
+  tab.texts(css(".dead-end p"))
+}
+
 pub fn last_move(tab: BrowserTab) -> Text { tab.texts(css(".moves p")).join("") }
 
 pub fn entry(name: Str) -> Text { css("[data-entry='{name}']") }

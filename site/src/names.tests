@@ -67,6 +67,16 @@ test "a name with no article of its own is given one, unless it has a capital" {
     == "You can see a theatre ticket, a water, Excalibur and an anvil."
 }
 
+test "a or an goes by how a name sounds, and a lens is one thing" {
+  var world = World("hall")
+  for name in ["unicorn", "heirloom", "ewer", "umbrella", "lens", "one-eyed doll"] {
+    _ = world.add(Thing { name }, inside(hall))
+  }
+
+  expect description(open_world(world))[2]
+    == "You can see a unicorn, an heirloom, a ewer, an umbrella, a lens and a one-eyed doll."
+}
+
 const articles: List<Text> = ["a", "an", "some", "the", "your"]
 
 // Each article on the screen that has another after it, with or without "open" or "closed" between.
@@ -139,6 +149,11 @@ test "one door is the way out, whatever its name" {
 
 test "stairs that are felt in the dark are still plural" {
   expect way_out(dark_hall(), [stairs]) == "Within reach, along the wall, are some stairs."
+}
+
+test "several doors that are felt in the dark are along the walls" {
+  expect way_out(dark_hall(), [Thing { name: "gate", kind: :door, lid: :closed }, stairs])
+    == "Within reach, along the walls, are a closed gate and some stairs."
 }
 
 test "a name that's typed with a is singular, unless it counts its noun" {

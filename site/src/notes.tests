@@ -1,7 +1,7 @@
 // Which sentences of a note are held back, and the notice that says why.
 import test_tabs { css, open_tab, role }
 import ./helpers { description, open_world, tile }
-import ./rules/helpers as builders { hall_with_rug }
+import ./rules/helpers as builders { hall, hall_with_rug }
 import ./rules/thing { Thing }
 import ./rules/world { World, inside, player }
 
@@ -55,4 +55,12 @@ test "a small brass key isn't given away as the brass key or the small key" {
   tab.click(role(:button, "Lift the rug"))
   expect description(tab)[2]
     == "You can see a rug and an iron key. {note} Under the rug is a small brass key."
+}
+
+test "a hidden pair of gloves is caught by pair, and not by gloves" {
+  var world = World("hall")
+  crate = world.add(Thing { name: "crate", lid: :closed }, inside(hall))
+  _ = world.add(Thing { name: "pair of gloves" }, inside(crate))
+  world.revise(hall, Thing { ..world.at(hall), note: "Some gloves are here. A pair is here." })
+  expect description(open_world(world))[1] == "You are in the hall. Some gloves are here."
 }

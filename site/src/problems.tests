@@ -1,6 +1,6 @@
 // The problems that the page lists, and the dead end of a thing that can never be reached.
-import test_tabs { css, open_tab }
-import ./helpers { checks, drawn, entry, open_example, open_world, route_to, tile }
+import test_tabs { open_tab }
+import ./helpers { checks, dead_end_of, drawn, entry, open_example, open_world, route_to, tile }
 import ./rules/helpers as builders { hall }
 import ./rules/thing { Lid, Thing }
 import ./rules/world { World, inside, player }
@@ -18,8 +18,7 @@ test "dragging a key into its own case is caught" {
     "There are things in the vault that no light can be brought to.",
   ]
 
-  tab.click(entry("brass lamp"))
-  expect tab.texts(css(".dead-end p")).last() == "So the silver key can never be had."
+  expect dead_end_of(tab, "brass lamp").last() == "So the silver key can never be had."
 }
 
 test "the smuggler's ring of keys is reported, and goes once it's mended" {
@@ -73,5 +72,33 @@ test "the key in the vault is blamed once the player is outside" {
   expect checks(open_world(vault_and_cage(:locked, is_caged: false))) == [
     "A key is locked behind itself",
     "Getting the key means unlocking the vault, which takes that very key.",
+  ]
+}
+
+test "a dead end is followed to a lock that no key fits, which is the one problem" {
+  var world = World("hall")
+  tin = world.add(Thing { name: "tin", lid: :locked }, inside(hall))
+  key = world.add(Thing { name: "key" }, inside(tin))
+  chest = world.add(Thing { name: "chest", lid: :locked, key }, inside(hall))
+  _ = world.add(Thing { name: "coin" }, inside(chest))
+  tab = open_world(world)
+  expect checks(tab) == ["A lock has no key", "The tin is locked, and no key fits."]
+  expect dead_end_of(tab, "coin") == [
+    "The way to the coin is barred by the chest, which takes the key.",
+    "The way to the key is barred by the tin, which no key fits.",
+  ]
+}
+
+test "a dead end is followed to a key that can't be carried, which is the one problem" {
+  var world = World("hall")
+  anvil = world.add(Thing { name: "anvil", is_fixed: true }, inside(hall))
+  chest = world.add(Thing { name: "chest", lid: :locked, key: anvil }, inside(hall))
+  _ = world.add(Thing { name: "coin" }, inside(chest))
+  tab = open_world(world)
+  expect checks(tab)
+    == ["A key can’t be carried", "The player can’t pick up the anvil to unlock the chest."]
+  expect dead_end_of(tab, "coin") == [
+    "The way to the coin is barred by the chest, which takes the anvil.",
+    "The player can’t pick up the anvil.",
   ]
 }

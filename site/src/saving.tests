@@ -81,6 +81,13 @@ test "a downloaded story opens in another browser, unless it has been made to ho
   expect other.value("Story title") == "Mine"
 }
 
+test "a download is named for the title without the spaces around it, or else story" {
+  (title, name) = each(("   ", "story.json"), (" The Keep ", "The Keep.json"))
+  tab = open_story(Story { title, start: World("hall") })
+  tab.click("Download")
+  expect tab.downloads().map(file => file.name) == [name]
+}
+
 test "the page says so if what was saved can't be read, and works when nothing can be saved" {
   tab = open_saved("\{")
   expect tab.has_text(css(".stage .alert"), "couldn’t be read")
