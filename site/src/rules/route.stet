@@ -1,15 +1,28 @@
-// The steps that bring one thing within reach. They're the explorer's errands, with every one that
-// isn't needed left out.
+// The steps that bring one thing within reach. The explorer did all that might help on the way
+// there, and three stages cut that down.
+//
+// 1. Choose which of its errands to run. Where there's a choice of doors or lights, the first that
+//    was found may not be the handiest, so this is done twice: for the early ones, and the late.
+// 2. Play each choice, walking to each errand, but skip any taking or switching that it can do
+//    without. The shorter of the two goes on.
+// 3. Leave out single steps until none can be spared. That there's none to spare rests on this
+//    stage alone, but it's slow, and can't drop several steps that only go together.
 import ./actions { Action, is_possible }
 import ./exploring { Errand, Exploration }
 import ./nesting { Id }
-import ./playthrough { Playthrough, after }
+import ./playthrough { Playthrough }
 import ./senses { can_touch }
 import ./walking { walk_to }
 import ./world { World }
 
-// Errands are chosen as if each key had to be in hand, so that no bag is taken in place of its key.
-data Goal { target: Id, room: Id, wants_keys_in_hand: Bool }
+part proofs/route
+
+// The thing to reach, and the room where the explorer first did.
+data Goal { target: Id, room: Id }
+
+// Which keys an errand may turn. In play, any that's carried will do. Stage 1 only turns those in
+// hand, so that it never chooses to take a bag in place of its key.
+type Keys = in_hand | carried
 
 // `explored` says which errands to try. Returns none if they never reached the target.
 pub fn route(world: World, explored: Exploration, target: Id) -> Playthrough? {
@@ -20,37 +33,63 @@ pub fn route(world: World, explored: Exploration, target: Id) -> Playthrough? {
   claim if result is some(found) { has_no_step_to_spare(world, found.steps, target) }
 
   find = try explored.finds.get(target)
-  goal = Goal { target, room: find.room, wants_keys_in_hand: true }
+  goal = Goal { target, room: find.room }
   errands = explored.errands[..find.errands_run]
 
-  // Where there's a choice of doors or lights, the first that was found may not be the handiest.
-  // Switching is taken as free while the choice is made, so that an unlit lamp isn't avoided.
-  earliest = try trim(world, earliest_needed(world, errands, goal), goal)
-  latest = try trim(world, latest_needed(world, errands, goal, it => it is not :switch_on(_)), goal)
-  var best = if latest.steps.size < earliest.steps.size { latest } else { earliest }
-
-  // A step may only have served an errand that has been trimmed since.
+  early = try play_sparingly(world, choose_early_errands(world, errands, goal), goal)
+  late = try play_sparingly(world, choose_late_errands(world, errands, goal), goal)
+  var best = if late.steps.size < early.steps.size { late } else { early }
   while without_a_step(world, best.steps, target) is some(shorter) { best = shorter }
   best
 }
 
-// Whichever step is left out, playing the rest never brings the target within reach.
-pub spec fn has_no_step_to_spare(world: World, steps: [Action], target: Id) -> Bool {
-  every spared in 0..steps.size {
-    not reaches(world, steps[..spared] + steps[spared + 1..], target)
+// Stage 1, going backward. An errand is dropped if the goal is reached without it, so of two that
+// would each do, the earlier is left.
+fn choose_early_errands(world: World, errands: [Errand], goal: Goal) -> List<Errand> {
+  var played = Playthrough(world), before = List<Playthrough>()
+  for errand in errands {
+    before.push(copy played)
+    _ = run(edit played, errand, :in_hand)
   }
+
+  var chosen = List<Errand>()
+  for errand in reverse errands {
+    so_far = before.pop() else panic("each errand has one")
+    if finish(so_far, chosen, goal, :in_hand) is none { chosen.insert(0, errand) }
+  }
+
+  chosen
 }
 
-// Whether the target can be touched at any point, as the steps are played until one can't be.
-pub spec fn reaches(world: World, steps: [Action], target: Id) -> Bool {
-  decreases steps.size
+// Stage 1, going forward, so the later of two is left. All switching is left for stage 2 to judge,
+// or an unlit lamp would be passed over for any lit one that's found after it.
+fn choose_late_errands(world: World, errands: [Errand], goal: Goal) -> List<Errand> {
+  var played = Playthrough(world), chosen = List<Errand>()
+  for i, errand in errands {
+    is_switching = errand.action is :switch_on(_)
+    if is_switching or finish(copy played, errands[i + 1..], goal, :in_hand) is none {
+      _ = run(edit played, errand, :in_hand)
+      chosen.push(errand)
+    }
+  }
 
-  if can_touch(world, target) { return true }
-  step = steps.first() else return false
-  is_possible(world, step) and reaches(after(world, step), steps[1..], target)
+  chosen
 }
 
-// Leaves out the first step that can be spared, if there is one.
+// Stage 2. This skips a lamp that needn't be switched on, and a key that's carried anyway.
+fn play_sparingly(world: World, errands: [Errand], goal: Goal) -> Playthrough? {
+  var played = Playthrough(world)
+  for i, errand in errands {
+    is_spare = errand.action is :switch_on(_) | :pick_up(_)
+      and finish(copy played, errands[i + 1..], goal, :carried) is not none
+    if not is_spare { _ = run(edit played, errand, :carried) }
+  }
+
+  finish(played, [], goal, :carried)
+}
+
+// Stage 3. Leaves out the first step that can be spared, such as one that only served an errand
+// which stage 2 skipped. Returns none if there's no such step.
 fn without_a_step(world: World, steps: [Action], target: Id) -> Playthrough? {
   claim match result {
     some(found) => identical(found.start, world) and can_touch(found.now, target)
@@ -99,53 +138,8 @@ fn play_until_reached(so_far: Playthrough, steps: [Action], target: Id) -> Playt
   none
 }
 
-// Runs the errands, without any switching that isn't needed, and without taking a key that's
-// carried anyway.
-fn trim(world: World, errands: [Errand], goal: Goal) -> Playthrough? {
-  eased = Goal { ..goal, wants_keys_in_hand: false }
-  needed = latest_needed(world, errands, eased, it => it is :switch_on(_) | :pick_up(_))
-  finish(Playthrough(world), needed, eased)
-}
-
-// Goes backward through the errands, and keeps each one without which the goal would be missed.
-fn earliest_needed(world: World, errands: [Errand], goal: Goal) -> List<Errand> {
-  var played = Playthrough(world), before = List<Playthrough>()
-  for errand in errands {
-    before.push(copy played)
-    _ = run(edit played, errand, goal)
-  }
-
-  var kept = List<Errand>()
-  for errand in reverse errands {
-    so_far = before.pop() else panic("each errand has one")
-    if finish(so_far, kept, goal) is none { kept.insert(0, errand) }
-  }
-
-  kept
-}
-
-// The same, going forward. It also keeps each one that isn't optional.
-fn latest_needed(
-  world: World,
-  errands: [Errand],
-  goal: Goal,
-  is_optional: fn(Action) -> Bool,
-) -> List<Errand> {
-  var played = Playthrough(world), kept = List<Errand>()
-  for i, errand in errands {
-    if is_optional(errand.action) and finish(copy played, errands[i + 1..], goal) is not none {
-      continue
-    }
-
-    _ = run(edit played, errand, goal)
-    kept.push(errand)
-  }
-
-  kept
-}
-
 // Runs those of the errands that can be run, and returns none unless they reach the goal.
-fn finish(take played: Playthrough, errands: [Errand], goal: Goal) -> Playthrough? {
+fn finish(take played: Playthrough, errands: [Errand], goal: Goal, keys: Keys) -> Playthrough? {
   claim if result is some(found) {
     identical(found.start, (old played).start) and can_touch(found.now, goal.target)
   }
@@ -154,7 +148,7 @@ fn finish(take played: Playthrough, errands: [Errand], goal: Goal) -> Playthroug
   for errand in errands {
     // Nothing has been opened since the last errand found no way there.
     if errand.room == cut_off { continue }
-    cut_off = if run(edit played, errand, goal) { none } else { errand.room }
+    cut_off = if run(edit played, errand, keys) { none } else { errand.room }
   }
 
   _ = walk_to(edit played, goal.room)
@@ -162,11 +156,12 @@ fn finish(take played: Playthrough, errands: [Errand], goal: Goal) -> Playthroug
 }
 
 // Returns false if there's no way to the errand's room.
-fn run(edit played: Playthrough, errand: Errand, goal: Goal) -> Bool {
+fn run(edit played: Playthrough, errand: Errand, keys: Keys) -> Bool {
   claim identical(played.start, old played.start)
 
   if not walk_to(edit played, errand.room) { return false }
-  lacks_key = errand.action is :unlock(_, key) and not played.now.is_in_hand(key)
-  if not (lacks_key and goal.wants_keys_in_hand) { _ = played.attempt(errand.action) }
+  lacks_key =
+    keys == :in_hand and errand.action is :unlock(_, key) and not played.now.is_in_hand(key)
+  if not lacks_key { _ = played.attempt(errand.action) }
   true
 }
