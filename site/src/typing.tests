@@ -25,14 +25,14 @@ test "a note is typed without a stall among 78 keys that are locked behind thems
   tab.type("Note", "Dust lies thick on every ledge.")
   expect description(tab)[1] == "You are in the room 0. Dust lies thick on every ledge."
 
-  ring = "Getting the ruby key means unlocking the red door 1, which takes that very key."
+  problem = "Getting the ruby key means unlocking the red door 1, which takes that very key."
   tab.click(tile("red key 1"))
   tab.type("Name", "ruby key")
-  expect checks(tab)[1] == ring
+  expect checks(tab)[1] == problem
   tab.type("Holder", "room 0")
-  expect not checks(tab).has(ring)
+  expect not checks(tab).has(problem)
   tab.click("Undo")
-  expect checks(tab)[1] == ring
+  expect checks(tab)[1] == problem
 }
 
 test "no field stalls, whether it's the problems or the route that takes long" {

@@ -145,7 +145,7 @@ fn no_light(room: Id) -> Wording {
 
 pub fn explain_problem(world: World, problem: Problem) -> Phrase {
   match problem {
-    :key_behind_itself(key, locks) => explain_ring(world, key, locks)
+    :key_behind_itself(key, locks) => explain_self_locked(world, key, locks)
     :no_key(lock) =>
       sentence("_ _ locked, and no key fits.", [the(world, lock), is_or_are(world, [lock])])
     :fixed_key(key, lock) =>
@@ -155,7 +155,7 @@ pub fn explain_problem(world: World, problem: Problem) -> Phrase {
   }
 }
 
-fn explain_ring(world: World, key: Id, locks: [Id]) -> Phrase {
+fn explain_self_locked(world: World, key: Id, locks: [Id]) -> Phrase {
   it = the(world, key)
   own_lock = the(world, locks[0])
   if locks.size == 1 {

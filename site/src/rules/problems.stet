@@ -2,7 +2,7 @@
 import ./exploring { Exploration }
 import ./nesting { Id }
 import ./obstacles { obstacle }
-import ./rings { Rings, find_rings }
+import ./self_locked { SelfLocked, find_self_locked }
 import ./world { player }
 
 pub type Problem =
@@ -24,10 +24,10 @@ pub fn Problem.subject(self) -> Id {
 // Only causes are listed. A chest whose key is in an unlit room isn't a second problem.
 pub fn find_problems(explored: Exploration) -> List<Problem> {
   world = explored.played.now
-  rings = find_rings(explored)
+  self_locked = find_self_locked(explored)
   var found = Set<Problem>()
-  for lock in world.ids.filter(id => world.is_locked(id)) {
-    if lock_problem(explored, rings, lock) is some(problem) { found.add(problem) }
+  for lock in world.locks() {
+    if lock_problem(explored, self_locked, lock) is some(problem) { found.add(problem) }
   }
 
   for id in world.ids {
@@ -41,7 +41,7 @@ pub fn find_problems(explored: Exploration) -> List<Problem> {
   found.map(problem => problem)
 }
 
-fn lock_problem(explored: Exploration, rings: Rings, lock: Id) -> Problem? {
+fn lock_problem(explored: Exploration, self_locked: SelfLocked, lock: Id) -> Problem? {
   world = explored.played.now
   key = world.key_of(lock) else return :no_key(lock)
   if world.is_in_hand(key) { return none }
@@ -49,5 +49,5 @@ fn lock_problem(explored: Exploration, rings: Rings, lock: Id) -> Problem? {
 
   // The player began in or on the key, and lost it in the dark on climbing out.
   if explored.has_reached(key) { return :no_light(world.room_of(key)) }
-  :key_behind_itself(key, try rings.get(key))
+  :key_behind_itself(key, try self_locked.get(key))
 }

@@ -92,6 +92,9 @@ pub fn World.is_in_hand(self, id: Id) -> Bool { @place_of(id) == inside(player) 
 
 pub fn World.is_locked(self, id: Id) -> Bool { @things.get(id)?.lid == :locked }
 
+// The things that are locked now.
+pub fn World.locks(self) -> List<Id> { @ids.filter(id => @is_locked(id)) }
+
 pub fn World.room_of(self, id: Id) -> Id {
   var outer = id
   while @place_of(outer) is some(place) { outer = place.holder }

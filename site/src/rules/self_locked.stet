@@ -1,4 +1,9 @@
-// Finds the keys that are locked behind themselves.
+// Finds the keys that are locked behind themselves, in README.md's three cases.
+//
+// 1. It's on a *ring*: it's behind a lock that it fits, or behind one whose key is, and so on.
+// 2. It could be reached if just its own locks were picked.
+// 3. It's in a *knot*: some keys that keep one another out of reach even if every other lock is
+//    picked, and that wouldn't if there were one fewer.
 import ./actions { Action }
 import ./exploring { Exploration, explore }
 import ./nesting { Id }
@@ -9,29 +14,33 @@ import ./walking { ways_through }
 import ./world { World, player }
 
 // For each such key, the locks that getting it means unlocking. The first of them takes that key.
-pub type Rings = Map<Id, List<Id>>
+pub type SelfLocked = Map<Id, List<Id>>
 
-pub fn find_rings(explored: Exploration) -> Rings {
+pub fn find_self_locked(explored: Exploration) -> SelfLocked {
   world = explored.played.now
-  keys = Set.of(locks_in(world).filter_map(lock => world.key_of(lock)))
+  keys = Set.of(world.locks().filter_map(lock => world.key_of(lock)))
   missing = keys.map(key => key).filter(key => not explored.has_reached(key))
   barred_by = unavoidable_locks(world, missing)
   suspects = missing.filter(key => world.at(key).is_portable() and not world.contains(key, player))
 
-  var rings = Rings()
+  var found = SelfLocked()
   for key in suspects {
     var tried = Set<Id>()
-    rings[key] = ring_of_locks(world, barred_by, key, key, edit tried)
-      else (ring_by_picking_locks(explored, key) else continue)
+    found[key] = ring_of_locks(world, barred_by, key, key, edit tried)
+      else (locks_with_its_own_picked(explored, key) else continue)
   }
+
+  start = explored.played.start
+  stuck = stuck_keys(start, suspects, found)
+  add_knots(edit found, start, stuck.behind_locks)
 
   // If some keys would be out of reach even with no locks, darkness may be hiding a knot of them.
-  start = explored.played.start
-  if add_knots(edit rings, start, suspects) {
-    _ = add_knots(edit rings, with_light_everywhere(start), suspects)
+  if not stuck.even_without_locks.is_empty() {
+    lit = with_a_glowing_player(start)
+    add_knots(edit found, lit, stuck_keys(lit, suspects, found).behind_locks)
   }
 
-  rings
+  found
 }
 
 // The locks in front of each key, apart from doors that there's a way round.
@@ -47,8 +56,8 @@ fn unavoidable_locks(world: World, keys: [Id]) -> Map<Id, List<Id>> {
   barred_by
 }
 
-// Follows the locks in front of a thing to their keys, and those to the locks in front of them,
-// until it comes to one that needs `key`. This works even in a room that has no door yet.
+// Case 1. Follows the locks in front of a thing to their keys, and those to the locks in front of
+// them, until it comes to one that needs `key`. This works even in a room that has no door yet.
 fn ring_of_locks(
   world: World,
   barred_by: Map<Id, List<Id>>,
@@ -70,11 +79,12 @@ fn ring_of_locks(
   none
 }
 
-// A ring can also run through the only lamp, or a back door. So pretend that the key's own locks
-// have been picked. If it can be reached then, they were what kept it out of reach.
-fn ring_by_picking_locks(explored: Exploration, key: Id) -> List<Id>? {
+// Case 2. A key's own locks can keep it out of reach without being in front of it, by shutting away
+// the only lamp or a back door. This picks them, and lists the locks on the way to it, if there's
+// then a way.
+fn locks_with_its_own_picked(explored: Exploration, key: Id) -> List<Id>? {
   world = explored.played.now
-  own_locks = locks_in(world).filter(lock => world.key_of(lock) == key)
+  own_locks = world.locks().filter(lock => world.key_of(lock) == key)
   if not own_locks.any(lock => explored.has_reached(lock)) { return none }
 
   // It has to be from the start, since a lock that the player began on may be lost in the dark.
@@ -95,40 +105,45 @@ fn locks_opened(world: World, steps: [Action]) -> List<Id> {
   steps.filter_map(step => if step is :open(id) and world.is_locked(id) { id } else { none })
 }
 
-// A *knot* is some keys that keep one another out of reach even if every other lock is picked, and
-// that wouldn't if there were one fewer. This finds them until mending all the rings would leave
-// none. It returns true if some of the keys would be out of reach even then.
-fn add_knots(edit rings: Rings, world: World, keys: [Id]) -> Bool {
-  stuck = still_out_of_reach(world, keys.filter(key => not rings.has(key)))
-  if stuck.is_empty() { return false }
-  with_no_locks = explore(with_locks_picked(world, locks_in(world)))
-  locked_away = stuck.filter(key => with_no_locks.has_reached(key))
+// Keys that are out of reach with every lock picked but their own.
+data Stuck { behind_locks: List<Id> = [], even_without_locks: List<Id> = [] }
 
+// The suspects that would still be stuck if those that have been found were mended.
+fn stuck_keys(world: World, suspects: [Id], found: SelfLocked) -> Stuck {
+  keys = still_out_of_reach(world, suspects.filter(key => not found.has(key)))
+  if keys.is_empty() { return Stuck {} }
+  with_no_locks = explore(with_locks_picked(world, world.locks()))
+  Stuck {
+    behind_locks: keys.filter(key => with_no_locks.has_reached(key)),
+    even_without_locks: keys.filter(key => not with_no_locks.has_reached(key)),
+  }
+}
+
+// Case 3. Adds knots among these keys, until mending all that's been found would leave none.
+fn add_knots(edit found: SelfLocked, world: World, keys: [Id]) {
   // Most are a single key, and these are the quickest to find.
-  for key in locked_away {
-    if not still_out_of_reach(world, [key]).is_empty() { add_knot(edit rings, world, [key]) }
+  for key in keys {
+    if not still_out_of_reach(world, [key]).is_empty() { add_knot(edit found, world, [key]) }
   }
 
   // Keys are tried one more at a time, and a knot is taken out as soon as it's complete. So there
   // are few to search among.
   var loose = List<Id>()
-  for key in reverse still_out_of_reach(world, locked_away.filter(it => not rings.has(it))) {
+  for key in reverse still_out_of_reach(world, keys.filter(it => not found.has(it))) {
     loose.insert(0, key)
     knot = smallest_knot(world, loose) else continue
-    add_knot(edit rings, world, knot)
+    add_knot(edit found, world, knot)
     loose.retain(it => not knot.has(it))
   }
-
-  locked_away.size < stuck.size
 }
 
-fn add_knot(edit rings: Rings, world: World, knot: [Id]) {
+fn add_knot(edit found: SelfLocked, world: World, knot: [Id]) {
   rest = with_other_locks_picked(world, knot)
-  locks = locks_in(rest)
+  locks = rest.locks()
   explored = if locks.size > 1 { explore(rest) } else { none }
   for key in knot {
-    on_the_way = if explored is some(it) { ring_by_picking_locks(it, key) } else { none }
-    rings[key] = on_the_way else locks.sorted_by(lock => world.key_of(lock) != key)
+    on_the_way = if explored is some(it) { locks_with_its_own_picked(it, key) } else { none }
+    found[key] = on_the_way else locks.sorted_by(lock => world.key_of(lock) != key)
   }
 }
 
@@ -154,7 +169,7 @@ fn still_out_of_reach(world: World, keys: [Id]) -> List<Id> {
 }
 
 fn with_other_locks_picked(world: World, keys: [Id]) -> World {
-  others = locks_in(world).filter(lock => not keys.any(key => world.key_of(lock) == key))
+  others = world.locks().filter(lock => not keys.any(key => world.key_of(lock) == key))
   with_locks_picked(world, others)
 }
 
@@ -167,10 +182,10 @@ fn with_locks_picked(world: World, locks: [Id]) -> World {
   picked
 }
 
-fn with_light_everywhere(world: World) -> World {
+// This is as good as light everywhere. Light only matters where the player is, and nothing can come
+// between them and their own glow, or take it from them.
+fn with_a_glowing_player(world: World) -> World {
   var lit = copy world
   lit.revise(player, Thing { ..world.at(player), is_glowing: true })
   lit
 }
-
-fn locks_in(world: World) -> List<Id> { world.ids.filter(id => world.is_locked(id)) }

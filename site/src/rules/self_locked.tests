@@ -73,7 +73,7 @@ fn judge(model: Model) -> Verdict {
   }
 }
 
-fn check_rings(world: World) {
+fn check_named_keys(world: World) {
   model = Model(world)
   var named = List<Id>()
   for problem in find_problems(explore(world)) {
@@ -93,13 +93,15 @@ fn check_rings(world: World) {
 
 test "each key that's locked behind itself is named, and no other is" (seed: u64) {
   set_time_limit(2m)
-  check_rings(random_world(seed))
-  check_rings(random_puzzle(seed))
-  check_rings(with_keys_stowed(random_puzzle(seed), seed))
+  check_named_keys(random_world(seed))
+  check_named_keys(random_puzzle(seed))
+  check_named_keys(with_keys_stowed(random_puzzle(seed), seed))
 }
 
-test "the same keys are named when the player is shut in things that are keys" (seed: u64) {
+test "just the keys behind themselves are named when the player is shut in things that are keys" (
+  seed: u64,
+) {
   set_time_limit(2m)
-  check_rings(with_the_player_boxed_in(random_world(seed), seed))
-  check_rings(with_the_player_boxed_in(random_puzzle(seed), seed))
+  check_named_keys(with_the_player_boxed_in(random_world(seed), seed))
+  check_named_keys(with_the_player_boxed_in(random_puzzle(seed), seed))
 }
