@@ -40,7 +40,7 @@ pub fn drop_at(place: Place) {
   is_far_end = seen_from is not none and studio.world.far_side(thing) == seen_from
   if is_far_end and studio.world.at(place.holder).kind == :room {
     if place.holder == studio.world.room_of(thing) { return }
-    studio.revise(story => story.revise(thing, it => it.leads_to = place.holder))
+    studio.apply_edit(story => story.edit_thing(thing, it => it.leads_to = place.holder))
   } else {
     if studio.world.place_of(thing) == place { return }
     studio.move(thing, place)

@@ -30,7 +30,7 @@ const first_room = 1
 fn curators_lamp() -> World {
   var world = World("study")
   study = first_room
-  world.revise(study, room("study", "Rain ticks against the shutters."))
+  world.replace(study, room("study", "Rain ticks against the shutters."))
   gallery = world.add(lit_room("gallery", "Moonlight falls from the high windows."), none)
   vault = world.add(room("vault", "The air tastes of wet stone."), none)
 
@@ -79,7 +79,7 @@ fn curators_lamp() -> World {
 fn conjurors_trunk() -> World {
   var world = World("stage")
   stage = first_room
-  world.revise(stage, lit_room("stage", "Six hundred people are holding their breath."))
+  world.replace(stage, lit_room("stage", "Six hundred people are holding their breath."))
   dressing_room = world.add(lit_room("dressing room", "It smells of greasepaint."), none)
 
   purse = world.add(Thing { name: "purse", lid: :closed }, inside(player))
@@ -114,7 +114,7 @@ fn conjurors_trunk() -> World {
 fn smugglers_mistake() -> World {
   var world = World("taproom")
   taproom = first_room
-  world.revise(taproom, room("taproom", "The last drinker left an hour ago."))
+  world.replace(taproom, room("taproom", "The last drinker left an hour ago."))
   cellar = world.add(room("cellar", "You can hear the sea."), none)
 
   bar = world.add(furniture("bar"), inside(taproom))

@@ -98,7 +98,7 @@ test "nothing on the page has two articles, whichever thing is picked or deleted
   things = world.ids.filter(id => id != player)
   for i, id in things {
     name = "{articles[i % articles.size]} {world.name_of(id)}"
-    world.revise(id, Thing { ..world.at(id), name })
+    world.replace(id, Thing { ..world.at(id), name })
   }
 
   tab = open_world(world)

@@ -23,7 +23,7 @@ test "the notice under a held-back sentence names the living room, and leads to 
   var world = World("kitchen")
   kitchen = world.room_of(player)
   note = "This room smells of soup. The living room is quieter."
-  world.revise(kitchen, Thing { ..world.at(kitchen), note })
+  world.replace(kitchen, Thing { ..world.at(kitchen), note })
   beyond = world.add(Thing { name: "living room", kind: :room }, none)
   _ = world.add(Thing { name: "archway", kind: :door, leads_to: beyond }, inside(kitchen))
   tab = open_world(world)
@@ -61,6 +61,6 @@ test "a hidden pair of gloves is caught by pair, and not by gloves" {
   var world = World("hall")
   crate = world.add(Thing { name: "crate", lid: :closed }, inside(hall))
   _ = world.add(Thing { name: "pair of gloves" }, inside(crate))
-  world.revise(hall, Thing { ..world.at(hall), note: "Some gloves are here. A pair is here." })
+  world.replace(hall, Thing { ..world.at(hall), note: "Some gloves are here. A pair is here." })
   expect description(open_world(world))[1] == "You are in the hall. Some gloves are here."
 }

@@ -71,31 +71,31 @@ pub fn take_back(count: Size) {
 
 pub fn start_here() { change(it => it.start_here()) }
 
-pub fn move(id: Id, to: Place) { revise(it => it.move(id, to)) }
+pub fn move(id: Id, to: Place) { apply_edit(it => it.move(id, to)) }
 
 pub fn remove(id: Id) {
   said = plain(explain_deletion(@story, id))
   holder = @world.place_of(id)?.holder else player
-  if revise(it => it.remove(id)) {
+  if apply_edit(it => it.remove(id)) {
     select(holder)
     toasts.show(said)
   }
 }
 
 // Changes how the story starts. If the rules refuse, it says why and returns false.
-pub fn revise(make_edit: fn(edit Story) fails Refusal, burst: Str? = none) -> ignorable Bool {
-  var revised = copy @story
-  make_edit(edit revised) catch refusal {
+pub fn apply_edit(make_edit: fn(edit Story) fails Refusal, burst: Str? = none) -> ignorable Bool {
+  var draft = copy @story
+  make_edit(edit draft) catch refusal {
     toasts.show(explain_refusal(refusal), kind: :warning)
     return false
   }
 
-  lost = @story.moves.size - revised.moves.size
+  lost = @story.moves.size - draft.moves.size
   if lost > 0 {
     toasts.show("Took back {lost.with_noun("move", "moves")} to make that change.")
   }
 
-  change(it => it = copy revised, burst: burst)
+  change(it => it = copy draft, burst: burst)
   true
 }
 

@@ -101,7 +101,7 @@ test "moves that used a key from its bag outlast a reload, but not the bag's bei
 
 test "a fixed key doesn't work from a bag, but does from the hand" {
   var world = bag_and_chest()
-  world.revise(key, Thing { name: "key", is_fixed: true })
+  world.replace(key, Thing { name: "key", is_fixed: true })
   tab = open_world(world)
   expect buttons_for(tab, "chest").is_empty()
   expect tab.texts(css(".checks li p")) == ["The player can’t pick up the key to unlock the chest."]
@@ -115,7 +115,7 @@ test "a key doesn't work through a shut bag, even a clear one, or from under a c
   if is_covered {
     world.move(key, under(world.add(Thing { name: "cloth" }, inside(bag))))
   } else {
-    world.revise(bag, Thing { name: "bag", lid: :closed, is_transparent: each(false, true) })
+    world.replace(bag, Thing { name: "bag", lid: :closed, is_transparent: each(false, true) })
   }
 
   tab = open_world(world)
@@ -126,10 +126,10 @@ test "a key doesn't work through a shut bag, even a clear one, or from under a c
 
 test "a carried bag is neither locked nor unlocked by the key that's in it" {
   var world = bag_and_chest()
-  world.revise(bag, Thing { name: "bag", lid: :closed, key })
+  world.replace(bag, Thing { name: "bag", lid: :closed, key })
   expect buttons_for(open_world(world), "bag") == ["Open the bag", "Drop the bag"]
 
-  world.revise(bag, Thing { name: "bag", lid: :locked, key })
+  world.replace(bag, Thing { name: "bag", lid: :locked, key })
   tab = open_world(world)
   expect buttons_for(tab, "bag") == ["Drop the bag"]
   expect checks(tab)[1] == "Getting the key means unlocking the bag, which takes that very key."

@@ -37,7 +37,7 @@ fn give_numbers(edit world: World, edit rng: random.Rng) -> List<Id> {
     (beginning, can_be_plural) = beginnings[rng.below(beginnings.size)]
     ends_in_s = rng.below(3) > 0
     noun = if ends_in_s { "bellows" } else { "pump" }
-    world.revise(id, Thing { ..world.at(id), name: "{beginning}{noun}" })
+    world.replace(id, Thing { ..world.at(id), name: "{beginning}{noun}" })
     if can_be_plural and ends_in_s { plural.push(id) }
   }
 

@@ -47,7 +47,7 @@ test "from inside a wardrobe, the room is only described while it's open" {
     "You can see a candle.",
   ]
 
-  world.revise(wardrobe, Thing { name: "wardrobe", lid: :open })
+  world.replace(wardrobe, Thing { name: "wardrobe", lid: :open })
   expect told(world)
     == ["hall", "You are in an open wardrobe, in the hall.", "In the wardrobe is a candle."]
 }
@@ -73,7 +73,7 @@ test "a thing that's switched off is introduced as unlit, after its lid" {
 test "the words name all that's perceived, and nothing else" (seed: u64) {
   var world = random_world(seed)
   gossip = world.ids.map(id => "Beware of {world.at(id).name}!").join(" ")
-  world.revise(4, Thing { ..world.at(4), note: gossip })
+  world.replace(4, Thing { ..world.at(4), note: gossip })
   text = told(world).join(" ")
   for id in world.all_of(:object) + world.all_of(:door) {
     expect text.contains(world.at(id).name) == can_perceive(world, id)
@@ -88,7 +88,7 @@ test "a harmless note is told once if its thing is seen, and otherwise not at al
   var world = random_world(seed)
   things = world.ids.filter(id => id != player)
   for id in things {
-    world.revise(id, Thing { ..world.at(id), note: "Remark {id}." })
+    world.replace(id, Thing { ..world.at(id), note: "Remark {id}." })
   }
 
   said = describe(world).paragraphs.flat_map(it => it).map(it => plain(it))

@@ -148,7 +148,7 @@ pub fn explain_problem(world: World, problem: Problem) -> Phrase {
     :key_behind_itself(key, locks) => explain_self_locked(world, key, locks)
     :no_key(lock) =>
       sentence("_ _ locked, and no key fits.", [the(world, lock), is_or_are(world, [lock])])
-    :fixed_key(key, lock) =>
+    :uncarriable_key(key, lock) =>
       sentence("The player can’t pick up _ to unlock _.", [the(world, key), the(world, lock)])
     :no_way_in(room) => no_way_in(room).with_names(world)
     :no_light(room) => no_light(room).with_names(world)

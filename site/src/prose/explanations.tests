@@ -189,7 +189,7 @@ test "the marks for putting and climbing change no description, route or problem
   var world = random_puzzle(seed)
   marked = all_but_the_buttons(world)
   for id in copy world.ids {
-    world.revise(id, Thing {
+    world.replace(id, Thing {
       ..world.at(id),
       takes_in: false,
       takes_on: false,
@@ -215,7 +215,7 @@ test "a typed article takes the place of the page's own, and changes nothing els
   for id in world.ids.filter(id => id != player) {
     name = copy world.at(id).name
     (typed, open, closed, definite) = readings[rng.below(readings.size)]
-    world.revise(id, Thing { ..world.at(id), name: "{typed} {name}" })
+    world.replace(id, Thing { ..world.at(id), name: "{typed} {name}" })
     for (was, now) in [("the", definite), ("a", typed), ("an open", open), ("a closed", closed)] {
       expected = expected.replace(" {was} {name}", " {now} {name}")
       expected = expected.replace(" {was} unlit {name}", " {now} unlit {name}")

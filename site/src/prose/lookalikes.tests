@@ -25,7 +25,7 @@ test "a hidden name is found if it has no letters, or a note only types them ano
   var world = hall_with_rug("I ❤\u{fe0f} it. {gossip}", [], [name])
   expect told(world)[2] == "You can see a rug. I ❤\u{fe0f} it."
 
-  world.revise(rug, Thing { ..world.at(rug), is_lifted: true })
+  world.replace(rug, Thing { ..world.at(rug), is_lifted: true })
   expect told(world)[2].contains(gossip)
 }
 

@@ -40,7 +40,7 @@ test "a writer's sentence is held back until the player can perceive what it nam
   expect told(world)[2] == "You can see a rug. It is faded."
   expect held_back(world, rug).map(it => plain(it)) == ["The key has left a dent."]
 
-  world.revise(rug, Thing { ..world.at(rug), is_lifted: true })
+  world.replace(rug, Thing { ..world.at(rug), is_lifted: true })
   expect told(world)[2]
     == "You can see a rug. It is faded. The key has left a dent. Under the rug is a brass key."
 }
@@ -56,7 +56,7 @@ test "a note names a thing just when it's perceived, whatever either one's artic
   candle = world.add(Thing { name: "candle", is_glowing: true }, inside(player))
   for id, sample in samples {
     gossip = "Beware of {any_article(edit rng)}{sample.name}!"
-    world.revise(candle, Thing { ..world.at(candle), note: gossip })
+    world.replace(candle, Thing { ..world.at(candle), note: gossip })
     expect told(world).join(" ").contains(gossip) == can_perceive(world, id)
   }
 }
@@ -76,7 +76,7 @@ test "the word room alone isn't a mention of the living room" {
   var world = World("kitchen")
   kitchen = world.room_of(player)
   note = "This room smells of soup. The living room is quieter."
-  world.revise(kitchen, Thing { ..world.at(kitchen), note })
+  world.replace(kitchen, Thing { ..world.at(kitchen), note })
   beyond = world.add(Thing { name: "living room", kind: :room }, none)
   _ = world.add(Thing { name: "archway", kind: :door, leads_to: beyond }, inside(kitchen))
   expect told(world)[1] == "You are in the kitchen. This room smells of soup."
@@ -88,7 +88,7 @@ test "in the front door's note, the door is the front door" {
   shed = world.add(Thing { name: "shed", kind: :room }, none)
   front = add_door(edit world, "front door", hall, yard)
   _ = add_door(edit world, "door", yard, shed)
-  world.revise(front, Thing { ..world.at(front), note: "The door is painted green." })
+  world.replace(front, Thing { ..world.at(front), note: "The door is painted green." })
   expect told(world).last() == "The way out is a closed front door. The door is painted green."
 }
 
@@ -112,7 +112,7 @@ test "a hidden name isn't read as the start of a longer one that's across a paus
   _ = add_door(edit world, "cellar door", hall, cellar)
   pause = each(". ", ", ", "\n", " – ")
   note = "The cellar  door sticks. Below is the cellar{pause}door and all."
-  world.revise(hall, Thing { ..world.at(hall), note })
+  world.replace(hall, Thing { ..world.at(hall), note })
   expect told(world)[1].starts_with("You are in the hall. The cellar  door sticks.")
   expect not told(world)[1].contains("Below")
 }
@@ -146,7 +146,7 @@ test "a sentence is held back just when all that its words could mean is hidden"
     for spelling in spellings {
       said = any_article(edit rng) + spelling
       gossip = "Beware of {said}!"
-      world.revise(owner, Thing { ..world.at(owner), note: gossip })
+      world.replace(owner, Thing { ..world.at(owner), note: gossip })
       yours =
         world.ids.filter(id => is_your(said, spelling) and is_your(world.name_of(id), spelling))
       meant = if yours.is_empty() { meanings(samples, owner, spelling) } else { yours }
@@ -184,7 +184,7 @@ test "a hidden name is only printed as part of a name that's perceived" (seed: u
   for _ in 0..20 {
     said = any_words(edit rng, overlapping, 1, 6)
     gossip = "Beware of {said.join(" ")}!"
-    world.revise(rug, Thing { name: "rug", note: gossip })
+    world.replace(rug, Thing { name: "rug", note: gossip })
     fair = stretches(said, seen)
 
     // A shortened name only wins by being longer, which here means that it has two words.

@@ -43,7 +43,7 @@ pub fn rename_all(edit world: World, edit rng: random.Rng) -> Map<Id, Sample> {
   var given = Map<Id, Sample>()
   for i, sample in rng.sample(Sample.all, things.size) {
     id = things[i]
-    world.revise(id, Thing { ..world.at(id), name: any_article(edit rng) + sample.name })
+    world.replace(id, Thing { ..world.at(id), name: any_article(edit rng) + sample.name })
     given[id] = sample
   }
 

@@ -127,7 +127,7 @@ fn given_away(all: [Spelling], text: Str) -> List<Id> {
 
 fn is_printed(edit world: World, owner: Id, text: Str) -> Bool {
   note = "Mind {text}!"
-  world.revise(owner, Thing { ..world.at(owner), note })
+  world.replace(owner, Thing { ..world.at(owner), note })
   describe(world).paragraphs.any(paragraph => paragraph.any(said => plain(said) == note))
 }
 

@@ -268,20 +268,20 @@ pub fn perform(edit world: World, action: Action) {
     :lock(id, _) => set_lid(edit world, id, :locked)
     :lift(id) => set_lifted(edit world, id, true)
     :pick_up(id) => pick_up(edit world, id)
-    :drop(id) => put(edit world, id, place_of(world, player))
-    :climb_out(id) => put(edit world, player, place_of(world, id))
+    :drop(id) => relocate(edit world, id, place_of(world, player))
+    :climb_out(id) => relocate(edit world, player, place_of(world, id))
     :go_through(id) =>
-      put(edit world, player, inside(destination(world, id) else panic("it's possible")))
+      relocate(edit world, player, inside(destination(world, id) else panic("it's possible")))
     :put_away(id, to) => {
-      put(edit world, id, to)
+      relocate(edit world, id, to)
       if to.relation == :under { set_lifted(edit world, to.holder, false) }
     }
     :climb_in(place) => {
-      put(edit world, player, place)
+      relocate(edit world, player, place)
       if place.relation == :under { set_lifted(edit world, place.holder, true) }
     }
-    :switch_on(id) => world.revise(id, Thing { ..world.at(id), is_glowing: true })
-    :switch_off(id) => world.revise(id, Thing { ..world.at(id), is_glowing: false })
+    :switch_on(id) => world.replace(id, Thing { ..world.at(id), is_glowing: true })
+    :switch_off(id) => world.replace(id, Thing { ..world.at(id), is_glowing: false })
   }
 }
 
@@ -301,10 +301,10 @@ pub spec fn is_locked_after(action: Action, id: Id, was_locked: Bool) -> Bool {
   }
 }
 
-fn set_lid(edit world: World, id: Id, lid: Lid) { world.revise(id, Thing { ..world.at(id), lid }) }
+fn set_lid(edit world: World, id: Id, lid: Lid) { world.replace(id, Thing { ..world.at(id), lid }) }
 
 fn set_lifted(edit world: World, id: Id, is_lifted: Bool) {
-  world.revise(id, Thing { ..world.at(id), is_lifted })
+  world.replace(id, Thing { ..world.at(id), is_lifted })
 }
 
 // What was under a thing is left behind, in plain view.
@@ -317,14 +317,14 @@ fn pick_up(edit world: World, id: Id) {
 
   place = place_of(world, id)
   covered = world.contents(Place { holder: id, relation: :under })
-  put(edit world, id, inside(player))
-  for other in covered { put(edit world, other, place) }
+  relocate(edit world, id, inside(player))
+  for other in covered { relocate(edit world, other, place) }
 }
 
 fn place_of(world: World, id: Id) -> Place {
   world.place_of(id) else panic("only a room has no place")
 }
 
-fn put(edit world: World, id: Id, to: Place) {
+fn relocate(edit world: World, id: Id, to: Place) {
   world.move(id, to) catch _ { panic("a possible action only makes moves that fit") }
 }

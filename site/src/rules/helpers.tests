@@ -7,7 +7,7 @@ pub const hall: Id = 1
 
 pub fn dark_hall() -> World {
   var world = World("hall")
-  world.revise(hall, Thing { name: "hall", kind: :room })
+  world.replace(hall, Thing { name: "hall", kind: :room })
   world
 }
 

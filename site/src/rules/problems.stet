@@ -9,15 +9,19 @@ pub type Problem =
   // Getting the key means unlocking all of `locks`, and the first of them needs that very key.
   | key_behind_itself(key: Id, locks: List<Id>)
   | no_key(lock: Id)
-  | fixed_key(key: Id, lock: Id)
+  // The key is fixed, or the player is in or on it.
+  | uncarriable_key(key: Id, lock: Id)
   | no_way_in(room: Id)
   | no_light(room: Id)
 
 // The thing to look at in order to mend it.
 pub fn Problem.subject(self) -> Id {
   match self {
-    :key_behind_itself(id, _) | :no_key(id) | :fixed_key(id, _) | :no_way_in(id) | :no_light(id) =>
-      id
+    :key_behind_itself(id, _)
+      | :no_key(id)
+      | :uncarriable_key(id, _)
+      | :no_way_in(id)
+      | :no_light(id) => id
   }
 }
 
@@ -45,7 +49,9 @@ fn lock_problem(explored: Exploration, self_locked: SelfLocked, lock: Id) -> Pro
   world = explored.played.now
   key = world.key_of(lock) else return :no_key(lock)
   if world.is_in_hand(key) { return none }
-  if not world.at(key).is_portable() or world.contains(key, player) { return :fixed_key(key, lock) }
+  if not world.at(key).is_portable() or world.contains(key, player) {
+    return :uncarriable_key(key, lock)
+  }
 
   // The player began in or on the key, and lost it in the dark on climbing out.
   if explored.has_reached(key) { return :no_light(world.room_of(key)) }

@@ -22,7 +22,7 @@ test "a key is caught inside its own box, but not on top of it" {
   world.move(key, inside(box))
   expect problems_in(world) == [:key_behind_itself(key, [box])]
   world.move(player, inside(box))
-  world.revise(key, Thing { name: "key", is_glowing: true })
+  world.replace(key, Thing { name: "key", is_glowing: true })
   expect problems_in(world).is_empty()
 }
 
@@ -164,7 +164,7 @@ test "a key that's only behind some other problem isn't blamed" {
   _ = add_box(edit world, world.add(Thing { name: "key" }, inside(safe)))
   statue = world.add(Thing { name: "statue", is_fixed: true }, inside(hall))
   altar = add_box(edit world, statue)
-  expect problems_in(world) == [:no_key(safe), :fixed_key(statue, altar)]
+  expect problems_in(world) == [:no_key(safe), :uncarriable_key(statue, altar)]
 }
 
 test "a key that the player is locked in with no way to pick it up is reported" {
@@ -172,7 +172,7 @@ test "a key that the player is locked in with no way to pick it up is reported" 
   key = world.add(Thing { name: "huge key" }, inside(hall))
   cage = world.add(Thing { name: "cage", lid: :locked, key }, top_of(key))
   world.move(player, inside(cage))
-  expect problems_in(world) == [:fixed_key(key, cage)]
+  expect problems_in(world) == [:uncarriable_key(key, cage)]
 }
 
 test "a key that's lost in the dark on stepping off it is reported" {
@@ -225,8 +225,8 @@ test "each lock that can't be turned, and each room that's cut off, is named" (s
       key = item.key else continue
       is_stuck = model.items[key].is_fixed and not model.is_in_hand(key)
       is_out_of_hand = is_stuck or (model.holds(key, player) and not model.reached().has(key))
-      if item.lid == :locked and is_out_of_hand { expect found.has(:fixed_key(key, id)) }
-      if found.has(:fixed_key(key, id)) {
+      if item.lid == :locked and is_out_of_hand { expect found.has(:uncarriable_key(key, id)) }
+      if found.has(:uncarriable_key(key, id)) {
         expect item.lid == :locked and not model.search_forward().held.has(key)
       }
     }

@@ -9,7 +9,7 @@ const lids: List<Lid> = [:lidless, :open, :closed, :closed, :locked, :locked]
 // Three rooms, and `size` other things that can be anything at all.
 pub fn random_world(seed: u64, size: Int = 7) -> World {
   var rng = random.new(seed), world = World("room1")
-  world.revise(1, Thing { name: "room1", kind: :room, is_glowing: rng.below(3) > 0 })
+  world.replace(1, Thing { name: "room1", kind: :room, is_glowing: rng.below(3) > 0 })
   for id in 2..=3 {
     _ = world.add(Thing { name: "room{id}", kind: :room, is_glowing: rng.below(2) > 0 }, none)
   }
@@ -35,7 +35,7 @@ fn add_marks(edit world: World, edit rng: random.Rng) {
   for id in copy world.ids {
     thing = copy world.at(id)
     has_switch = rng.below(if thing.is_glowing and thing.kind == :object { 2 } else { 8 }) == 0
-    world.revise(id, Thing {
+    world.replace(id, Thing {
       ..thing,
       takes_in: rng.below(3) == 0,
       takes_on: rng.below(3) == 0,
@@ -75,7 +75,7 @@ const parts: List<Part> = [:key, :box, :key, :lamp, :box, :key, :box, :lamp]
 // rooms, four doors that mostly join them up, three keys, three boxes and two lamps.
 pub fn random_puzzle(seed: u64) -> World {
   var rng = random.new(seed), world = World("room1")
-  world.revise(1, Thing { name: "room1", kind: :room, is_glowing: rng.below(6) > 0 })
+  world.replace(1, Thing { name: "room1", kind: :room, is_glowing: rng.below(6) > 0 })
   for id in 2..=4 {
     _ = world.add(Thing { name: "room{id}", kind: :room, is_glowing: rng.below(2) > 0 }, none)
   }
@@ -95,7 +95,7 @@ pub fn random_puzzle(seed: u64) -> World {
       is_fixed: rng.below(if parts[i] == :key { 16 } else { 3 }) == 0,
     }
 
-    world.revise(id, if parts[i] == :box { with_lock(thing, edit rng, keys) } else { thing })
+    world.replace(id, if parts[i] == :box { with_lock(thing, edit rng, keys) } else { thing })
   }
 
   for far in [2, 3, 4, rng.between(2, 4)] {
@@ -145,7 +145,7 @@ pub fn with_the_player_boxed_in(take world: World, seed: u64) -> World {
   objects = world.all_of(:object)
   boxes = rng.sample(objects, 2)
   for box in boxes {
-    world.revise(box, with_lock(world.at(box), edit rng, objects))
+    world.replace(box, with_lock(world.at(box), edit rng, objects))
     world.move(box, inside(holder))
     holder = box
   }
@@ -156,7 +156,7 @@ pub fn with_the_player_boxed_in(take world: World, seed: u64) -> World {
   }
 
   for lock in world.ids.filter(id => world.is_locked(id) and rng.below(3) == 0) {
-    world.revise(lock, Thing { ..world.at(lock), key: rng.choice(boxes) })
+    world.replace(lock, Thing { ..world.at(lock), key: rng.choice(boxes) })
   }
 
   world

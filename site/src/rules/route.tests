@@ -188,7 +188,10 @@ test "a route never takes a thing just for the key that's with it" (seed: u64) {
   var world = with_keys_stowed(random_puzzle(seed), seed)
 
   // The explorer picks up all that glows, and with a torch in hand none of it is needed for light.
-  for id in world.all_of(:object) { world.revise(id, Thing { ..world.at(id), is_glowing: true }) }
+  for id in world.all_of(:object) {
+    world.replace(id, Thing { ..world.at(id), is_glowing: true })
+  }
+
   _ = world.add(Thing { name: "torch", is_glowing: true }, inside(player))
   explored = explore(world)
   for target in world.ids {

@@ -176,7 +176,7 @@ fn with_other_locks_picked(world: World, keys: [Id]) -> World {
 fn with_locks_picked(world: World, locks: [Id]) -> World {
   var picked = copy world
   for lock in locks {
-    picked.revise(lock, Thing { ..world.at(lock), lid: :closed })
+    picked.replace(lock, Thing { ..world.at(lock), lid: :closed })
   }
 
   picked
@@ -186,6 +186,6 @@ fn with_locks_picked(world: World, locks: [Id]) -> World {
 // between them and their own glow, or take it from them.
 fn with_a_glowing_player(world: World) -> World {
   var lit = copy world
-  lit.revise(player, Thing { ..world.at(player), is_glowing: true })
+  lit.replace(player, Thing { ..world.at(player), is_glowing: true })
   lit
 }

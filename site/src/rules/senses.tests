@@ -10,7 +10,7 @@ test "a lamp in a closed glass case lights the room and stays out of reach" {
   expect names(world, touchable(world)) == ["case", "desk"]
   expect names(world, carriable(world)) == ["case"]
 
-  world.revise(case, Thing { name: "case", lid: :closed })
+  world.replace(case, Thing { name: "case", lid: :closed })
   expect visible(world).is_empty() and touchable(world).is_empty()
 }
 
@@ -27,7 +27,7 @@ test "a lamp in glass inside glass lights the room, unless either is painted ove
   expect names(world, touchable(world)) == ["case"]
 
   painted = each(case, jar)
-  world.revise(painted, Thing { ..world.at(painted), is_transparent: false })
+  world.replace(painted, Thing { ..world.at(painted), is_transparent: false })
   expect visible(world).is_empty()
 }
 
@@ -41,7 +41,7 @@ test "a player in glass inside glass sees by a lamp outside, and can't reach it"
   expect names(world, visible(world)) == ["lamp", "tank", "bell", "pebble"]
   expect names(world, touchable(world)) == ["bell", "pebble"]
 
-  world.revise(tank, Thing { ..world.at(tank), is_transparent: false })
+  world.replace(tank, Thing { ..world.at(tank), is_transparent: false })
   expect visible(world).is_empty() and names(world, touchable(world)) == ["bell"]
 }
 
@@ -53,7 +53,7 @@ test "the top of a closed chest is in plain view, and what's under it isn't unti
   _ = world.add(Thing { name: "coin" }, under(chest))
   expect names(world, visible(world)) == ["chest", "hat"]
 
-  world.revise(chest, Thing { ..world.at(chest), is_lifted: true })
+  world.replace(chest, Thing { ..world.at(chest), is_lifted: true })
   expect names(world, touchable(world)) == ["chest", "hat", "coin"]
 }
 
@@ -66,7 +66,7 @@ test "a player shut in a wardrobe feels only that and what they carry" {
   world.move(player, inside(wardrobe))
   expect visible(world).is_empty() and names(world, touchable(world)) == ["wardrobe", "candle"]
 
-  world.revise(candle, Thing { name: "candle", is_glowing: true })
+  world.replace(candle, Thing { name: "candle", is_glowing: true })
   expect names(world, visible(world)) == ["wardrobe", "coat", "candle"]
   expect names(world, carriable(world)) == ["coat", "candle"]
 }
@@ -75,7 +75,7 @@ test "a door is in both of its rooms, can be found in the dark, and lets no ligh
   var world = World("hall")
   cellar = world.add(Thing { name: "cellar", kind: :room }, none)
   door = add_door(edit world, "door", hall, cellar)
-  world.revise(door, Thing { ..world.at(door), lid: :open })
+  world.replace(door, Thing { ..world.at(door), lid: :open })
   _ = world.add(Thing { name: "barrel" }, inside(cellar))
   expect names(world, visible(world)) == ["door"]
 

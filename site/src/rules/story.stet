@@ -48,14 +48,15 @@ pub fn Story.move(edit self, id: Id, to: Place) {
 
   // A door that's moved to its own far side still joins the same two rooms.
   if @start.far_side(id) == to.holder {
-    @start.revise(id, Thing { ..@start.at(id), leads_to: from })
+    @start.replace(id, Thing { ..@start.at(id), leads_to: from })
   }
 
   @take_back_until(now => now.place_of(id) == to)
 }
 
-pub fn Story.revise(edit self, id: Id, change: fn(edit Thing)) {
-  @start.revise(id, changed(@start.at(id), change))
+// Changes what a thing is like at the start.
+pub fn Story.edit_thing(edit self, id: Id, change: fn(edit Thing)) {
+  @start.replace(id, changed(@start.at(id), change))
   @take_back_until(now => changed(now.at(id), change) == now.at(id))
 }
 
@@ -85,7 +86,7 @@ fn Story.take_back_until(edit self, shows_edit: fn(World) -> Bool) {
 }
 
 fn changed(thing: Thing, change: fn(edit Thing)) -> Thing {
-  var revised = copy thing
-  change(edit revised)
-  revised
+  var draft = copy thing
+  change(edit draft)
+  draft
 }

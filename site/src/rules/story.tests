@@ -23,7 +23,7 @@ fn played_story() -> Story {
 
 test "an edit that doesn't get in the way keeps the moves" {
   var story = played_story()
-  story.revise(chest, it => it.name = "trunk")
+  story.edit_thing(chest, it => it.name = "trunk")
   _ = story.add(Thing { name: "map" }, inside(chest))
   expect story.moves.size == 4 and story.now().at(chest).name == "trunk"
   expect story.start.is_locked(chest)
@@ -31,7 +31,7 @@ test "an edit that doesn't get in the way keeps the moves" {
 
 test "moves that no longer work are taken back" {
   var story = played_story()
-  story.revise(chest, it => it.key = coin)
+  story.edit_thing(chest, it => it.key = coin)
   expect story.moves == [:pick_up(key)]
   story.remove(key)
   expect story.moves.is_empty()
@@ -41,7 +41,7 @@ test "moves that would hide an edit are taken back" {
   var story = played_story()
   story.move(coin, top_of(chest))
   expect story.moves.size == 3 and story.now().place_of(coin) == top_of(chest)
-  story.revise(chest, it => it.lid = :locked)
+  story.edit_thing(chest, it => it.lid = :locked)
   expect story.moves == [:pick_up(key)] and story.now().is_locked(chest)
 }
 
@@ -92,7 +92,7 @@ test "all that a room's deletion takes from elsewhere is listed, in the order it
 ) {
   var rng = random.new(seed), story = Story { title: "", start: random_puzzle(seed) }
   for id in rng.sample(story.start.ids, 6) { story.start.reorder(id, none) }
-  for id in story.start.all_of(:door) { story.revise(id, it => it.lid = :lidless) }
+  for id in story.start.all_of(:door) { story.edit_thing(id, it => it.lid = :lidless) }
 
   var model = Model(story.start)
   for _ in 0..30 {

@@ -154,7 +154,7 @@ pub fn World.move(edit self, id: Id, to: Place) {
   if not @nesting.move(id, to) { fail Refusal.contains_itself }
 }
 
-pub fn World.revise(edit self, id: Id, take thing: Thing) {
+pub fn World.replace(edit self, id: Id, take thing: Thing) {
   require @has(id) and thing.kind == @at(id).kind
 
   @things[id] = thing
@@ -168,7 +168,7 @@ pub fn World.without_words(self) -> World {
   }
 
   var blank = copy self
-  for id, thing in @things { blank.revise(id, Thing { ..thing, name: "", note: "" }) }
+  for id, thing in @things { blank.replace(id, Thing { ..thing, name: "", note: "" }) }
   blank
 }
 

@@ -25,7 +25,7 @@ pub view Checks() {
 table heading(problem: Problem) -> Str {
   :key_behind_itself(_, _) => "A key is locked behind itself"
   :no_key(_)               => "A lock has no key"
-  :fixed_key(_, _)         => "A key can’t be carried"
+  :uncarriable_key(_, _)   => "A key can’t be carried"
   :no_way_in(_)            => "A room is cut off"
   :no_light(_)             => "It’s too dark"
 }

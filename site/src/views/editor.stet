@@ -25,7 +25,7 @@ pub view Editor(id: Id) {
   </div>
 }
 
-fn mark(id: Id, change: fn(edit Thing)) { studio.revise(story => story.revise(id, change)) }
+fn mark(id: Id, change: fn(edit Thing)) { studio.apply_edit(story => story.edit_thing(id, change)) }
 
 view Location(id: Id, place: Place) {
   world = studio.world
@@ -176,8 +176,8 @@ view Note(id: Id, note: Str) {
     placeholder="Add your own words to the description"
     value={note}
     on.focus={studio.begin_undo_step()}
-    on.input={studio.revise(
-      story => story.revise(id, it => it.note = copy value),
+    on.input={studio.apply_edit(
+      story => story.edit_thing(id, it => it.note = copy value),
       burst: "note {id}",
     )}
   ></textarea>

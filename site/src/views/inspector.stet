@@ -40,8 +40,8 @@ view Heading(id: Id) {
         autocomplete="off"
         value={thing.name}
         on.focus={studio.begin_undo_step()}
-        on.input={studio.revise(
-          story => story.revise(id, it => it.name = copy value),
+        on.input={studio.apply_edit(
+          story => story.edit_thing(id, it => it.name = copy value),
           burst: "name {id}",
         )}
       />

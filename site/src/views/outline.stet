@@ -147,7 +147,7 @@ fn id_of(row: Str) -> Id { row.to_int() else panic("a row's id is a thing's") }
 
 fn move(to: movable.Move) {
   id = id_of(to.id)
-  studio.revise(
+  studio.apply_edit(
     story => rearrange(
       edit story,
       id,
@@ -160,7 +160,7 @@ fn move(to: movable.Move) {
 fn add(make: fn(edit Story, Id) -> Id fails Refusal) {
   near = studio.selected
   var added = near
-  if studio.revise(story => added = make(edit story, near)) {
+  if studio.apply_edit(story => added = make(edit story, near)) {
     studio.select(added)
     offer_name()
   }

@@ -18,7 +18,7 @@ pub view TopBar() {
       placeholder="Untitled"
       value={studio.story.title}
       on.focus={studio.begin_undo_step()}
-      on.input={studio.revise(it => it.title = copy value, burst: "title")}
+      on.input={studio.apply_edit(it => it.title = copy value, burst: "title")}
     />
     <div class="tools">
       <button
