@@ -199,17 +199,16 @@ fn doors(world: World, glossary: Glossary, sensed: [Id], sense: Sense) -> Paragr
   }
 
   found = sensed.filter(id => world.at(id).kind == :door)
-  verb: List<Phrase> = if sense == :touch { [is_or_are(world, found)] } else { [] }
-  listing(world, doors_pattern(sense, found.size), verb, found)
-    + found.flat_map(id => note(world, glossary, id))
-}
+  said = match (sense, found.size) {
+    (:sight, 1) => listing(world, "The way out is _.", [], found)
+    (:sight, _) => listing(world, "The ways out are _.", [], found)
+    (:touch, 1) =>
+      listing(world, "Within reach, along the wall, _ _.", [is_or_are(world, found)], found)
+    (:touch, _) =>
+      listing(world, "Within reach, along the walls, _ _.", [is_or_are(world, found)], found)
+  }
 
-// The doors' names only choose the verb where they're its subject.
-table doors_pattern(sense: Sense, count: Size) -> Literal {
-  :sight | 1 => "The way out is _."
-  :sight | _ => "The ways out are _."
-  :touch | 1 => "Within reach, along the wall, _ _."
-  :touch | _ => "Within reach, along the walls, _ _."
+  said + found.flat_map(id => note(world, glossary, id))
 }
 
 fn belongings(world: World, glossary: Glossary) -> Paragraph {

@@ -14,17 +14,6 @@ pub type Problem =
   | no_way_in(room: Id)
   | no_light(room: Id)
 
-// The thing to look at in order to mend it.
-pub fn Problem.subject(self) -> Id {
-  match self {
-    :key_behind_itself(id, _)
-      | :no_key(id)
-      | :uncarriable_key(id, _)
-      | :no_way_in(id)
-      | :no_light(id) => id
-  }
-}
-
 // Only causes are listed. A chest whose key is in an unlit room isn't a second problem.
 pub fn find_problems(explored: Exploration) -> List<Problem> {
   world = explored.played.now

@@ -9,6 +9,11 @@ import ./world { World, inside, player }
 
 fn problems_in(world: World) -> List<Problem> { find_problems(explore(world)) }
 
+// The key that each problem says is locked behind itself, or none for a problem of another kind.
+fn blamed_keys(world: World) -> List<Id?> {
+  problems_in(world).map(it => if it is :key_behind_itself(key, _) { key } else { none })
+}
+
 fn add_box(edit world: World, key: Id?, room: Id = hall) -> Id {
   world.add(Thing { name: "box", lid: :locked, key, is_fixed: true }, inside(room))
 }
@@ -62,7 +67,7 @@ test "two keys are caught when each is behind both of their doors" {
   gate_key = world.add(Thing { name: "gate key" }, inside(yard))
   door = add_door(edit world, "door", hall, porch, key: door_key)
   gate = add_door(edit world, "gate", porch, yard, key: gate_key)
-  expect problems_in(world).map(problem => problem.subject()) == [door_key, gate_key]
+  expect blamed_keys(world) == [some(door_key), some(gate_key)]
   expect obstacle(explore(world), gate) == Obstacle.lock(door)
 }
 
@@ -137,7 +142,7 @@ test "every key is caught when there's a choice of doors at each step, and all a
     keys.push(key)
   }
 
-  expect problems_in(world).map(problem => problem.subject()) == keys
+  expect blamed_keys(world) == keys.map(key => some(key))
 }
 
 test "in a row of 39 knots, each key is named with just its own door" {
