@@ -2,18 +2,15 @@
 // the player could know of them.
 import unicode
 import ./articles { Article, split_article }
+import ./passage { Passage, end_of_words, fold, has_words_at, pauses_in, skip_words, words_of }
 import ./phrases { other_numbers, split_at_noun }
 import ./pieces { Phrase, Piece, plain, quote }
+import ./sentences { split_sentences }
 import ../rules/nesting { Id }
 import ../rules/senses { can_perceive }
 import ../rules/world { World, player }
 
 part proofs/notes
-
-// The full stop after one of these doesn't end a sentence.
-const titles: List<Text> = [
-  "Mr", "Mrs", "Ms", "Dr", "St", "Prof", "Rev", "Capt", "Col", "Lt", "Sgt",
-]
 
 // How some words can name a thing, from the closest fit to the loosest. A noun is its thing's
 // `own_noun` in that thing's note. Anywhere else, it's the shortest of its `shortened` names.
@@ -74,7 +71,7 @@ pub fn Glossary.new(world: World) -> Glossary {
 
     // "The cellar. Door…" gives the cellar away, even with a cellar door in view. A hidden name is
     // found in spite of a pause, since that can only hold a sentence back.
-    can_span_a_pause = is_hidden or has_pause(name)
+    can_span_a_pause = is_hidden or not pauses_in(name).is_empty()
     var own = aliases_of(thing, name)
 
     // A byte order mark parts a name's words, but in a note it's as if it weren't there.
@@ -150,26 +147,8 @@ fn Alias.in_other_number(self) -> List<Alias> {
 
 // `owner` is the thing whose note it is.
 pub fn Glossary.sentences(self, note: Str, owner: Id) -> List<Phrase> {
-  var sentences = List<Phrase>(), current = Phrase()
-  for piece in @pieces(unicode.trim(note), owner) {
-    if piece.thing is none
-        and cut_at_sentence_end(piece.text) is some((end, start))
-        and (piece.text.has('\n') or not @is_mid_sentence(current, end)) {
-      current.push(quote(end))
-      sentences.push(replace(edit current, [quote(start)]))
-    } else {
-      current.push(piece)
-    }
-  }
-
-  if not current.is_empty() { sentences.push(current) }
-  sentences.map(said => said + @signs_in(plain(said)))
-}
-
-// Whether the stop after some words is only that of a title, or part of a name such as "???".
-fn Glossary.is_mid_sentence(self, before: [Piece], stop: Str) -> Bool {
-  is_after_a_title = before.last() is some(word) and titles.has(word.text)
-  (is_after_a_title and stop == ".") or @hidden_signs.any(sign => stop.ends_with(sign.text))
+  split_sentences(@pieces(unicode.trim(note), owner), @hidden_signs.map(sign => sign.text))
+    .map(said => said + @signs_in(plain(said)))
 }
 
 // A sign isn't a word of the sentence, so its mark is an empty piece at the end.
@@ -184,38 +163,37 @@ fn Glossary.pieces(self, text: Str, owner: Id) -> Phrase {
     if alias.is_loose() { not has_unmarked(result, alias.words) }
   }
 
-  runs = runs_of(text)
-  folded = runs.map(run => fold(run))
+  passage = Passage(text)
 
   // Most names can't be anywhere in a note, and aren't worth trying at each of its words.
-  used = Set.of(folded)
+  used = Set.of(passage.folded)
   candidates = @aliases.filter(alias => alias.words.all(word => used.has(word)))
   var pieces = Phrase(), at = 0
 
   // Where the pieces since the last mention begin. Each of them is one run.
   spec var plain_from = 0
-  while at < runs.size {
+  while at < passage.runs.size {
     invariant 0 <= plain_from <= pieces.size and pieces.size - plain_from <= at
     invariant plain_from == 0 or pieces[plain_from - 1].thing is not none
     invariant every i in plain_from..pieces.size {
-      @finds_nothing_at(folded, at - pieces.size + i, pieces[i])
+      @finds_nothing_at(passage.folded, at - pieces.size + i, pieces[i])
     }
 
     invariant every start in 0..plain_from { @misses_nothing_at(pieces, start) }
 
-    if mention_at(candidates, folded, at, owner) is some(first) {
+    if mention_at(candidates, passage, at, owner) is some(first) {
       found = if first.is_hidden {
         first
       } else {
-        hidden_overlap(candidates, folded, at, first.end, owner) else first
+        hidden_overlap(candidates, passage, at, first.end, owner) else first
       }
 
-      name = runs[at..found.end].join("")
+      name = passage.runs[at..found.end].join("")
       pieces.push(quote(name, thing: found.thing, namesakes: found.namesakes))
       spec plain_from = pieces.size
       at = found.end
     } else {
-      pieces.push(quote(runs[at]))
+      pieces.push(quote(passage.runs[at]))
       at += 1
     }
   }
@@ -224,14 +202,14 @@ fn Glossary.pieces(self, text: Str, owner: Id) -> Phrase {
 }
 
 // The best match that begins at this run.
-fn mention_at(aliases: [Alias], runs: [Text], at: Int, owner: Id) -> Mention? {
+fn mention_at(aliases: [Alias], passage: Passage, at: Int, owner: Id) -> Mention? {
   claim every alias in aliases {
-    if alias.is_loose() and has_words_at(runs, at, alias.words) { result is not none }
+    if alias.is_loose() and has_words_at(passage.folded, at, alias.words) { result is not none }
   }
 
   var found = List<Match>()
   for alias in aliases {
-    end = alias.end_from(runs, at, owner) else continue
+    end = alias.end_from(passage, at, owner) else continue
     rank = (-end, alias.is_other_number, Int(alias.fit))
     found.push(Match { thing: alias.thing, is_hidden: alias.is_hidden, end, rank })
   }
@@ -245,110 +223,50 @@ fn mention_at(aliases: [Alias], runs: [Text], at: Int, owner: Id) -> Mention? {
 
 // A hidden name that begins within these runs and goes on past them. "The red box of matches" gives
 // away a box of matches, even with a red box in view.
-fn hidden_overlap(aliases: [Alias], runs: [Text], start: Int, end: Int, owner: Id) -> Mention? {
-  for at in start + 2..end by 2 {
-    found = mention_at(aliases, runs, at, owner) else continue
-    if found.is_hidden and found.end > end { return found }
+fn hidden_overlap(aliases: [Alias], passage: Passage, start: Int, end: Int, owner: Id) -> Mention? {
+  var at = skip_words(start, 1)
+  while at < end {
+    if mention_at(aliases, passage, at, owner) is some(found)
+        and found.is_hidden
+        and found.end > end {
+      return found
+    }
+
+    at = skip_words(at, 1)
   }
 
   none
 }
 
 // The end of the longest match for this alias that begins at a run.
-fn Alias.end_from(self, runs: [Text], at: Int, owner: Id) -> Int? {
-  length = 2 * @words.size - 1
+fn Alias.end_from(self, passage: Passage, at: Int, owner: Id) -> Int? {
   if @modifiers.is_empty() {
-    return if @is_at(runs, at, owner) { at + length } else { none }
+    return if @is_at(passage, at, owner) { end_of_words(at, @words.size) } else { none }
   }
 
   // Each position that some of the modifiers so far lead up to.
   var reached: List<Int> = [at]
   for modifier in @modifiers {
     for start in copy reached {
-      next = start + 2 * modifier.parts.size
-      if modifier.is_at(runs, start, @is_hidden) and not reached.has(next) { reached.push(next) }
+      next = skip_words(start, modifier.parts.size)
+      if modifier.is_at(passage, start, @is_hidden) and not reached.has(next) { reached.push(next) }
     }
   }
 
-  (try reached[1..].filter(start => @is_at(runs, start, owner)).max()) + length
+  end_of_words(try reached[1..].filter(start => @is_at(passage, start, owner)).max(), @words.size)
 }
 
 // Unless its thing is hidden, a word is only followed by a pause that it has in the name.
-fn Modifier.is_at(self, runs: [Text], at: Int, is_hidden: Bool) -> Bool {
-  for i, part in @parts {
-    if runs.get(at + 2 * i) != part { return false }
-    gap = runs.get(at + 2 * i + 1) else return false
-    if not is_hidden and not pauses_in(gap).all(pause => @pauses.has(pause)) { return false }
-  }
-
-  true
+fn Modifier.is_at(self, passage: Passage, at: Int, is_hidden: Bool) -> Bool {
+  passage.has_words(at, @parts)
+    and (is_hidden or passage.pauses_after(at, @parts.size).all(pause => @pauses.has(pause)))
 }
 
-// Words and gaps take turns, so a name's words are at every second position.
-fn Alias.is_at(self, runs: [Text], at: Int, owner: Id) -> Bool {
-  claim if @is_loose() { result == has_words_at(runs, at, @words) }
+fn Alias.is_at(self, passage: Passage, at: Int, owner: Id) -> Bool {
+  claim if @is_loose() { result == has_words_at(passage.folded, at, @words) }
 
-  if @fit == :own_noun and @thing != owner { return false }
-  for i, word in @words {
-    if runs.get(at + 2 * i) != word { return false }
-    if i > 0 and not @can_span_a_pause and has_pause(runs[at + 2 * i - 1]) { return false }
-  }
-
-  @article is not some(article) or (at >= 2 and runs[at - 2] == article.word)
-}
-
-fn words_of(name: Str) -> List<Text> {
-  runs_of(name).filter(run => starts_with_a_word(run)).map(run => fold(run))
-}
-
-// Text is compared without its case, the way that its accents were typed, or what's invisible.
-// `unicode.name_key` would also trim a gap, and so lose a line break's pause.
-fn fold(text: Str) -> Text {
-  shown = unicode.split_where(text, c => unicode.is_default_ignorable(c)).join("")
-  unicode.nfc(unicode.fold_full(unicode.nfd(shown)))
-}
-
-fn has_pause(text: Str) -> Bool { not pauses_in(text).is_empty() }
-
-fn pauses_in(text: Str) -> List<Char> { text.chars.filter(c => ".,;:!?…–—()\n".chars.has(c)) }
-
-// Splits text into words and the gaps between them.
-fn runs_of(text: Str) -> List<Str> {
-  var runs = List<Str>(), rest = text
-  while not rest.is_empty() {
-    is_word = starts_with_a_word(rest)
-    (run, after) = unicode.split_prefix_where(rest, c => if is_word {
-      can_continue_a_word(c)
-    } else {
-      not can_begin_a_word(c)
-    })
-
-    runs.push(run)
-    rest = after
-  }
-
-  runs
-}
-
-fn starts_with_a_word(text: Str) -> Bool {
-  text.chars.first() is some(first) and can_begin_a_word(first)
-}
-
-// A mark goes with what's before it, and many emoji end in one.
-fn can_begin_a_word(c: Char) -> Bool {
-  unicode.is_word_char(c)
-    and unicode.mark_category(c) is none
-    and not unicode.is_default_ignorable(c)
-}
-
-// A soft hyphen doesn't end a word, but a zero-width space does.
-fn can_continue_a_word(c: Char) -> Bool {
-  unicode.is_word_char(c) or (unicode.is_default_ignorable(c) and c != '\u{200b}')
-}
-
-// A sentence ends at the first space after a full stop, or at a line break.
-fn cut_at_sentence_end(gap: Str) -> (Str, Str)? {
-  stop = try gap.bytes.find_where(c => c is '.' | '!' | '?' | '\n')
-  space = stop + try gap.bytes[stop..].find_where(c => c.is_space())
-  (gap[..space], unicode.split_prefix_where(gap[space..], c => c.is_space()).1)
+  (@fit != :own_noun or @thing == owner)
+    and passage.has_words(at, @words)
+    and (@can_span_a_pause or passage.pauses_after(at, @words.size - 1).is_empty())
+    and (@article is not some(article) or passage.follows(at, article.word))
 }

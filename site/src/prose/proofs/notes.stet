@@ -38,10 +38,6 @@ spec fn Alias.is_unconditional(self) -> Bool {
   @fit != :own_noun and @article is none and @modifiers.is_empty()
 }
 
-spec fn has_words_at(runs: [Text], at: Int, name: [Text]) -> Bool {
-  every i, word in name { runs.get(at + 2 * i) == word }
-}
-
 spec fn Alias.finds(self, name: Str) -> Bool { @is_loose() and @words == name_words(name) }
 
 // The piece is the run at this position, where no name begins.
