@@ -1,9 +1,8 @@
 // Finds the things that a writer's own sentences name, so that a sentence can be held back until
 // the player could know of them.
 import unicode
-import ./articles { Article, split_article }
-import ./passage { Passage, end_of_words, fold, has_words_at, pauses_in, skip_words, words_of }
-import ./phrases { other_numbers, split_at_noun }
+import ./aliases { Alias, Modifier, Sign, aliases_of, name_words, signs_of }
+import ./passage { Passage, end_of_words, fold, has_words_at, skip_words }
 import ./pieces { Phrase, Piece, plain, quote }
 import ./sentences { split_sentences }
 import ../rules/nesting { Id }
@@ -12,40 +11,12 @@ import ../rules/world { World, player }
 
 part proofs/notes
 
-// How some words can name a thing, from the closest fit to the loosest. A noun is its thing's
-// `own_noun` in that thing's note. Anywhere else, it's the shortest of its `shortened` names.
-type Fit = with_your | own_noun | with_its_article | whole_name | without_its_article | shortened
-
-// One way to name a thing, as words in lower case. They never include its article, or "the cellar"
-// would be found in "the cellar key".
-data Alias {
-  words: List<Text>,
-  // The position in `words` of the one that can be singular or plural.
-  noun_at: Int,
-  fit: Fit,
-  thing: Id,
-  // If it has any of these, then one or more of them come before `words`, in this order. A long
-  // name can be shortened in too many ways for each to have an alias.
-  modifiers: List<Modifier> = [],
-  is_other_number: Bool = false,
-  article: Article? = none,
-  is_hidden: Bool = false,
-  can_span_a_pause: Bool = false,
-}
-
-// A word before a name's noun, which is kept or left out whole. "Cook’s" and "red-hot" each have
-// two `parts`, and "small," has one of the `pauses`.
-data Modifier { parts: List<Text>, pauses: List<Char> }
-
 // A name that has been found in a note. `end` is the position of the run after it.
 data Mention { thing: Id, namesakes: List<Id>, is_hidden: Bool, end: Int }
 
 // One reading of some words. The lowest rank is the best: the longest, then the number as it was
 // typed, and then the closest fit.
 data Match { thing: Id, is_hidden: Bool, end: Int, rank: (Int, Bool, Int) }
-
-// A name that has no letters or digits, such as "🔑" or "???", or a part of one between spaces.
-data Sign { text: Text, thing: Id }
 
 // Each thing is known by its name, whole or shortened, with its noun in either number.
 pub type Glossary { aliases: List<Alias>, hidden_signs: List<Sign> }
@@ -66,17 +37,7 @@ pub fn Glossary.new(world: World) -> Glossary {
       }
     }
 
-    is_hidden = not can_perceive(world, thing)
-    name = world.name_of(thing)
-
-    // "The cellar. Door…" gives the cellar away, even with a cellar door in view. A hidden name is
-    // found in spite of a pause, since that can only hold a sentence back.
-    can_span_a_pause = is_hidden or not pauses_in(name).is_empty()
-    var own = aliases_of(thing, name)
-
-    // A byte order mark parts a name's words, but in a note it's as if it weren't there.
-    if name.contains("\u{feff}") { own += aliases_of(thing, name.replace("\u{feff}", "")) }
-    aliases += own.map(alias => Alias { ..alias, is_hidden, can_span_a_pause })
+    aliases += aliases_of(thing, world.name_of(thing), not can_perceive(world, thing))
   }
 
   Glossary { aliases, hidden_signs: hidden_signs(world, things) }
@@ -87,62 +48,6 @@ fn hidden_signs(world: World, things: [Id]) -> List<Sign> {
   signs = things.flat_map(thing => signs_of(thing, world.name_of(thing)))
   known = signs.filter(sign => can_perceive(world, sign.thing)).map(sign => sign.text)
   signs.filter(sign => not known.has(sign.text))
-}
-
-fn signs_of(thing: Id, name: Str) -> List<Sign> {
-  folded = unicode.lower(name)
-  (_, bare) = split_article(folded)
-  if not words_of(bare).is_empty() { return [] }
-  unicode.words(fold(bare)).map(text => Sign { text, thing })
-}
-
-fn aliases_of(thing: Id, name: Str) -> List<Alias> {
-  claim if not name_words(name).is_empty() {
-    any alias in result { alias.is_unconditional() and alias.words == name_words(name) }
-  }
-
-  short = words_of(split_at_noun(name).1)
-  modifiers = modifiers_of(name)
-  by_noun = Alias { words: short, noun_at: short.size - 1, fit: :shortened, thing }
-  var aliases: List<Alias> = [Alias { ..by_noun, fit: :own_noun }]
-  if not modifiers.is_empty() { aliases.push(Alias { ..by_noun, modifiers }) }
-
-  // Any place is "this room", so that says nothing of the living room.
-  if short != ["room"] and short != ["rooms"] { aliases.push(by_noun) }
-
-  // A capital changes how a name reads, but "The Brass Key" is still given away by "a brass key".
-  folded = unicode.lower(name)
-  (article, bare) = split_article(folded)
-  noun_at = modifiers.sum(it => it.parts.size) + short.size - 1
-  whole = Alias { words: words_of(bare), noun_at, fit: :whole_name, thing }
-  if article is some(typed) {
-    // In the old diary's note, "the diary" is that one, but "your diary" is another.
-    fit: Fit = if typed == :your { :with_your } else { :with_its_article }
-    aliases.push(Alias { ..whole, fit, article: typed })
-    aliases.push(Alias { ..whole, fit: :without_its_article })
-  } else {
-    aliases.push(whole)
-  }
-
-  as_typed = aliases.filter(alias => not alias.words.is_empty())
-  as_typed + as_typed.flat_map(alias => alias.in_other_number())
-}
-
-fn modifiers_of(name: Str) -> List<Modifier> {
-  front = split_at_noun(name).0
-  has_capital_article =
-    split_article(name).0 is none and split_article(unicode.lower(name)).0 is not none
-  front[if has_capital_article { min(1, front.size) } else { 0 }..]
-    .map(word => Modifier { parts: words_of(word), pauses: pauses_in(word) })
-    .filter(it => not it.parts.is_empty())
-}
-
-fn Alias.in_other_number(self) -> List<Alias> {
-  other_numbers(@words.get(@noun_at) else return []).map(other => {
-    var alias = Alias { ..self, is_other_number: true }
-    alias.words[@noun_at] = other
-    alias
-  })
 }
 
 // `owner` is the thing whose note it is.
@@ -209,7 +114,7 @@ fn mention_at(aliases: [Alias], passage: Passage, at: Int, owner: Id) -> Mention
 
   var found = List<Match>()
   for alias in aliases {
-    end = alias.end_from(passage, at, owner) else continue
+    end = end_from(alias, passage, at, owner) else continue
     rank = (-end, alias.is_other_number, Int(alias.fit))
     found.push(Match { thing: alias.thing, is_hidden: alias.is_hidden, end, rank })
   }
@@ -239,34 +144,44 @@ fn hidden_overlap(aliases: [Alias], passage: Passage, start: Int, end: Int, owne
 }
 
 // The end of the longest match for this alias that begins at a run.
-fn Alias.end_from(self, passage: Passage, at: Int, owner: Id) -> Int? {
-  if @modifiers.is_empty() {
-    return if @is_at(passage, at, owner) { end_of_words(at, @words.size) } else { none }
+fn end_from(alias: Alias, passage: Passage, at: Int, owner: Id) -> Int? {
+  if alias.modifiers.is_empty() {
+    return if is_alias_at(alias, passage, at, owner) {
+      end_of_words(at, alias.words.size)
+    } else {
+      none
+    }
   }
 
   // Each position that some of the modifiers so far lead up to.
   var reached: List<Int> = [at]
-  for modifier in @modifiers {
+  for modifier in alias.modifiers {
     for start in copy reached {
       next = skip_words(start, modifier.parts.size)
-      if modifier.is_at(passage, start, @is_hidden) and not reached.has(next) { reached.push(next) }
+      if is_modifier_at(modifier, passage, start, alias.is_hidden) and not reached.has(next) {
+        reached.push(next)
+      }
     }
   }
 
-  end_of_words(try reached[1..].filter(start => @is_at(passage, start, owner)).max(), @words.size)
+  end_of_words(
+    try reached[1..].filter(start => is_alias_at(alias, passage, start, owner)).max(),
+    alias.words.size,
+  )
 }
 
 // Unless its thing is hidden, a word is only followed by a pause that it has in the name.
-fn Modifier.is_at(self, passage: Passage, at: Int, is_hidden: Bool) -> Bool {
-  passage.has_words(at, @parts)
-    and (is_hidden or passage.pauses_after(at, @parts.size).all(pause => @pauses.has(pause)))
+fn is_modifier_at(modifier: Modifier, passage: Passage, at: Int, is_hidden: Bool) -> Bool {
+  passage.has_words(at, modifier.parts)
+    and (is_hidden
+      or passage.pauses_after(at, modifier.parts.size).all(pause => modifier.pauses.has(pause)))
 }
 
-fn Alias.is_at(self, passage: Passage, at: Int, owner: Id) -> Bool {
-  claim if @is_loose() { result == has_words_at(passage.folded, at, @words) }
+fn is_alias_at(alias: Alias, passage: Passage, at: Int, owner: Id) -> Bool {
+  claim if alias.is_loose() { result == has_words_at(passage.folded, at, alias.words) }
 
-  (@fit != :own_noun or @thing == owner)
-    and passage.has_words(at, @words)
-    and (@can_span_a_pause or passage.pauses_after(at, @words.size - 1).is_empty())
-    and (@article is not some(article) or passage.follows(at, article.word))
+  (alias.fit != :own_noun or alias.thing == owner)
+    and passage.has_words(at, alias.words)
+    and (alias.can_span_a_pause or passage.pauses_after(at, alias.words.size - 1).is_empty())
+    and (alias.article is not some(article) or passage.follows(at, article.word))
 }

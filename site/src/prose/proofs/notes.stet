@@ -17,8 +17,6 @@ pub spec fn has_a_hidden_name(world: World, id: Id) -> Bool {
   id != player and not can_perceive(world, id) and not name_words(world.name_of(id)).is_empty()
 }
 
-pub spec fn name_words(name: Str) -> [Text] { words_of(split_article(unicode.lower(name)).1) }
-
 pub spec fn has_unmarked(phrase: [Piece], name: [Text]) -> Bool {
   any start in 0..phrase.size { is_unmarked_at(phrase, start, name) }
 }
@@ -30,15 +28,6 @@ pub spec fn is_unmarked_at(phrase: [Piece], start: Int, name: [Text]) -> Bool {
     and (every at in start..end { phrase[at].thing is none })
     and every i, word in name { fold(phrase[start + 2 * i].text) == word }
 }
-
-// Whether an alias is found wherever its words are, in anyone's note.
-spec fn Alias.is_loose(self) -> Bool { @is_unconditional() and @can_span_a_pause }
-
-spec fn Alias.is_unconditional(self) -> Bool {
-  @fit != :own_noun and @article is none and @modifiers.is_empty()
-}
-
-spec fn Alias.finds(self, name: Str) -> Bool { @is_loose() and @words == name_words(name) }
 
 // The piece is the run at this position, where no name begins.
 spec fn Glossary.finds_nothing_at(self, runs: [Text], at: Int, piece: Piece) -> Bool {
