@@ -7,15 +7,15 @@ import ../rules/nesting { Id }
 
 const byte_order_mark = "\u{feff}"
 
-// How some words can name a thing, from the closest fit to the loosest. A noun is its thing's
+// How some words can name a thing, from the loosest fit to the closest. A noun is its thing's
 // `own_noun` in that thing's note. Anywhere else, it's the shortest of its `shortened` names.
 pub type Fit =
-  | with_your
-  | own_noun
-  | with_its_article
-  | whole_name
-  | without_its_article
   | shortened
+  | without_its_article
+  | whole_name
+  | with_its_article
+  | own_noun
+  | with_your
 
 // One way to name a thing, as words in lower case. They never include its article, or "the cellar"
 // would be found in "the cellar key".

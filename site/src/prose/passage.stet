@@ -33,17 +33,19 @@ pub spec fn has_words_at(runs: [Text], at: Int, name: [Text]) -> Bool {
 
 pub fn Passage.follows(self, at: Int, word: Str) -> Bool { @folded.get(skip_words(at, -1)) == word }
 
-// The pauses that follow any of `count` words that begin at `at`.
-pub fn Passage.pauses_after(self, at: Int, count: Int) -> List<Char> {
-  var pauses = List<Char>()
+// Whether any of `count` words that begin at `at` is followed by a pause, apart from those given.
+pub fn Passage.has_pause(self, at: Int, count: Int, except: [Char] = []) -> Bool {
   for done in 1..=count {
-    if @folded.get(end_of_words(at, done)) is some(gap) { pauses += pauses_in(gap) }
+    gap = @folded.get(end_of_words(at, done)) else break
+    if gap.chars.any(c => is_pause(c) and not except.has(c)) { return true }
   }
 
-  pauses
+  false
 }
 
-pub fn pauses_in(text: Str) -> List<Char> { text.chars.filter(c => ".,;:!?…–—()\n".chars.has(c)) }
+pub fn pauses_in(text: Str) -> List<Char> { text.chars.filter(c => is_pause(c)) }
+
+fn is_pause(c: Char) -> Bool { ".,;:!?…–—()\n".chars.has(c) }
 
 pub fn words_of(name: Str) -> List<Text> {
   runs_of(name).filter(run => starts_with_a_word(run)).map(run => fold(run))
