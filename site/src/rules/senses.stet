@@ -7,7 +7,7 @@ import ./nesting { Id, Place, Relation }
 import ./thing { Thing }
 import ./world { World, player }
 
-part proofs/senses
+part proofs/senses, proofs/enclosures
 
 pub type Sense = sight | touch
 

@@ -57,7 +57,7 @@ pub proof fn when_a_lock_turns(world: World, lock: Id, key: Id) {
   claim is_possible(world, :unlock(lock, key)) == (world.at(lock).lid == :locked and can_turn)
   claim is_possible(world, :lock(lock, key)) == (world.at(lock).lid == :closed and can_turn)
 
-  if world.has(key) { what_is_touched(world, key) }
+  what_is_touched(world, key)
 }
 
 // So no turn of a key locks it away from the player, or frees one that's locked behind itself.
