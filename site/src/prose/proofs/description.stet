@@ -232,7 +232,6 @@ proof fn holders_are_perceived_in_turn(world: World, inner: Id, outer: Id) {
   require world.things.get(outer)?.kind == :object and can_perceive(world, outer)
   claim can_perceive(world, inner)
 
-  enclosures_extend_outward(world, player, inner, outer, :sight)
   enclosures_extend_outward(world, player, inner, outer, :touch)
 }
 

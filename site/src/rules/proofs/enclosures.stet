@@ -37,13 +37,11 @@ proof fn paths_are_clear_within_an_enclosure(world: World, id: Id, around: Place
       if stops(world, place, sense) { not is_cut_off(world, id, place) }
     } by {
       enclosure_gives_side(world, id, place, sense)
-      enclosure_gives_side(world, player, place, sense)
     }
   } else {
     if nearest_barrier(world, id, sense) is some(own) and is_within(world, id, around) {
       // The thing is shut away somewhere deeper than the player is.
       nearest_barrier_blocks(world, id, sense)
-      enclosure_gives_side(world, id, own, sense)
 
       // So its own enclosure is in the way.
       prove stops(world, own, sense) and is_cut_off(world, id, own)
