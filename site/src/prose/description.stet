@@ -51,6 +51,12 @@ pub fn describe(world: World) -> Description {
   // Every sentence passes through here, whoever wrote it.
   paragraphs = drafts.map(draft => fair_part(world, draft))
   prove covers_the_perceived(world, paragraphs)
+
+  // The only room that can be seen is the one whose walls stop the player's sight.
+  prove every id in world.ids {
+    if world.at(id).kind == :room and can_see(world, id) { id == around.holder }
+  }
+
   Description {
     title: title(world, around.holder),
     paragraphs: paragraphs.filter(it => not it.is_empty()),
