@@ -1,6 +1,8 @@
-// The page as a whole: its first screen, a phone's layout, and clicking about at random.
+// The page as a whole: its first screen, README.md's example, a phone, and clicking at random.
 import test_tabs { css, open_tab, wait }
-import ./helpers { description, drawn, entry, lit_rooms, sensed, tile }
+import ./helpers {
+  all_clear, checks, description, drawn, entry, lit_rooms, route_to, sensed, tile, verdicts,
+}
 
 with test_tabs
 
@@ -15,6 +17,37 @@ test "the lamp in its case lights the study, and is in sight but out of reach" {
   expect sensed(tab, "sight") == ["desk", "rug", "glass case", "brass lamp", "letter", "oak door"]
   expect sensed(tab, "touch") == ["desk", "rug", "glass case", "letter", "oak door"]
   expect sensed(tab, "carry") == ["rug", "letter"]
+}
+
+test "README.md's example works as it's shown" {
+  tab = open_tab("/")
+  tab.click(entry("desk"))
+  tab.click("On it")
+  expect description(tab)[1..] == [
+    "You are on a desk, in the study. Rain ticks against the shutters. The only light comes from the brass lamp.",
+    "You can see a rug. On the desk are a closed glass case and a letter. In the glass case, out of reach, is a brass lamp. The lamp burns without a flicker. One corner of the rug won’t lie flat.",
+    "The way out is a closed oak door.",
+  ]
+
+  expect route_to(tab, "brass lamp") == [
+    "Lift the rug",
+    "Take the silver key",
+    "Unlock the glass case with the silver key",
+    "Open the glass case",
+  ]
+  expect verdicts(tab)[..2] == ["Can see", "Can’t touch: locked in the glass case"]
+
+  tab.click(entry("silver key"))
+  tab.type("Holder", "glass case")
+  expect checks(tab) == [
+    "A key is locked behind itself",
+    "Getting the silver key means unlocking the glass case, which takes that very key.",
+    "It’s too dark",
+    "There are things in the vault that no light can be brought to.",
+  ]
+
+  tab.click("Undo")
+  expect checks(tab) == all_clear
 }
 
 test "the cutaway shows where things are, where the light falls and what the player senses" {
